@@ -1,0 +1,3 @@
+// Solves differential equations whose rates depend on earlier states.
+
+pub module
