@@ -1,0 +1,81 @@
+// Exact fractions of any size, which is how callers give and get times and delays.
+
+import big { Integer }
+
+// A fraction is always in lowest terms, so == compares values.
+pub type Fraction { pub readonly numerator: Integer, pub readonly denominator: Integer }
+  where not denominator.negative and not denominator.is_zero()
+
+Fraction is Equal
+
+pub Fraction is Shown, FromText {
+  misfit = "must be a fraction, such as 3, -2.5 or 1/3"
+
+  fn text(self) -> Text {
+    if @denominator.to_int() == 1 { "{@numerator}" } else { "{@numerator}/{@denominator}" }
+  }
+
+  fn read(text: Str) -> Fraction? { Fraction.parse(text) }
+}
+
+pub fn Fraction.new(numerator: Int, denominator: Int = 1) -> Fraction {
+  require denominator != 0
+
+  ratio(Integer.from_int(numerator), Integer.from_int(denominator))
+}
+
+// Reads "3", "-2.5" or "1/3" exactly.
+pub fn Fraction.parse(text: Str) -> Fraction? {
+  (above, below) = text.cut('/')
+  if below is some(digits) {
+    denominator = try Integer.parse_decimal(digits)
+    if denominator.is_zero() { return none }
+    return ratio(try Integer.parse_decimal(above), denominator)
+  }
+
+  (whole, after_point) = text.cut('.')
+  places = after_point else ""
+  if not places.bytes.all(byte => byte.is_digit()) { return none }
+  ratio(try Integer.parse_decimal(whole + places), Integer.from_int(10).pow(places.size))
+}
+
+internal fn ratio(numerator: Integer, denominator: Integer) -> Fraction {
+  require not denominator.is_zero()
+
+  common = numerator.magnitude.gcd(denominator.magnitude)
+  divisor = Integer.from_sign_and_magnitude(denominator.negative, common)
+  Fraction {
+    numerator: floor_quotient(numerator, divisor),
+    denominator: floor_quotient(denominator, divisor),
+  }
+}
+
+internal fn floor_quotient(dividend: Integer, divisor: Integer) -> Integer {
+  division = dividend.div_rem_floor(divisor) else panic("a divisor is never zero")
+  division.quotient
+}
+
+pub fn Fraction.plus(self, other: Fraction) -> Fraction {
+  numerator = @numerator.mul(other.denominator).add(other.numerator.mul(@denominator))
+  ratio(numerator, @denominator.mul(other.denominator))
+}
+
+pub fn Fraction.minus(self, other: Fraction) -> Fraction {
+  @plus(Fraction { ..other, numerator: other.numerator.neg() })
+}
+
+pub fn Fraction.times(self, other: Fraction) -> Fraction {
+  ratio(@numerator.mul(other.numerator), @denominator.mul(other.denominator))
+}
+
+pub fn Fraction.is_less_than(self, other: Fraction) -> Bool {
+  @numerator.mul(other.denominator).compare(other.numerator.mul(@denominator)) < 0
+}
+
+// Returns -1, 0 or 1.
+pub fn Fraction.sign(self) -> Int { @numerator.sign() }
+
+// Returns the nearest float, which is an infinity if the fraction is beyond all the others.
+pub fn Fraction.to_float(self) -> F64 {
+  @numerator.divide_to_float(@denominator) else F64.infinity().copysign(F64(@sign()))
+}
