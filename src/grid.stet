@@ -1,0 +1,59 @@
+// The solver counts time in whole ticks from the start, so that adding and subtracting delays
+// never rounds. A grid converts between those and the caller's times.
+
+import big { Integer }
+import ./fraction { Fraction, floor_quotient, ratio }
+import ./problem { Problem }
+
+// This leaves room in an i128 to subtract two ticks, and multiply the difference by up to 15.
+pub const max_tick: i128 = 1 << 122
+
+pub type Tick = i128 where -max_tick <= it <= max_tick
+pub type Delay = i128 where 0 <= it <= max_tick
+
+// One unit of time has at least this many ticks, and so does the shortest delay. That's finer than
+// a float can tell, so a step loses nothing by ending on a tick.
+pub const resolution: i128 = 1 << 64
+
+pub type Grid { origin: Fraction, ticks_per_unit: Integer }
+  where not ticks_per_unit.negative and not ticks_per_unit.is_zero()
+
+// Returns a grid on which each delay and each kink is a whole number of ticks, and so each echo is.
+pub fn Grid.new(origin: Fraction, delays: [Fraction], kinks: [Fraction]) -> Grid {
+  var ticks_per_unit = Integer.from_int(1), shortest = Fraction(1)
+  for length in kinks.map(kink => kink.minus(origin)) + delays {
+    ticks_per_unit = ticks_per_unit.mul(ticks_in(length, ticks_per_unit).denominator)
+  }
+
+  for delay in delays {
+    if delay.sign() > 0 and delay.is_less_than(shortest) { shortest = delay }
+  }
+
+  bits = ticks_in(shortest, ticks_per_unit).numerator.magnitude.bit_length()
+  missing_bits = Integer.from_i128(resolution).magnitude.bit_length() - bits
+  Grid { origin, ticks_per_unit: ticks_per_unit.shl(max(missing_bits, 0)) }
+}
+
+fn ticks_in(length: Fraction, ticks_per_unit: Integer) -> Fraction {
+  ratio(length.numerator.mul(ticks_per_unit), length.denominator)
+}
+
+// Returns the last tick that isn't after this time.
+pub fn Grid.tick_at(self, time: Fraction) -> Tick fails Problem {
+  @whole_ticks(time.minus(@origin)) else fail :out_of_range(time)
+}
+
+// The delay has to be one that the grid was made for.
+pub fn Grid.delay_of(self, delay: Fraction) -> Delay fails Problem {
+  require delay.sign() >= 0
+
+  Delay(@whole_ticks(delay) else fail :out_of_range(delay))
+}
+
+fn Grid.whole_ticks(self, length: Fraction) -> Tick? {
+  Tick.of(try floor_quotient(length.numerator.mul(@ticks_per_unit), length.denominator).to_i128())
+}
+
+pub fn Grid.time_of(self, tick: Tick) -> Fraction {
+  @origin.plus(ratio(Integer.from_i128(tick), @ticks_per_unit))
+}
