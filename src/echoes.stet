@@ -1,0 +1,147 @@
+// Works out when kinks echo forward.
+//
+// A kink echoes once for each delay, that much later, and each echo is a kink one level deeper.
+// Listing them all in advance could take exponential time, so this keeps only the recent kinks, and
+// finds the next echo from those. Echoes that coincide then need no merging, and one that would
+// have fallen before the start is never seen.
+
+import ./grid { Delay, Tick }
+
+// A kink in the starting history has depth 0.
+pub data Kink { tick: Tick, depth: Size }
+
+pub type Echoes {
+  pub readonly delays: List<Delay>,
+  pub readonly max_depth: Size,
+  pub readonly now: Tick,
+  // The kinks that have echoes still to come, oldest first.
+  pub readonly sources: Deque<Kink>,
+}
+  claim every i in 1..@sources.size { @sources[i - 1].tick < @sources[i].tick }
+  claim every source in @sources { source.tick <= @now and source.depth < @max_depth }
+  claim every source in @sources { is_pending(source, @delays, @now) }
+
+pub fn is_pending(kink: Kink, delays: [Delay], now: Tick) -> Bool {
+  delays.any(delay => kink.tick + delay > now)
+}
+
+// Starts at tick 0, given the history's kinks.
+pub fn Echoes.new(take delays: List<Delay>, max_depth: Size, kinks: [Tick]) -> Echoes {
+  require every i in 1..kinks.size { kinks[i - 1] < kinks[i] }
+  require every tick in kinks { tick <= 0 }
+
+  claim result.delays == old delays and result.max_depth == max_depth and result.now == 0
+  claim every source in result.sources { source.depth == 0 and kinks.has(source.tick) }
+  claim every tick in kinks { result.follows(Kink { tick, depth: 0 }) }
+
+  var sources = Deque<Kink>()
+  for tick in kinks {
+    kink = Kink { tick, depth: 0 }
+    if max_depth > 0 and is_pending(kink, delays, 0) { sources.push_back(kink) }
+  }
+
+  Echoes { delays, max_depth, now: 0, sources }
+}
+
+// Returns how far a step may go, which is to the next echo or to `end`, whichever comes first.
+pub fn Echoes.next_stop(self, end: Tick) -> Tick {
+  require @now < end
+
+  claim @now < result <= end and @is_clear_until(result)
+  claim result == end or any source in @sources { @delays.any(d => source.tick + d == result) }
+
+  var stop = end
+  for at, delay in @delays {
+    invariant @now < stop <= end
+    invariant stop == end or any source in @sources { @delays.any(d => source.tick + d == stop) }
+    invariant every source in @sources {
+      every done in @delays[..at] { not (@now < source.tick + done < stop) }
+    }
+
+    proof is_ascending(@sources.items())
+    if @sources.get(@count_until(@now - delay)) is some(source) and source.tick + delay < stop {
+      stop = source.tick + delay
+    }
+  }
+
+  stop
+}
+
+// Moves on to `tick`, and returns the echo that falls there, if one does.
+pub fn Echoes.advance(edit self, tick: Tick) -> Kink? {
+  proved require @now < tick and @is_clear_until(tick)
+
+  claim @now == tick and @delays == old @delays and @max_depth == old @max_depth
+  claim result == (old self).echo_at(tick)
+  claim every source in old @sources { @follows(source) }
+  claim if result is some(echo) { @follows(echo) }
+  claim every source in @sources { result == source or (old @sources).has(source) }
+
+  found = @echo_at(tick)
+  @now = tick
+  if found is some(echo) and echo.depth < @max_depth { @sources.push_back(echo) }
+  while @sources.first() is some(oldest) and not is_pending(oldest, @delays, tick) {
+    @sources.pop_front()
+  }
+
+  proof is_ascending(@sources.items())
+  found
+}
+
+// If several echoes coincide, the shallowest counts, since it has the most echoes left to make.
+fn Echoes.echo_at(self, tick: Tick) -> Kink? {
+  claim if result is some(echo) {
+    echo.tick == tick and any source in @sources { is_echo(echo, source, @delays) }
+  }
+
+  claim every source in @sources {
+    every delay in @delays {
+      if source.tick + delay == tick { result is some(echo) and echo.depth <= source.depth + 1 }
+    }
+  }
+
+  var found: Kink? = none
+  for delay in @delays {
+    source = @sources.get(@count_until(tick - delay) - 1) else continue
+    if source.tick + delay != tick { continue }
+    if found is some(echo) and echo.depth <= source.depth { continue }
+    found = Kink { tick, depth: source.depth + 1 }
+  }
+
+  found
+}
+
+// Returns the number of sources at or before this tick.
+fn Echoes.count_until(self, tick: i128) -> Size {
+  claim result <= @sources.size
+  claim every i in 0..@sources.size { (i < result) == (@sources[i].tick <= tick) }
+
+  proof is_ascending(@sources.items())
+  @sources.size.partition_point(i => @sources[i].tick <= tick)
+}
+
+pub spec fn is_echo(echo: Kink, source: Kink, delays: [Delay]) -> Bool {
+  echo.depth == source.depth + 1 and any delay in delays { source.tick + delay == echo.tick }
+}
+
+// No echo falls strictly between now and this tick.
+pub spec fn Echoes.is_clear_until(self, tick: Tick) -> Bool {
+  every source in @sources {
+    every delay in @delays { not (@now < source.tick + delay < tick) }
+  }
+}
+
+// The kink is remembered, unless it's too deep to track or all of its echoes have passed.
+pub spec fn Echoes.follows(self, kink: Kink) -> Bool {
+  kink.depth >= @max_depth
+    or (every delay in @delays { kink.tick + delay <= @now })
+    or any source in @sources { source == kink }
+}
+
+proof fn is_ascending(kinks: [Kink]) {
+  require every i in 1..kinks.size { kinks[i - 1].tick < kinks[i].tick }
+
+  claim every j in 0..kinks.size {
+    every i in 0..j { kinks[i].tick < kinks[j].tick }
+  }
+}
