@@ -1,0 +1,57 @@
+// The part of the history and the solution that a delay can still reach.
+
+import ./grid { Tick }
+import ./piece { Piece }
+
+// The pieces cover the ticks from `start` to `end`, with no gap.
+pub type Past {
+  pub readonly start: Tick,
+  pub readonly end: Tick,
+  pub readonly pieces: Deque<Piece>,
+}
+  claim if @pieces.is_empty() {
+    @start == @end
+  } else {
+    @pieces[0].start == @start and @pieces[@pieces.size - 1].end == @end
+  }
+
+  claim every i in 1..@pieces.size { @pieces[i - 1].end == @pieces[i].start }
+
+pub fn Past.new(start: Tick) -> Past {
+  claim result.start == start and result.end == start and result.pieces.is_empty()
+
+  Past { start, end: start, pieces: Deque() }
+}
+
+pub fn Past.add(edit self, take piece: Piece) {
+  require piece.start == @end
+
+  claim @start == old @start and @end == old piece.end
+  claim identical(@pieces.items(), old @pieces.items() + [old piece])
+
+  @end = piece.end
+  @pieces.push_back(piece)
+}
+
+// Drops the pieces that lie wholly before this tick, and only those.
+pub fn Past.forget_before(edit self, horizon: i128) {
+  claim @end == old @end and @start <= max(old @start, horizon)
+  claim @pieces.is_empty() or @pieces[0].end > horizon
+  claim @pieces.size <= old @pieces.size
+  claim identical(@pieces.items(), (old @pieces).items()[old @pieces.size - @pieces.size..])
+
+  while @pieces.first() is some(oldest) and oldest.end <= horizon {
+    @start = oldest.end
+    @pieces.pop_front()
+  }
+}
+
+// Returns the piece that runs from this tick to the next. Where the history jumps, that's the one
+// with the values after the jump.
+pub fn Past.piece_after(self, tick: i128) -> read Piece {
+  proved require @start <= tick < @end
+
+  claim result.start <= tick < result.end
+
+  @pieces[@pieces.size.partition_point(i => @pieces[i].end <= tick)]
+}

@@ -1,0 +1,35 @@
+import ./piece { Quartic }
+
+// The value rises from 0 to 10 over the first ten ticks, and then jumps to 50 and stays there.
+fn ramp_and_jump() -> Past {
+  var past = Past(-10)
+  past.add(Piece { start: -10, end: 0, curves: [Quartic { first: 0.0, rise: 10.0 }] })
+  past.add(Piece { start: 0, end: 4, curves: [Quartic { first: 50.0 }] })
+  past
+}
+
+fn value_of(piece: Piece, tick: i128) -> F64 {
+  var values = [0.0]
+  piece.write_values(tick, edit values)
+  values[0]
+}
+
+test "values are read between a piece's ends" {
+  expect value_of(ramp_and_jump().piece_after(-5), -5) == 5.0
+}
+
+test "a jump can be read from either side" {
+  past = ramp_and_jump()
+  expect value_of(past.piece_after(-1), 0) == 10.0
+  expect value_of(past.piece_after(0), 0) == 50.0
+}
+
+test "a piece is kept until all of it is out of reach" {
+  var past = ramp_and_jump()
+  past.forget_before(-1)
+  expect past == ramp_and_jump()
+  past.forget_before(0)
+  expect past.start == 0 and past.pieces.size == 1
+  past.forget_before(4)
+  expect past == Past(4)
+}

@@ -1,0 +1,21 @@
+// The history and the solution are both made of pieces, with a polynomial for each variable.
+
+import ./grid { Tick }
+
+// A straight line, plus three bends that are zero at both of its ends.
+pub data Quartic { first: F64, rise: F64 = 0.0, bends: [F64; 3] = [0.0; 3] }
+
+// `share` runs from 0 at the start of the piece to 1 at its end.
+pub fn Quartic.at(self, share: F64) -> F64 {
+  rest = 1.0 - share
+  @first + share * (@rise + rest * (@bends[0] + share * (@bends[1] + rest * @bends[2])))
+}
+
+pub data Piece { start: Tick, end: Tick, curves: List<Quartic> } where start < end
+
+pub fn Piece.write_values(self, tick: i128, edit values: [F64]) {
+  require values.size == @curves.size
+
+  share = F64(tick - @start) / F64(@end - @start)
+  for i, curve in @curves { values[i] = curve.at(share) }
+}
