@@ -42,16 +42,22 @@ pub fn Fraction.parse(text: Str) -> Fraction? {
 internal fn ratio(numerator: Integer, denominator: Integer) -> Fraction {
   require not denominator.is_zero()
 
+  claim result.numerator.value() * denominator.value()
+    == numerator.value() * result.denominator.value()
+
   common = numerator.magnitude.gcd(denominator.magnitude)
   divisor = Integer.from_sign_and_magnitude(denominator.negative, common)
   Fraction {
-    numerator: floor_quotient(numerator, divisor),
-    denominator: floor_quotient(denominator, divisor),
+    numerator: exact_quotient(numerator, divisor),
+    denominator: exact_quotient(denominator, divisor),
   }
 }
 
-internal fn floor_quotient(dividend: Integer, divisor: Integer) -> Integer {
-  division = dividend.div_rem_floor(divisor) else panic("a divisor is never zero")
+fn exact_quotient(dividend: Integer, divisor: Integer) -> Integer {
+  claim divisor.value() != 0 and result.value() * divisor.value() == dividend.value()
+
+  division = dividend.div_rem_floor(divisor) else panic("a common divisor is never zero")
+  if not division.remainder.is_zero() { panic("a common divisor leaves no remainder") }
   division.quotient
 }
 
@@ -61,7 +67,14 @@ pub fn Fraction.plus(self, other: Fraction) -> Fraction {
 }
 
 pub fn Fraction.minus(self, other: Fraction) -> Fraction {
-  @plus(Fraction { ..other, numerator: other.numerator.neg() })
+  claim result.numerator.value() * (@denominator.value() * other.denominator.value())
+    == (
+      @numerator.value() * other.denominator.value()
+        - other.numerator.value() * @denominator.value()
+    ) * result.denominator.value()
+
+  numerator = @numerator.mul(other.denominator).sub(other.numerator.mul(@denominator))
+  ratio(numerator, @denominator.mul(other.denominator))
 }
 
 pub fn Fraction.times(self, other: Fraction) -> Fraction {
@@ -69,6 +82,8 @@ pub fn Fraction.times(self, other: Fraction) -> Fraction {
 }
 
 pub fn Fraction.is_less_than(self, other: Fraction) -> Bool {
+  claim result == is_less(self, other)
+
   @numerator.mul(other.denominator).compare(other.numerator.mul(@denominator)) < 0
 }
 
@@ -78,4 +93,16 @@ pub fn Fraction.sign(self) -> Int { @numerator.sign() }
 // Returns the nearest float, which is an infinity if the fraction is beyond all the others.
 pub fn Fraction.to_float(self) -> F64 {
   @numerator.divide_to_float(@denominator) else F64.infinity().copysign(F64(@sign()))
+}
+
+pub spec fn is_less(a: Fraction, b: Fraction) -> Bool {
+  a.numerator.value() * b.denominator.value() < b.numerator.value() * a.denominator.value()
+}
+
+pub proof fn are_in_a_line(low: Fraction, other: Fraction, high: Fraction) {
+  claim if is_less(low, high) { is_less(low, other) or is_less(other, high) }
+
+  prove low.denominator.value() > 0
+    and other.denominator.value() > 0
+    and high.denominator.value() > 0
 }

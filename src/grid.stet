@@ -2,7 +2,7 @@
 // never rounds. A grid converts between those and the caller's times.
 
 import big { Integer }
-import ./fraction { Fraction, floor_quotient, ratio }
+import ./fraction { Fraction, ratio }
 import ./problem { Problem }
 
 // This leaves room in an i128 to subtract two ticks, and multiply the difference by up to 15.
@@ -51,7 +51,9 @@ pub fn Grid.delay_of(self, delay: Fraction) -> Delay fails Problem {
 }
 
 fn Grid.whole_ticks(self, length: Fraction) -> Tick? {
-  Tick.of(try floor_quotient(length.numerator.mul(@ticks_per_unit), length.denominator).to_i128())
+  ticks = length.numerator.mul(@ticks_per_unit).div_rounded(length.denominator, :floor)
+    else panic("a denominator is never zero")
+  Tick.of(try ticks.to_i128())
 }
 
 pub fn Grid.time_of(self, tick: Tick) -> Fraction {

@@ -2,13 +2,25 @@
 
 import ./fraction { Fraction }
 
+pub data Span { from: Fraction, to: Fraction }
+pub data Sizes { expected: Size, found: Size }
+
 pub type Problem =
+  // Time was asked to run from the span's start to an end that doesn't come after it.
+  | not_forward(Span)
+  // There wasn't one number for each variable.
+  | wrong_size(Sizes)
+  // A value or a rate at this time is NaN or infinite.
+  | not_finite(F64)
   // This time or delay is too large to count in ticks that are fine enough to keep echoes exact.
   | out_of_range(Fraction)
 
 pub Problem is Shown {
   fn text(self) -> Text {
     match self {
+      :not_forward(span) => "time has to move forward, and not from {span.from} to {span.to}"
+      :wrong_size(sizes) => "expected {sizes.expected.with_noun("number")}, but got {sizes.found}"
+      :not_finite(time) => "a value or a rate isn't finite at time {time}"
       :out_of_range(time) => "{time} is too far to reach exactly with these delays and kinks"
     }
   }

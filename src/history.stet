@@ -1,0 +1,137 @@
+// The history before the start, as the caller describes it.
+
+import ./fraction { Fraction, are_in_a_line, is_less }
+import ./grid { Grid }
+import ./past { Past }
+import ./piece { Piece, Quartic }
+import ./problem { Problem, Sizes, Span }
+
+// A history is drawn forward in time, like a path. Solving starts where it ends.
+pub type History {
+  pub readonly start: Fraction,
+  pub readonly end: Fraction,
+  // The values at the end, after any jump there.
+  pub readonly values: List<F64>,
+  stretches: List<Stretch>,
+  // Each time at which the drawing paused, the last of which is the end.
+  kinks: List<Fraction>,
+}
+
+data Stretch { span: Span, curves: List<Quartic> }
+
+// Begins a history that's a single point so far.
+pub fn History.new(time: Fraction, values: [F64]) -> History fails Problem {
+  check_finite(values, time.to_float())
+  History { start: time, end: time, values, stretches: [], kinks: [time] }
+}
+
+pub fn History.constant(from: Fraction, to: Fraction, values: [F64]) -> History fails Problem {
+  var history = History(from, values)
+  if to != from { history.hold_until(to) }
+  history
+}
+
+pub fn History.hold_until(edit self, time: Fraction) fails Problem { @line_to(time, @values) }
+
+pub fn History.line_to(edit self, time: Fraction, values: [F64]) fails Problem {
+  span = @span_to(time)
+  check_values(values, @values.size, time.to_float())
+  curves =
+    List.filled_by(values.size, i => Quartic { first: @values[i], rise: values[i] - @values[i] })
+  @stretches.push(Stretch { span, curves })
+  @pause_at(time, values)
+}
+
+// Changes the values at once. A jump at the very end sets the initial values.
+pub fn History.jump_to(edit self, values: [F64]) fails Problem {
+  check_values(values, @values.size, @end.to_float())
+  @values = values
+}
+
+fn History.span_to(self, time: Fraction) -> Span fails Problem {
+  span = Span { from: @end, to: time }
+  if not @end.is_less_than(time) { fail :not_forward(span) }
+  span
+}
+
+fn History.pause_at(edit self, time: Fraction, values: [F64]) {
+  @end = time
+  @values = values
+  @kinks.push(time)
+}
+
+fn check_values(values: [F64], expected: Size, time: F64) fails Problem {
+  if values.size != expected { fail :wrong_size(Sizes { expected, found: values.size }) }
+  check_finite(values, time)
+}
+
+fn check_finite(values: [F64], time: F64) fails Problem {
+  if not values.all(value => value.is_finite()) { fail :not_finite(time) }
+}
+
+// Returns the span that a delay would reach and that this history doesn't cover, if there is one.
+pub fn History.missing_span(self, delays: [Fraction]) -> Span? {
+  claim (result is not none) == delays.any(delay => is_less(@end.minus(@start), delay))
+  claim if result is some(span) {
+    span.to == @start and any longest in delays {
+      span.from == @end.minus(longest) and every delay in delays { not is_less(longest, delay) }
+    }
+  }
+
+  longest = try longest_of(delays)
+  length = @end.minus(@start)
+  prove every delay in delays {
+    if is_less(length, delay) { is_less(length, longest) }
+  } by {
+    are_in_a_line(length, longest, delay)
+  }
+
+  if not length.is_less_than(longest) { return none }
+  Span { from: @end.minus(longest), to: @start }
+}
+
+// Returns the kinks that the longest delay can reach, oldest first. Older ones never echo, and
+// their denominators would only make the grid finer.
+internal fn History.kinks_in_reach(self, delays: [Fraction]) -> List<Fraction> {
+  horizon = @horizon(delays)
+  @kinks.filter(kink => horizon.is_less_than(kink))
+}
+
+// Returns the part of the history that the longest delay can reach.
+internal fn History.past_in_reach(self, delays: [Fraction], grid: Grid) -> Past fails Problem {
+  horizon = @horizon(delays)
+  stretches = @stretches.filter(stretch => horizon.is_less_than(stretch.span.to))
+  var past = Past(grid.tick_at(stretches.first()?.span.from else @end))
+  for stretch in take stretches {
+    past.add(Piece { start: past.end, end: grid.tick_at(stretch.span.to), curves: stretch.curves })
+  }
+
+  past
+}
+
+fn History.horizon(self, delays: [Fraction]) -> Fraction {
+  if longest_of(delays) is some(longest) { @end.minus(longest) } else { @end }
+}
+
+fn longest_of(delays: [Fraction]) -> Fraction? {
+  claim (result is none) == delays.is_empty()
+  claim if result is some(longest) {
+    delays.has(longest) and every delay in delays { not is_less(longest, delay) }
+  }
+
+  var longest = try delays.first()
+  for at, delay in delays {
+    invariant delays.has(longest) and every seen in delays[..at] { not is_less(longest, seen) }
+
+    prove every seen in delays[..at] {
+      if is_less(longest, delay) { not is_less(delay, seen) }
+    } by {
+      are_in_a_line(longest, seen, delay)
+      are_in_a_line(delay, longest, seen)
+    }
+
+    if longest.is_less_than(delay) { longest = delay }
+  }
+
+  longest
+}
