@@ -10,6 +10,7 @@ pub type Problem =
   | not_forward(Span)
   // There wasn't one number for each variable.
   | wrong_size(Sizes)
+  | bad_tolerance
   // A value or a rate at this time is NaN or infinite.
   | not_finite(F64)
   // This time or delay is too large to count in ticks that are fine enough to keep echoes exact.
@@ -20,6 +21,7 @@ pub Problem is Shown {
     match self {
       :not_forward(span) => "time has to move forward, and not from {span.from} to {span.to}"
       :wrong_size(sizes) => "expected {sizes.expected.with_noun("number")}, but got {sizes.found}"
+      :bad_tolerance => "a tolerance has to be finite, with relative >= 2^-52 and absolute >= 0"
       :not_finite(time) => "a value or a rate isn't finite at time {time}"
       :out_of_range(time) => "{time} is too far to reach exactly with these delays and kinks"
     }
