@@ -59,3 +59,23 @@ fn Grid.whole_ticks(self, length: Fraction) -> Tick? {
 pub fn Grid.time_of(self, tick: Tick) -> Fraction {
   @origin.plus(ratio(Integer.from_i128(tick), @ticks_per_unit))
 }
+
+// A quick conversion between ticks and floats, for one run.
+pub data FloatGrid { origin: F64, ticks_per_unit: F64, from: F64, to: F64 }
+
+pub fn Grid.in_floats(self, from: Fraction, to: Fraction) -> FloatGrid fails Problem {
+  floats = FloatGrid {
+    origin: @origin.to_float(),
+    ticks_per_unit: @ticks_per_unit.to_float() else fail :out_of_range(to),
+    from: from.to_float(),
+    to: to.to_float(),
+  }
+
+  if not floats.origin.is_finite() { fail :out_of_range(@origin) }
+  floats
+}
+
+// Rounding is kept from taking a time outside the run, where a rate may not be defined.
+pub fn FloatGrid.time_of(self, tick: i128) -> F64 { (@origin + @length_of(tick)).clamp(@from, @to) }
+
+pub fn FloatGrid.length_of(self, ticks: i128) -> F64 { F64(ticks) / @ticks_per_unit }

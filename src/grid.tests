@@ -35,3 +35,9 @@ test "a time that's too far from the start is refused" {
   far = Fraction(each((1 << 58) + 1, Int.max_value(), Int.min_value()))
   expect grid.tick_at(far) fails :out_of_range(time) and time == far
 }
+
+test "a run's last tick isn't rounded past its end" {
+  (from, to) = (Fraction(1, 10), Fraction(3, 10))
+  grid = Grid(from, [Fraction(1, 5)], [])
+  expect 0.1 + 0.2 > 0.3 and grid.in_floats(from, to).time_of(grid.tick_at(to)) == 0.3
+}

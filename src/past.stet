@@ -1,6 +1,6 @@
 // The part of the history and the solution that a delay can still reach.
 
-import ./grid { Tick }
+import ./grid { Delay, Tick }
 import ./piece { Piece }
 
 // The pieces cover the ticks from `start` to `end`, with no gap.
@@ -55,3 +55,6 @@ pub fn Past.piece_after(self, tick: i128) -> read Piece {
 
   @pieces[@pieces.size.partition_point(i => @pieces[i].end <= tick)]
 }
+
+// Every delay lands on something that's still kept.
+pub fn Past.serves(self, delays: [Delay]) -> Bool { delays.all(delay => @start + delay <= @end) }

@@ -13,6 +13,8 @@ pub type Problem =
   | bad_tolerance
   // A value or a rate at this time is NaN or infinite.
   | not_finite(F64)
+  // No step from this time meets the tolerance, which usually means that the solution blows up.
+  | step_too_small(F64)
   // This time or delay is too large to count in ticks that are fine enough to keep echoes exact.
   | out_of_range(Fraction)
 
@@ -23,6 +25,7 @@ pub Problem is Shown {
       :wrong_size(sizes) => "expected {sizes.expected.with_noun("number")}, but got {sizes.found}"
       :bad_tolerance => "a tolerance has to be finite, with relative >= 2^-52 and absolute >= 0"
       :not_finite(time) => "a value or a rate isn't finite at time {time}"
+      :step_too_small(time) => "no step is short enough to meet the tolerance at time {time}"
       :out_of_range(time) => "{time} is too far to reach exactly with these delays and kinks"
     }
   }

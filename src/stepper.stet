@@ -1,0 +1,120 @@
+// Takes steps that are as long as the tolerance allows.
+
+import ./dormand_prince { Node, Trial, try_step }
+import ./equation { Equation }
+import ./grid { Delay, FloatGrid, Tick, max_tick }
+import ./past { Past }
+import ./piece { Piece }
+import ./problem { Problem }
+import ./tolerance { Tolerance }
+
+pub type Length = i128 where 1 <= it <= max_tick
+
+// The first step is a thousandth of a unit of time or of the shortest delay, since a long one could
+// pass its error test by luck. Starting too short only costs a few steps.
+pub fn first_length(delays: [Delay], grid: FloatGrid) -> Length {
+  var scale = grid.ticks_per_unit
+  for delay in delays {
+    if delay > 0 { scale = min(scale, F64(delay)) }
+  }
+
+  length_near(scale / 1000.0)
+}
+
+// The usual limits on how fast a step's length changes, and the margin that it leaves.
+const max_growth = 5.0
+const min_growth = 0.2
+const safety = 0.9
+
+pub data Stepper {
+  equation: Equation,
+  tolerance: Tolerance,
+  values: List<F64>,
+  next_length: Length,
+  // The slope at the end of the last step, if the next one can start with it.
+  slope: List<F64>? = none,
+}
+
+// Takes one step from the end of the past, to `stop` at the furthest.
+pub fn Stepper.step<E>(
+  edit self,
+  past: Past,
+  stop: Tick,
+  rate: fn(F64, [F64], [List<F64>]) -> List<F64> fails E,
+) -> Piece fails Problem | E {
+  proved require 0 <= past.end < stop and past.serves(@equation.delays)
+
+  claim if succeeds { result.start == past.end and result.end <= stop }
+  claim if succeeds { result.curves.size == @values.size }
+  claim @equation.delays == old @equation.delays and @values.size == old @values.size
+
+  slope = @slope.take() else @equation.slope_at(past.end, @values, past, rate)
+  loop {
+    length = fit(@allowed_length(), stop - past.end)
+    end = Tick(past.end + length)
+    trial = @try_until(end, slope, past, rate)
+    @adapt(length, trial?.error else F64.infinity())
+    if trial is some(good) and good.error <= 1.0 {
+      for i, curve in good.curves { @values[i] = curve.first + curve.rise }
+
+      // The slope can jump at a stop.
+      if end < stop { @slope = good.end_slope }
+      return Piece { start: past.end, end, curves: good.curves }
+    }
+
+    if length == 1 {
+      time = @equation.grid.time_of(past.end)
+      fail if trial is none { Problem.not_finite(time) } else { Problem.step_too_small(time) }
+    }
+  }
+}
+
+// A step no longer than every delay reads only what's already known.
+fn Stepper.allowed_length(self) -> Length {
+  var length = @next_length
+  for delay in @equation.delays {
+    if 0 < delay < length { length = delay }
+  }
+
+  length
+}
+
+// Shortens a step to land on the stop, or to split what's left evenly and not leave a sliver.
+fn fit(wanted: Length, left: Length) -> Length {
+  claim result <= min(wanted, left)
+
+  if left <= wanted { left } else if left < 2 * wanted { left / 2 } else { wanted }
+}
+
+fn Stepper.try_until<E>(
+  edit self,
+  end: Tick,
+  slope: [F64],
+  past: Past,
+  rate: fn(F64, [F64], [List<F64>]) -> List<F64> fails E,
+) -> Trial? fails Problem | E {
+  length = @equation.grid.length_of(end - past.end)
+  try_step(@values, slope, length, @tolerance, (node, values) => {
+    @equation.slope_at(tick_of(node, past.end, end), values, past, rate)
+  })
+}
+
+// Rounds up, so that no later stage is mistaken for the step's start.
+fn tick_of(node: Node, start: Tick, end: Tick) -> Tick {
+  require start < end
+
+  claim start < result <= end
+
+  end - (end - start) * (node.denominator - node.numerator) / node.denominator
+}
+
+// Chooses the next length from the error of a step that was just tried.
+fn Stepper.adapt(edit self, tried: Length, error: F64) {
+  growth = (safety * error.pow(-0.2)).clamp(min_growth, max_growth)
+  proposed = length_near(F64(tried) * growth)
+
+  // A step that a stop cut very short is no reason to shorten the next.
+  @next_length = if growth == max_growth { max(proposed, @next_length) } else { proposed }
+}
+
+fn length_near(ticks: F64) -> Length { Length(i128(ticks.clamp(1.0, F64(max_tick)))) }

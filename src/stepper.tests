@@ -1,0 +1,54 @@
+import ./piece { Quartic }
+
+const unit: i128 = 1000
+
+// The past is 1 from time -2 to -1, and 3 from then until 0.
+fn past_with_jump() -> Past {
+  var past = Past(-2 * unit)
+  past.add(Piece { start: -2 * unit, end: -unit, curves: [Quartic { first: 1.0 }] })
+  past.add(Piece { start: -unit, end: 0, curves: [Quartic { first: 3.0 }] })
+  past
+}
+
+fn stepper_for(take delays: List<Delay>) -> Stepper {
+  grid = FloatGrid { origin: 0.0, ticks_per_unit: F64(unit), from: 0.0, to: 9.0 }
+  Stepper {
+    equation: Equation(delays, grid, 1),
+    tolerance: Tolerance {},
+    values: [1.0],
+    next_length: unit,
+  }
+}
+
+test "a step that ends on a jump's echo reads the values before the jump" {
+  var stepper = stepper_for([2 * unit])
+  piece = stepper.step(past_with_jump(), unit, (_, _, delayed) => [delayed[0][0]])
+  expect piece.end == unit and stepper.values[0].is_near(2.0, 1e-14)
+  expect stepper.slope is none
+}
+
+test "a step that starts on a jump's echo reads the values after the jump" {
+  var stepper = stepper_for([unit])
+  piece = stepper.step(past_with_jump(), unit, (_, _, delayed) => [delayed[0][0]])
+  expect piece.end == unit and stepper.values[0].is_near(4.0, 1e-14)
+}
+
+test "a step is shortened until it meets the tolerance" {
+  var stepper = stepper_for([0])
+  piece = stepper.step(past_with_jump(), unit, (_, _, delayed) => [-5.0 * delayed[0][0]])
+  expect piece.end < unit / 10
+  expect stepper.values[0].is_near((-5.0 * F64(piece.end) / F64(unit)).exp(), 1e-6)
+}
+
+test "it gives up when even one tick is too long" {
+  var stepper = stepper_for([])
+  past = past_with_jump()
+  expect stepper.step(past, unit, (_, y, _) => [-1e6 * y[0]]) fails Problem.step_too_small(_)
+  expect stepper.step(past, unit, (_, _, _) => [F64.nan()]) fails Problem.not_finite(_)
+}
+
+test fit {
+  10, 7  => 7
+  10, 11 => 5
+  10, 20 => 10
+}
