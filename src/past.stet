@@ -33,15 +33,15 @@ pub fn Past.add(edit self, take piece: Piece) {
   @pieces.push_back(piece)
 }
 
-// Drops the pieces that lie wholly before this tick, and only those.
-pub fn Past.forget_before(edit self, horizon: i128) {
-  claim @end == old @end and @start <= max(old @start, horizon)
-  claim @pieces.is_empty() or @pieces[0].end > horizon
+// Drops the pieces that no delay can reach any more, and only those.
+pub fn Past.forget_unreachable(edit self, delays: [Delay]) {
+  claim @end == old @end and @is_needed_by(delays)
+  claim if (old self).serves(delays) { @serves(delays) }
   claim @pieces.size <= old @pieces.size
   claim identical(@pieces.items(), (old @pieces).items()[old @pieces.size - @pieces.size..])
 
-  while @pieces.first() is some(oldest) and oldest.end <= horizon {
-    @start = oldest.end
+  while not @is_needed_by(delays) {
+    @start = @pieces[0].end
     @pieces.pop_front()
   }
 }
@@ -58,3 +58,8 @@ pub fn Past.piece_after(self, tick: i128) -> read Piece {
 
 // Every delay lands on something that's still kept.
 pub fn Past.serves(self, delays: [Delay]) -> Bool { delays.all(delay => @start + delay <= @end) }
+
+// Some delay lands before the end of the oldest piece, and so it has yet to read every piece.
+pub fn Past.is_needed_by(self, delays: [Delay]) -> Bool {
+  @pieces.is_empty() or delays.any(delay => @pieces[0].end + delay > @end)
+}

@@ -26,10 +26,10 @@ test "a jump can be read from either side" {
 
 test "a piece is kept until all of it is out of reach" {
   var past = ramp_and_jump()
-  past.forget_before(-1)
+  past.forget_unreachable([1, 5])
   expect past == ramp_and_jump()
-  past.forget_before(0)
+  past.forget_unreachable([1, 4])
   expect past.start == 0 and past.pieces.size == 1
-  past.forget_before(4)
+  past.forget_unreachable([0])
   expect past == Past(4)
 }

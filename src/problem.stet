@@ -6,6 +6,9 @@ pub data Span { from: Fraction, to: Fraction }
 pub data Sizes { expected: Size, found: Size }
 
 pub type Problem =
+  // The longest delay reaches back into this span, which the history doesn't cover.
+  | short_history(Span)
+  | negative_delay(Fraction)
   // Time was asked to run from the span's start to an end that doesn't come after it.
   | not_forward(Span)
   // There wasn't one number for each variable.
@@ -21,6 +24,8 @@ pub type Problem =
 pub Problem is Shown {
   fn text(self) -> Text {
     match self {
+      :short_history(span) => "the history is too short: it's missing {span.from} to {span.to}"
+      :negative_delay(delay) => "a delay can't be negative, but one is {delay}"
       :not_forward(span) => "time has to move forward, and not from {span.from} to {span.to}"
       :wrong_size(sizes) => "expected {sizes.expected.with_noun("number")}, but got {sizes.found}"
       :bad_tolerance => "a tolerance has to be finite, with relative >= 2^-52 and absolute >= 0"

@@ -1,0 +1,77 @@
+fn flat(length: Fraction) -> History {
+  History.constant(Fraction(0).minus(length), Fraction(0), [1.0])
+}
+
+// y' = -y(t - d), summed over the delays.
+fn feedback(_time: F64, _values: [F64], delayed: [List<F64>]) -> List<F64> {
+  [-delayed.sum(values => values[0])]
+}
+
+fn listed(echoes: [Echo]) -> Text { echoes.map(echo => "{echo.time}@{echo.depth}").join(" ") }
+
+test "y' = -y(t - 1) gives the textbook's values" {
+  run = solve([Fraction(1)], flat(Fraction(1)), Fraction(3), feedback)
+  expect run.state.time == Fraction(3) and run.state.values[0].is_near(-1.0 / 6.0, 1e-14)
+  expect listed(run.echoes) == "1@1 2@2 3@3"
+}
+
+test "echoes that coincide are listed once, though floats would tell them apart" {
+  delays = [Fraction(1, 10), Fraction(2, 10), Fraction(3, 10), Fraction(1, 10)]
+  run = solve(delays, flat(Fraction(1)), Fraction(9), feedback, Options { depth: 2 })
+  expect listed(run.echoes) == "1/10@1 1/5@1 3/10@1 2/5@2 1/2@2 3/5@2"
+}
+
+test "echoes that differ are both listed, though floats couldn't tell them apart" {
+  longer = Fraction(1).plus(Fraction(1, Int.max_value()))
+  run = solve([Fraction(1), longer], flat(Fraction(2)), Fraction(3, 2), feedback)
+  expect run.echoes.map(echo => echo.time) == [Fraction(1), longer]
+  expect run.state.values[0].is_near(-1.5, 1e-14)
+}
+
+test "a corner and a jump in the history echo too" {
+  var history = History.constant(Fraction(4), Fraction(13, 3), [0.0])
+  history.line_to(Fraction(5), [3.0])
+  history.jump_to([10.0])
+  run = solve([Fraction(1)], history, Fraction(13, 2), feedback)
+  expect listed(run.echoes) == "16/3@1 6@1 19/3@2"
+
+  // It falls by 1 until time 6, and then by the integral of 10 - 9/4 (t - 16/3)² from 5 to 11/2.
+  expect run.state.values[0].is_near(9.0 - 5.0 + 0.75 / 216.0, 1e-13)
+}
+
+test "a short history is refused, and the missing span is named" {
+  expect solve(
+    [Fraction(1), Fraction(5, 2)],
+    flat(Fraction(2)),
+    Fraction(1),
+    feedback,
+  ) fails problem
+    and problem == :short_history(Span { from: Fraction(-5, 2), to: Fraction(-2) })
+    and "{problem}" == "the history is too short: it's missing -5/2 to -2"
+}
+
+test "other bad input is refused" {
+  (one, history) = (Fraction(1), flat(Fraction(1)))
+  expect solve([Fraction(-1)], history, one, feedback) fails :negative_delay(_)
+  expect solve([one], history, Fraction(-1), feedback) fails :not_forward(_)
+  expect solve([one], history, Fraction(Int.max_value()), feedback) fails :out_of_range(_)
+  expect solve([one], history, one, (_, _, _) => [1.0, 2.0]) fails :wrong_size(_)
+
+  tolerance = each(
+    Tolerance { relative: 0.0 },
+    Tolerance { relative: F64.nan() },
+    Tolerance { absolute: -1.0 },
+    Tolerance { absolute: F64.infinity() },
+  )
+
+  expect solve([one], history, one, feedback, Options { tolerance }) fails :bad_tolerance
+}
+
+data OutOfStock { time: F64 }
+
+test "the rate function's own failure is passed on" {
+  expect solve([Fraction(1)], flat(Fraction(1)), Fraction(9), (time, values, delayed) => {
+    if values[0] < -0.1 { fail OutOfStock { time } }
+    feedback(time, values, delayed)
+  }) fails OutOfStock { .. }
+}
