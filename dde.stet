@@ -8,6 +8,7 @@ pub module
 import ./src/fraction
 import ./src/history
 import ./src/problem
+import ./src/solution as solutions { solution_of }
 import ./src/state as states { initial_state, run_until }
 import ./src/tolerance
 
@@ -16,6 +17,7 @@ pub type History = history.History
 pub type Options = states.Options
 pub type Problem = problem.Problem
 pub type Sizes = problem.Sizes
+pub type Solution = solutions.Solution
 pub type Span = problem.Span
 pub type State = states.State
 pub type Tolerance = tolerance.Tolerance
@@ -24,6 +26,7 @@ pub type Tolerance = tolerance.Tolerance
 pub data Echo { time: Fraction, depth: Size }
 
 pub data Run {
+  solution: Solution,
   // The echoes after the run's start and up to its end, in order, with each time listed once.
   echoes: List<Echo>,
   state: State,
@@ -50,7 +53,9 @@ pub fn resume<E>(
   until: Fraction,
   rate: fn(F64, [F64], [List<F64>]) -> List<F64> fails E,
 ) -> Run fails Problem | E {
+  span = Span { from: state.time, to: until }
   trail = run_until(edit state, until, rate)
   echoes = trail.echoes.map(echo => Echo { time: trail.grid.time_of(echo.tick), depth: echo.depth })
-  Run { echoes, state }
+  solution = solution_of(span, trail.grid, trail.pieces, trail.echoes, state.values)
+  Run { solution, echoes, state }
 }

@@ -75,3 +75,43 @@ test "the rate function's own failure is passed on" {
     feedback(time, values, delayed)
   }) fails OutOfStock { .. }
 }
+
+test "the solution can be read anywhere in the run, and nowhere else" {
+  solution = solve([Fraction(1)], flat(Fraction(1)), Fraction(2), feedback).solution
+  expect solution.at(0.0) == [1.0]
+  expect solution.at(1.5) is some([value]) and value.is_near(-0.375, 1e-14)
+  expect solution.at(2.0) is some([value]) and value.is_near(-0.5, 1e-14)
+  expect solution.at(each(-1e-9, 2.000001, F64.nan(), F64.infinity())) is none
+}
+
+test "a run of no length has the initial values" {
+  run = solve([Fraction(1)], flat(Fraction(1)), Fraction(0), feedback)
+  expect run.solution.at(0.0) == [1.0] and run.solution.step_times() == [Fraction(0)]
+  expect run.echoes.is_empty() and run.state.values == [1.0]
+}
+
+test "the steps land on an echo and on the end, even when the end is a hair later" {
+  hair = Fraction(1, Int.max_value()).times(Fraction(1, Int.max_value()))
+  until = Fraction(1).plus(each(Fraction(0), hair, Fraction(1, 3)))
+  times = solve([Fraction(1)], flat(Fraction(1)), until, feedback).solution.step_times()
+  expect times.first() == Fraction(0) and times.has(Fraction(1)) and times.last() == until
+  expect every i in 1..times.size { times[i - 1].is_less_than(times[i]) }
+}
+
+test "an echo a hair after the end waits for the next run" {
+  hair = Fraction(1, Int.max_value()).times(Fraction(1, Int.max_value()))
+  first = solve([Fraction(1)], flat(Fraction(1)), Fraction(1).minus(hair), feedback)
+  expect first.echoes.is_empty()
+  expect listed(resume(first.state, Fraction(3, 2), feedback).echoes) == "1@1"
+}
+
+test "a rate can depend on the time, and there needn't be any delay" {
+  history = History(Fraction(10), [F64(10).sin(), 1.0])
+  run = solve([], history, Fraction(20), (time, y, _) => [time.cos(), -y[1]])
+  expect run.echoes.is_empty()
+  for i in 100..=200 {
+    time = F64(i) / 10.0
+    [wave, decay] = run.solution.at(time) else panic("it's inside the run")
+    expect wave.is_near(time.sin(), 1e-5) and decay.is_near((10.0 - time).exp(), 1e-6)
+  }
+}
