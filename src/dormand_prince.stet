@@ -8,6 +8,8 @@ import ./tolerance { Tolerance }
 // How far through the step a stage is. It's kept exact so that it can be turned into a tick.
 pub data Node { numerator: Int, denominator: Int } where 1 <= numerator <= denominator <= 10
 
+fn Node.share(self) -> F64 { F64(@numerator) / F64(@denominator) }
+
 data Stage { node: Node, weights: List<F64> }
 
 // These follow the slope at the start. The last one's values are the step's result, so its slope
@@ -50,6 +52,13 @@ const bend_weights: List<F64> = [
   69997945.0 / 29380423.0,
 ]
 
+// The method's own estimate is for the step's end, but delays and callers read the curve all along
+// it, where the error can be dozens of times as large. So the curve's slope is compared with the
+// true one at two points. To leading order its error is s²(1 - s)²(a + bs), and whatever a and b
+// are, that's under a third of the worse mismatch at these two.
+const checkpoints = [Node { numerator: 1, denominator: 5 }, Node { numerator: 4, denominator: 5 }]
+const error_per_mismatch = 1.0 / 3.0
+
 fn stage(numerator: Int, denominator: Int, take weights: List<F64>) -> Stage {
   Stage { node: Node { numerator, denominator }, weights }
 }
@@ -83,13 +92,24 @@ pub fn try_step<E>(
     slopes.push(slope_at(next.node, reached))
   }
 
-  var curves = List<Quartic>(), error = 0.0
-  for i, value in values {
-    curve = interpolate(value, length, slopes, i)
-    estimate = length * combine(error_weights, slopes, i)
-    if not estimate.is_finite() or not curve.bends.all(bend => bend.is_finite()) { return none }
-    error = max(error, tolerance.weigh(estimate, max(value.abs(), reached[i].abs())))
-    curves.push(curve)
+  curves = List.filled_by(values.size, i => interpolate(values[i], length, slopes, i))
+  var errors = List.filled_by(values.size, i => (length * combine(error_weights, slopes, i)).abs())
+  for node in checkpoints {
+    for i, curve in curves {
+      reached[i] = curve.at(node.share())
+      if not reached[i].is_finite() { return none }
+    }
+
+    for i, true_slope in slope_at(node, reached) {
+      mismatch = curves[i].slope_at(node.share()) - length * true_slope
+      if not mismatch.is_finite() or not errors[i].is_finite() { return none }
+      errors[i] = max(errors[i], error_per_mismatch * mismatch.abs())
+    }
+  }
+
+  var error = 0.0
+  for i, curve in curves {
+    error = max(error, tolerance.weigh(errors[i], max(curve.first.abs(), curve.last().abs())))
   }
 
   Trial { curves, end_slope: slopes.remove(stages.size), error }

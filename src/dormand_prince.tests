@@ -2,7 +2,7 @@
 fn step_of(length: F64) -> Trial {
   tolerance = Tolerance { relative: 0.0, absolute: 1.0 }
   trial = try_step([1.0], [-1.0], length, tolerance, (node, y) => {
-    [-y[0] * y[0] * (length * F64(node.numerator) / F64(node.denominator)).cos()]
+    [-y[0] * y[0] * (length * node.share()).cos()]
   })
 
   trial else panic("the step is finite")
@@ -26,7 +26,7 @@ test "the last slope is the one at the step's result" {
 }
 
 test "a slope that isn't finite spoils the step, and is never passed on" {
-  bad_call = each(1..=6)
+  bad_call = each(1..=8)
   var calls = 0
   trial = try_step([1.0], [1.0], 0.1, Tolerance {}, (_, y) => {
     expect y[0].is_finite()
@@ -35,4 +35,12 @@ test "a slope that isn't finite spoils the step, and is never passed on" {
   })
 
   expect trial is none
+}
+
+test "the error estimate covers the whole curve" {
+  tolerance = Tolerance { relative: 0.0, absolute: 1.0 }
+  trial = try_step([0.0], [0.0], 1.0, tolerance, (node, _) => { [5.0 * node.share().powi(4)] })
+
+  share = F64(each(0..=20)) / 20.0
+  expect trial is some(step) and step.curves[0].at(share).is_near(share.powi(5), step.error)
 }

@@ -11,6 +11,15 @@ pub fn Quartic.at(self, share: F64) -> F64 {
   @first + share * (@rise + rest * (@bends[0] + share * (@bends[1] + rest * @bends[2])))
 }
 
+pub fn Quartic.last(self) -> F64 { @first + @rise }
+
+// Returns the derivative with respect to `share`.
+pub fn Quartic.slope_at(self, share: F64) -> F64 {
+  rest = 1.0 - share
+  bend = @bends[0] + share * (@bends[1] + rest * @bends[2])
+  @rise + (rest - share) * bend + share * rest * (@bends[1] + (rest - share) * @bends[2])
+}
+
 pub data Piece { start: Tick, end: Tick, curves: List<Quartic> } where start < end
 
 pub fn Piece.write_values(self, tick: i128, edit values: [F64]) {

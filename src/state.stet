@@ -35,6 +35,9 @@ pub type State {
   claim @past.serves(@echoes.delays)
   claim @past.is_needed_by(@echoes.delays)
 
+// Returns the earliest time whose values are still kept.
+pub fn State.kept_from(self) -> Fraction { @grid.time_of(@past.start) }
+
 // The steps of one run, and the echoes that they landed on.
 pub data Trail { grid: Grid, pieces: List<Piece> = [], echoes: List<Kink> = [] }
 

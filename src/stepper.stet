@@ -55,7 +55,7 @@ pub fn Stepper.step<E>(
     trial = @try_until(end, slope, past, rate)
     @adapt(length, trial?.error else F64.infinity())
     if trial is some(good) and good.error <= 1.0 {
-      for i, curve in good.curves { @values[i] = curve.first + curve.rise }
+      for i, curve in good.curves { @values[i] = curve.last() }
 
       // The slope can jump at a stop.
       if end < stop { @slope = good.end_slope }

@@ -1,0 +1,177 @@
+// Compares the package with a plain version, on random linear equations. Their delays and their
+// histories' kinks are whole numbers of cells, so within a cell the solution is a power series.
+
+import dde { Echo, Fraction, History, Options, Run, Tolerance }
+
+type Small = i8 where -4 <= it <= 4
+type Cells = u8 where it <= 7
+type Terms = List<Term> where 1 <= it.size <= 3
+type Strokes = List<Stroke> where it.size <= 3
+type Legs = List<u8> where it.size <= 4
+
+// Adds gain / 4 * y(t - delay) to the rate.
+data Term { delay: Cells, gain: Small }
+
+// A jump to `from`, and then a line to `to` that's one cell longer than `extra`.
+data Stroke { from: Small, extra: Cells, to: Small }
+
+data Case { start: Small, terms: Terms, strokes: Strokes, initial: Small }
+
+const cells_per_unit = 6
+const cells_solved = 30
+const series_size = 16
+
+// The history begins by holding 1 for long enough to serve any delay.
+const lead_in = 7
+
+fn Case.time(self, cell: Int) -> Fraction {
+  Fraction(@start, 7).plus(Fraction(cell, cells_per_unit))
+}
+
+// The cells at which the history has a kink, up to the start, which is cell 0.
+fn Case.kinks(self) -> List<Int> {
+  var kinks: List<Int> = [0]
+  for stroke in reverse @strokes { kinks.insert(0, kinks[0] - stroke.extra - 1) }
+  kinks
+}
+
+fn Case.history(self) -> History {
+  kinks = @kinks()
+  var history = History.constant(@time(kinks[0] - lead_in), @time(kinks[0]), [1.0])
+  for i, stroke in @strokes {
+    history.jump_to([F64(stroke.from)])
+    history.line_to(@time(kinks[i + 1]), [F64(stroke.to)])
+  }
+
+  history.jump_to([F64(@initial)])
+  history
+}
+
+fn Case.rate(self, delayed: [List<F64>]) -> List<F64> {
+  var sum = 0.0
+  for i, term in @terms { sum += F64(term.gain) / 4.0 * delayed[i][0] }
+  [sum]
+}
+
+fn Case.solve(self, until: Fraction, options: Options) -> Run {
+  delays = @terms.map(term => Fraction(term.delay, cells_per_unit))
+  dde.solve(delays, @history(), until, (_, _, delayed) => @rate(delayed), options)
+}
+
+fn line(first: F64, rise: F64) -> List<F64> { [first, rise] + List.filled(series_size - 2, 0.0) }
+
+// Returns each solved cell's power series, in the share of that cell which has gone by.
+fn Case.series(self) -> List<List<F64>> {
+  var cells = List.filled(lead_in, line(1.0, 0.0))
+  for stroke in @strokes {
+    rise = F64(stroke.to - stroke.from) / F64(stroke.extra + 1)
+    for i in 0..=Int(stroke.extra) { cells.push(line(F64(stroke.from) + F64(i) * rise, rise)) }
+  }
+
+  @series_after(cells, F64(@initial))
+}
+
+fn Case.series_after(self, take cells: List<List<F64>>, initial: F64) -> List<List<F64>> {
+  first = cells.size
+  for cell in first..first + cells_solved {
+    cells.push([if cell == first { initial } else { cells[cell - 1].sum() }])
+    for power in 1..series_size {
+      slope = @terms.sum(term => F64(term.gain) / 4.0 * cells[cell - term.delay][power - 1])
+      cells[cell].push(slope / F64(power * cells_per_unit))
+    }
+  }
+
+  cells.split_off(first)
+}
+
+// The fewest delays that lead from a kink to this cell, if `limit` are enough.
+fn Case.depth_at(self, cell: Int, limit: Int) -> Int? {
+  if cell <= 0 {
+    return if @kinks().has(cell) { 0 } else { none }
+  }
+
+  if limit == 0 { return none }
+  depths = @terms
+    .filter(term => term.delay > 0)
+    .filter_map(term => @depth_at(cell - term.delay, limit - 1))
+  depths.min().map(depth => depth + 1)
+}
+
+fn Case.echoes(self, limit: Int) -> List<Echo> {
+  List
+    .filled_by(cells_solved, i => i + 1)
+    .filter_map(cell => @depth_at(cell, limit).map(depth => Echo { time: @time(cell), depth }))
+}
+
+// The worst error at a few points in each cell, as a share of the solution's size so far. An
+// unstable equation magnifies an error even where its solution happens to stay small, so the size
+// is at least what a nudge of 1 at the start has grown to.
+fn Case.worst_error(self, runs: [Run]) -> F64 {
+  nudge = @series_after(List.filled(lead_in, line(0.0, 0.0)), 1.0)
+  var worst = 0.0, size = 1.0
+  for cell, series in @series() {
+    for share in [0.0, 0.3, 0.75] {
+      var exact = 0.0
+      for coefficient in reverse series { exact = exact * share + coefficient }
+
+      time = @time(cell).to_float() + share / F64(cells_per_unit)
+      [found] = runs.filter_map(run => run.solution.at(time)).first() else panic("a run covers it")
+      size = max(size, max(exact.abs(), nudge[cell][0].abs()))
+      worst = max(worst, (found - exact).abs() / size)
+    }
+  }
+
+  worst
+}
+
+// Stops after each leg, which is some elevenths of a cell, and then goes on to the end.
+fn Case.solve_in_legs(self, legs: [u8], options: Options) -> List<Run> {
+  var runs: List<Run> = [@solve(@time(0), options)], gone = 0
+  for leg in legs.map(leg => Int(leg)) + [cells_solved * 11] {
+    gone = min(gone + leg, cells_solved * 11)
+    until = @time(0).plus(Fraction(gone, cells_per_unit * 11))
+    runs.push(dde.resume(runs[runs.size - 1].state, until, (_, _, delayed) => @rate(delayed)))
+  }
+
+  runs
+}
+
+test "the solution is close to the exact one, wherever it's stopped" (case: Case, legs: Legs) {
+  for limit in [1e-4, 1e-7, 1e-10] {
+    options = Options { tolerance: Tolerance { relative: limit, absolute: limit } }
+    expect case.worst_error(case.solve_in_legs(legs, options)) < 10.0 * limit
+  }
+}
+
+test "every echo is listed once and stepped onto" (case: Case, legs: Legs, depth: Cells) {
+  runs = case.solve_in_legs(legs, Options { depth })
+  echoes = case.echoes(depth)
+  expect runs.flat_map(run => run.echoes) == echoes
+
+  for run in runs {
+    times = run.solution.step_times()
+    for i in 1..times.size {
+      (from, to) = (times[i - 1], times[i])
+      expect from.is_less_than(to)
+      expect not echoes.any(echo => from.is_less_than(echo.time) and echo.time.is_less_than(to))
+    }
+  }
+}
+
+test "the state goes back to the step that the longest delay is in" (case: Case) {
+  run = case.solve(case.time(cells_solved), Options {})
+  horizon = case.time(cells_solved - Int(case.terms.map(term => term.delay).max() else 0))
+  expect run.state.kept_from()
+    == run.solution.step_times().last_where(time => not horizon.is_less_than(time))
+}
+
+// In the first the rate depends only on the past, and in the second the estimate's terms cancel.
+test "the curve is accurate where the estimate for a step's end is too hopeful" {
+  cases: List<Terms> = [
+    [Term { delay: 1, gain: 3 }],
+    [Term { delay: 0, gain: 2 }, Term { delay: 4, gain: -4 }],
+  ]
+  case = Case { start: 0, terms: cases[each(0, 1)], strokes: [], initial: 0 }
+  options = Options { tolerance: Tolerance { relative: 1e-10, absolute: 1e-10 } }
+  expect case.worst_error(case.solve_in_legs([], options)) < 2e-10
+}
