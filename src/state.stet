@@ -1,15 +1,15 @@
 // What the solver carries from one moment to the next, and the loop that moves it forward.
 
-import ./echoes { Echoes, Kink, is_echo }
+import ./echoes { Echoes }
 import ./equation { Equation }
 import ./fraction { Fraction }
-import ./grid { Delay, FloatGrid, Grid, Tick }
+import ./grid { Grid }
 import ./history { History }
 import ./past { Past }
-import ./piece { Piece }
 import ./problem { Problem, Span }
 import ./stepper { Length, Stepper, first_length }
 import ./tolerance { Tolerance }
+import ./trail { Trail }
 
 pub data Options {
   // The error that's allowed in each step.
@@ -37,9 +37,6 @@ pub type State {
 
 // Returns the earliest time whose values are still kept.
 pub fn State.kept_from(self) -> Fraction { @grid.time_of(@past.start) }
-
-// The steps of one run, and the echoes that they landed on.
-pub data Trail { grid: Grid, pieces: List<Piece> = [], echoes: List<Kink> = [] }
 
 pub fn initial_state(delays: [Fraction], history: History, options: Options) -> State
     fails Problem {
@@ -70,6 +67,8 @@ pub fn run_until<E>(
   until: Fraction,
   rate: fn(F64, [F64], [List<F64>]) -> List<F64> fails E,
 ) -> Trail fails Problem | E {
+  claim if succeeds { result.leads(old state.echoes, state.echoes) }
+
   if until.is_less_than(state.time) {
     fail Problem.not_forward(Span { from: state.time, to: until })
   }
@@ -86,13 +85,18 @@ pub fn run_until<E>(
     next_length: state.next_length,
   }
 
+  spec start = state.echoes
   var trail = Trail { grid: state.grid }
   while state.past.end < end {
+    invariant 0 <= state.past.end and state.echoes.now == state.past.end
+    invariant state.past.serves(start.delays) and state.past.is_needed_by(start.delays)
+    invariant stepper.equation.delays == start.delays
+    invariant trail.leads(start, state.echoes)
+
     piece = stepper.step(state.past, state.echoes.next_stop(end), rate)
-    if state.echoes.advance(piece.end) is some(echo) { trail.echoes.push(echo) }
     state.past.add(piece)
     state.past.forget_unreachable(state.echoes.delays)
-    trail.pieces.push(piece)
+    trail.add(piece, edit state.echoes, proof_only(start))
   }
 
   state.time = until

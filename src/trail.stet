@@ -1,0 +1,75 @@
+// The record of one run, and the rules about echoes that it's proved to keep.
+
+import ./echoes { Echoes, Kink, is_echo }
+import ./grid { Grid }
+import ./piece { Piece }
+
+// The run's steps, and the echoes that they landed on.
+pub data Trail { grid: Grid, pieces: List<Piece> = [], echoes: List<Kink> = [] }
+
+// Records a step, and moves the echoes on to its end. `start` is what they were as the run began.
+pub fn Trail.add(edit self, take piece: Piece, edit current: Echoes, start: ProofOnly<Echoes>) {
+  proved require @leads(start, current)
+  proved require piece.start == current.now and current.is_clear_until(piece.end)
+
+  claim current.now == old piece.end and @leads(start, current)
+
+  if current.advance(piece.end) is some(echo) { @echoes.push(echo) }
+  @pieces.push(piece)
+}
+
+// All the rules, for a run that began with the kinks in `start` and has reached `current`.
+pub spec fn Trail.leads(self, start: Echoes, current: Echoes) -> Bool {
+  current.delays == start.delays
+    and current.max_depth == start.max_depth
+    and @covers(start.now, current.now)
+    and @lists_once(start.now, current.now)
+    and (every echo in @echoes { @has_cause(echo, start) })
+    and (every source in current.sources { @knows(source, start) })
+    and every kink: Kink {
+      if @knows(kink, start) and kink.depth < start.max_depth {
+        current.follows(kink) and every delay in start.delays {
+          @never_straddles(kink.tick + delay)
+            and if start.now < kink.tick + delay <= current.now and delay > 0 {
+              @lists(kink.tick + delay, kink.depth + 1)
+            }
+        }
+      }
+    }
+}
+
+// The steps follow one another from `from` to `to`.
+spec fn Trail.covers(self, from: i128, to: i128) -> Bool {
+  (if @pieces.is_empty() {
+    from == to
+  } else {
+    @pieces[0].start == from and @pieces[@pieces.size - 1].end == to
+  })
+    and (every i in 1..@pieces.size { @pieces[i - 1].end == @pieces[i].start })
+    and every piece in @pieces { from <= piece.start and piece.end <= to }
+}
+
+// The echoes lie within the run, and each is later than the one before.
+spec fn Trail.lists_once(self, from: i128, to: i128) -> Bool {
+  (every echo in @echoes { from < echo.tick <= to })
+    and every i in 1..@echoes.size { @echoes[i - 1].tick < @echoes[i].tick }
+}
+
+// The kink is one that the run began with, or an echo that it listed.
+spec fn Trail.knows(self, kink: Kink, start: Echoes) -> Bool {
+  (any source in start.sources { source == kink }) or any echo in @echoes { echo == kink }
+}
+
+// The echo is one delay after a known kink, and within the tracked depth.
+spec fn Trail.has_cause(self, echo: Kink, start: Echoes) -> Bool {
+  echo.depth <= start.max_depth
+    and any kink: Kink { @knows(kink, start) and is_echo(echo, kink, start.delays) }
+}
+
+spec fn Trail.never_straddles(self, tick: i128) -> Bool {
+  every piece in @pieces { not (piece.start < tick < piece.end) }
+}
+
+spec fn Trail.lists(self, tick: i128, depth: Int) -> Bool {
+  any echo in @echoes { echo.tick == tick and echo.depth <= depth }
+}
