@@ -115,3 +115,17 @@ test "a rate can depend on the time, and there needn't be any delay" {
     expect wave.is_near(time.sin(), 1e-5) and decay.is_near((10.0 - time).exp(), 1e-6)
   }
 }
+
+// Far from the start, y' = -y(t - d) decays like e^(-rt), where r = e^(rd).
+test "a tiny delay doesn't force tiny steps, and still has its effect" {
+  delay = Fraction(1, each(100, 10_000, 1_000_000_000))
+  options = Options { tolerance: Tolerance { relative: 1e-9, absolute: 0.0 } }
+  solution = solve([delay], flat(delay), Fraction(10), feedback, options).solution
+  expect solution.step_times().size < 300
+
+  var decay = 1.0
+  for _ in 0..20 { decay = (decay * delay.to_float()).exp() }
+  ([early], [late]) =
+    (solution.at(2.0) else [], solution.at(10.0) else []) else panic("they're inside")
+  expect (early / late).ln().is_near(8.0 * decay, 1e-8)
+}

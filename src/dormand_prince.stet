@@ -109,7 +109,7 @@ pub fn try_step<E>(
 
   var error = 0.0
   for i, curve in curves {
-    error = max(error, tolerance.weigh(errors[i], max(curve.first.abs(), curve.last().abs())))
+    error = max(error, tolerance.weigh(errors[i], curve.magnitude()))
   }
 
   Trial { curves, end_slope: slopes.remove(stages.size), error }

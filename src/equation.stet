@@ -2,6 +2,7 @@
 
 import ./grid { Delay, FloatGrid, Tick }
 import ./past { Past }
+import ./piece { Piece }
 import ./problem { Problem, Sizes }
 
 pub type Equation {
@@ -17,29 +18,34 @@ pub fn Equation.new(take delays: List<Delay>, grid: FloatGrid, variables: Size) 
   Equation { delayed: List.filled(delays.size, List.filled(variables, 0.0)), delays, grid }
 }
 
-// Returns the slope at a tick of the step that starts where the past ends.
+// Returns the slope at a tick of the step that starts where the past ends. A delay that lands
+// inside that step reads `guess`.
 pub fn Equation.slope_at<E>(
   edit self,
   tick: Tick,
   values: [F64],
   past: Past,
+  guess: Piece?,
   rate: fn(F64, [F64], [List<F64>]) -> List<F64> fails E,
 ) -> List<F64> fails Problem | E {
   proved require past.end <= tick and past.serves(@delays)
-  proved require every delay in @delays { delay == 0 or tick - delay <= past.end }
+  proved require every delay in @delays {
+    delay == 0 or tick - delay <= past.end or guess is not none
+  }
 
   claim @delays == old @delays
 
   for i, delay in @delays {
+    then = tick - delay
     if delay == 0 {
       @delayed[i].copy_from(values)
-      continue
+    } else if then > past.end and guess is some(piece) {
+      piece.write_values(then, edit @delayed[i])
+    } else {
+      // A step that starts or ends on the echo of a jump has to see its own side of that jump.
+      piece = past.piece_after(if tick == past.end { then } else { then - 1 })
+      piece.write_values(then, edit @delayed[i])
     }
-
-    // A step that starts or ends on the echo of a jump has to see its own side of that jump.
-    then = tick - delay
-    piece = past.piece_after(if tick == past.end { then } else { then - 1 })
-    piece.write_values(then, edit @delayed[i])
   }
 
   slope = rate(@grid.time_of(tick), values, @delayed)
@@ -48,4 +54,9 @@ pub fn Equation.slope_at<E>(
   }
 
   slope
+}
+
+// Says whether a step of this length would need values from inside itself.
+pub fn Equation.looks_inside(self, length: i128) -> Bool {
+  @delays.any(delay => 0 < delay < length)
 }

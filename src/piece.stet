@@ -20,6 +20,16 @@ pub fn Quartic.slope_at(self, share: F64) -> F64 {
   @rise + (rest - share) * bend + share * rest * (@bends[1] + (rest - share) * @bends[2])
 }
 
+// Returns a bound on how far apart two curves get.
+pub fn Quartic.distance_to(self, other: Quartic) -> F64 {
+  var distance = (@first - other.first).abs() + (@rise - other.rise).abs()
+  for i, bend in @bends { distance += (bend - other.bends[i]).abs() / 4.0 }
+  distance
+}
+
+// Returns the size that a relative tolerance is measured against.
+pub fn Quartic.magnitude(self) -> F64 { max(@first.abs(), @last().abs()) }
+
 pub data Piece { start: Tick, end: Tick, curves: List<Quartic> } where start < end
 
 pub fn Piece.write_values(self, tick: i128, edit values: [F64]) {

@@ -4,7 +4,7 @@ import ./dormand_prince { Node, Trial, try_step }
 import ./equation { Equation }
 import ./grid { Delay, FloatGrid, Tick, max_tick }
 import ./past { Past }
-import ./piece { Piece }
+import ./piece { Piece, Quartic }
 import ./problem { Problem }
 import ./tolerance { Tolerance }
 
@@ -25,6 +25,14 @@ pub fn first_length(delays: [Delay], grid: FloatGrid) -> Length {
 const max_growth = 5.0
 const min_growth = 0.2
 const safety = 0.9
+
+// A step that reads from inside itself is repeated until its curves move by less than this share of
+// the tolerance. If they haven't settled after so many rounds, a shorter step will do better.
+const settled_change = 0.1
+const max_rounds = 8
+
+// Settling takes about this many rounds, so a step has to span more delays than that to pay.
+const usual_rounds = 4
 
 pub data Stepper {
   equation: Equation,
@@ -48,7 +56,7 @@ pub fn Stepper.step<E>(
   claim if succeeds { result.curves.size == @values.size }
   claim @equation.delays == old @equation.delays and @values.size == old @values.size
 
-  slope = @slope.take() else @equation.slope_at(past.end, @values, past, rate)
+  slope = @slope.take() else @equation.slope_at(past.end, @values, past, none, rate)
   loop {
     length = fit(@allowed_length(), stop - past.end)
     end = Tick(past.end + length)
@@ -69,11 +77,11 @@ pub fn Stepper.step<E>(
   }
 }
 
-// A step no longer than every delay reads only what's already known.
+// A step no longer than every delay reads only what's already known, and so is cheaper.
 fn Stepper.allowed_length(self) -> Length {
   var length = @next_length
   for delay in @equation.delays {
-    if 0 < delay < length { length = delay }
+    if 0 < delay < length and @next_length <= usual_rounds * delay { length = delay }
   }
 
   length
@@ -93,9 +101,41 @@ fn Stepper.try_until<E>(
   past: Past,
   rate: fn(F64, [F64], [List<F64>]) -> List<F64> fails E,
 ) -> Trial? fails Problem | E {
+  if not @equation.looks_inside(end - past.end) { return @try_once(end, slope, past, none, rate) }
+
+  length = @equation.grid.length_of(end - past.end)
+  var curves =
+    List.filled_by(slope.size, i => Quartic { first: @values[i], rise: length * slope[i] })
+  var rounds = 0
+  loop {
+    guess = Piece { start: past.end, end, curves }
+    trial = try @try_once(end, slope, past, guess, rate)
+    var change = 0.0
+    for i, curve in trial.curves {
+      change = max(change, @tolerance.weigh(curve.distance_to(guess.curves[i]), curve.magnitude()))
+    }
+
+    rounds += 1
+    if change <= settled_change { return trial }
+    if rounds == max_rounds {
+      return Trial { ..trial, error: max(trial.error, change / settled_change) }
+    }
+
+    curves = trial.curves
+  }
+}
+
+fn Stepper.try_once<E>(
+  edit self,
+  end: Tick,
+  slope: [F64],
+  past: Past,
+  guess: Piece?,
+  rate: fn(F64, [F64], [List<F64>]) -> List<F64> fails E,
+) -> Trial? fails Problem | E {
   length = @equation.grid.length_of(end - past.end)
   try_step(@values, slope, length, @tolerance, (node, values) => {
-    @equation.slope_at(tick_of(node, past.end, end), values, past, rate)
+    @equation.slope_at(tick_of(node, past.end, end), values, past, guess, rate)
   })
 }
 

@@ -1,5 +1,3 @@
-import ./piece { Quartic }
-
 const unit: i128 = 1000
 
 // The past is 1 from time -2 to -1, and 3 from then until 0.
