@@ -70,11 +70,35 @@ pub fn Stepper.step<E>(
       return Piece { start: past.end, end, curves: good.curves }
     }
 
-    if length == 1 {
-      time = @equation.grid.time_of(past.end)
-      fail if trial is none { Problem.not_finite(time) } else { Problem.step_too_small(time) }
+    time = @equation.grid.time_of(past.end)
+    if trial is none and (length == 1 or @is_at_edge(slope, past, rate)) {
+      fail Problem.not_finite(time)
     }
+
+    if length == 1 { fail Problem.step_too_small(time) }
   }
+}
+
+// Says whether the smallest move along the slope leaves the values for which the rate is finite.
+// Shorter steps would then succeed only by being too short to change a float, and never arrive.
+fn Stepper.is_at_edge<E>(
+  edit self,
+  slope: [F64],
+  past: Past,
+  rate: fn(F64, [F64], [List<F64>]) -> List<F64> fails E,
+) -> Bool fails Problem | E {
+  if not slope.all(part => part.is_finite()) { return true }
+
+  nudged = List.filled_by(slope.size, i => {
+    if slope[i] == 0.0 {
+      @values[i]
+    } else {
+      @values[i].nextafter(F64.infinity().copysign(slope[i]))
+    }
+  })
+
+  not nudged.all(value => value.is_finite())
+    or not @equation.slope_at(past.end, nudged, past, none, rate).all(part => part.is_finite())
 }
 
 // A step no longer than every delay reads only what's already known, and so is cheaper.

@@ -1,0 +1,71 @@
+// Equations that a solver could hang on, or answer wrongly without saying so.
+
+import dde { Fraction, History, Options, Run, Tolerance, solve }
+
+// Solves y' = rate(t, y) from time 0.
+fn solve_plain(
+  initial: F64,
+  until: Int,
+  rate: fn(F64, F64) -> F64,
+  options: Options = Options {},
+) -> Run {
+  history = History(Fraction(0), [initial])
+  solve([], history, Fraction(until), (time, y, _) => [rate(time, y[0])], options)
+}
+
+test "a solution that blows up is reported near the time when it does" {
+  expect solve_plain(1.0, 2, (_, y) => y * y) fails :step_too_small(time)
+    and time.is_near(1.0, 1e-5)
+}
+
+test "a solution that outgrows a float is reported" {
+  expect solve_plain(1.0, 800, (_, y) => y) fails :not_finite(time) and 700.0 < time < 710.0
+}
+
+test "a rate that stops being finite at some time is reported at that time" {
+  expect solve_plain(1.0, 9, (t, _) => if t > 5.0 { F64.nan() } else { 1.0 }) fails :not_finite(
+    time
+  ) and time.is_near(5.0, 1e-12)
+}
+
+test "a solution that runs into values where the rate isn't finite is reported" {
+  edge = each(1.0, 1e6)
+  expect solve_plain(edge - 0.5, 9, (_, y) => 1.0 + (edge - y).sqrt() * 0.0) fails :not_finite(time)
+    and time.is_near(0.5, 1e-6)
+}
+
+test "a step that overshoots into such values is only tried again" {
+  var overshoots = 0
+  run = solve_plain(1.0, 100, (_, y) => {
+    if y < 0.0 { overshoots += 1 }
+    -y.sqrt() * y.sqrt()
+  })
+
+  expect overshoots > 0 and run.state.values[0].is_near(0.0, 1e-9)
+}
+
+test "a switch in the rate function is stepped through" {
+  run = solve_plain(0.0, 9, (time, _) => if time < 3.3 { 1.0 } else { -1.0 })
+  expect run.state.values[0].is_near(3.3 - 5.7, 1e-4)
+}
+
+test "the tightest tolerance can be met" {
+  options = Options { tolerance: Tolerance { relative: F64.epsilon(), absolute: 0.0 } }
+  expect solve_plain(1.0, 1, (_, y) => y, options).state.values[0].is_near(F64(1).exp(), 1e-13)
+}
+
+test "the scale of time and the size of the start make no difference" {
+  delay = each(Fraction(1, 7_000_000_000_000), Fraction(1, 3), Fraction(86_400_000_000_000))
+  start = each(Fraction(0), Fraction(-1_800_000_000, 7))
+  history = History.constant(start.minus(delay), start, [1.0])
+  until = start.plus(delay.times(Fraction(3)))
+  run = solve([delay], history, until, (_, _, delayed) => [-delayed[0][0] / delay.to_float()])
+  expect run.state.values[0].is_near(-1.0 / 6.0, 1e-13)
+  expect run.echoes.size == 3 and run.echoes[2].time == until
+}
+
+test "delays whose denominators are too much for the ticks are refused" {
+  delays = List.filled_by(3, i => Fraction(Int.max_value() - i - 1, Int.max_value() - i))
+  history = History.constant(Fraction(-1), Fraction(0), [1.0])
+  expect solve(delays, history, Fraction(1), (_, _, _) => [0.0]) fails :out_of_range(_)
+}
