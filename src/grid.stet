@@ -43,11 +43,11 @@ pub fn Grid.tick_at(self, time: Fraction) -> Tick fails Problem {
   @whole_ticks(time.minus(@origin)) else fail :out_of_range(time)
 }
 
-// The delay has to be one that the grid was made for.
-pub fn Grid.delay_of(self, delay: Fraction) -> Delay fails Problem {
-  require delay.sign() >= 0
+// Rounds down, and is exact for each delay that the grid was made for.
+pub fn Grid.ticks_of(self, length: Fraction) -> Delay fails Problem {
+  require length.sign() >= 0
 
-  Delay(@whole_ticks(delay) else fail :out_of_range(delay))
+  Delay(@whole_ticks(length) else fail :out_of_range(length))
 }
 
 fn Grid.whole_ticks(self, length: Fraction) -> Tick? {

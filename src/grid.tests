@@ -13,12 +13,12 @@ test "every echo falls exactly on a tick" (
   var time = corner, tick = grid.tick_at(corner)
   for delay in delays {
     time = time.plus(delay)
-    tick += grid.delay_of(delay)
+    tick += grid.ticks_of(delay)
     expect grid.time_of(tick) == time and grid.tick_at(time) == tick
-    expect delay.sign() == 0 or grid.delay_of(delay) >= resolution
+    expect delay.sign() == 0 or grid.ticks_of(delay) >= resolution
   }
 
-  expect grid.delay_of(Fraction(1)) >= resolution
+  expect grid.ticks_of(Fraction(1)) >= resolution
 }
 
 test "a time between two ticks gets the earlier one" {

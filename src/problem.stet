@@ -14,6 +14,7 @@ pub type Problem =
   // There wasn't one number for each variable.
   | wrong_size(Sizes)
   | bad_tolerance
+  | bad_max_step(Fraction)
   // A value or a rate at this time is NaN or infinite.
   | not_finite(F64)
   // No step from this time meets the tolerance, which usually means that the solution blows up.
@@ -29,6 +30,7 @@ pub Problem is Shown {
       :not_forward(span) => "time has to move forward, and not from {span.from} to {span.to}"
       :wrong_size(sizes) => "expected {sizes.expected.with_noun("number")}, but got {sizes.found}"
       :bad_tolerance => "a tolerance has to be finite, with relative >= 2^-52 and absolute >= 0"
+      :bad_max_step(length) => "steps can't be as short as the max_step of {length}"
       :not_finite(time) => "a value or a rate isn't finite at time {time}"
       :step_too_small(time) => "no step is short enough to meet the tolerance at time {time}"
       :out_of_range(time) => "{time} is too far to reach exactly with these delays and kinks"

@@ -3,7 +3,7 @@
 import ./echoes { Echoes }
 import ./equation { Equation }
 import ./fraction { Fraction }
-import ./grid { Grid }
+import ./grid { Grid, max_tick }
 import ./history { History }
 import ./past { Past }
 import ./problem { Problem, Span }
@@ -17,6 +17,8 @@ pub data Options {
   // How many times a kink is followed through a delay. Each echo is a derivative smoother than the
   // last, and after five a fifth-order method can't tell that it's there.
   depth: Size = 5,
+  // Steps grow while nothing happens, and could then miss a brief pulse in the rate function.
+  max_step: Fraction? = none,
 }
 
 // All that's needed to carry on from `time`, apart from the rate function.
@@ -27,6 +29,7 @@ pub type State {
   echoes: Echoes,
   past: Past,
   tolerance: Tolerance,
+  max_length: Length,
   next_length: Length,
 }
   claim 0 <= @past.end and @echoes.now == @past.end
@@ -46,7 +49,7 @@ pub fn initial_state(delays: [Fraction], history: History, options: Options) -> 
 
   kinks = history.kinks_in_reach(delays)
   grid = Grid(history.end, delays, kinks)
-  delay_ticks = delays.map(delay => grid.delay_of(delay))
+  delay_ticks = delays.map(delay => grid.ticks_of(delay))
   var past = history.past_in_reach(delays, grid)
   past.forget_unreachable(delay_ticks)
   if past.end != 0 or not past.serves(delay_ticks) { panic("the grid keeps every delay exact") }
@@ -57,9 +60,16 @@ pub fn initial_state(delays: [Fraction], history: History, options: Options) -> 
     echoes: Echoes(delay_ticks, options.depth, kinks.map(kink => grid.tick_at(kink))),
     past,
     tolerance: options.tolerance,
+    max_length: max_length_of(options, grid),
     next_length: first_length(delay_ticks, grid.in_floats(history.end, history.end)),
     grid,
   }
+}
+
+fn max_length_of(options: Options, grid: Grid) -> Length fails Problem {
+  max_step = options.max_step else return max_tick
+  if max_step.sign() <= 0 { fail :bad_max_step(max_step) }
+  Length.of(grid.ticks_of(max_step)) else fail :bad_max_step(max_step)
 }
 
 pub fn run_until<E>(
@@ -81,6 +91,7 @@ pub fn run_until<E>(
       state.values.size,
     ),
     tolerance: state.tolerance,
+    max_length: state.max_length,
     values: state.values,
     next_length: state.next_length,
   }

@@ -37,6 +37,7 @@ const usual_rounds = 4
 pub data Stepper {
   equation: Equation,
   tolerance: Tolerance,
+  max_length: Length = max_tick,
   values: List<F64>,
   next_length: Length,
   // The slope at the end of the last step, if the next one can start with it.
@@ -103,9 +104,10 @@ fn Stepper.is_at_edge<E>(
 
 // A step no longer than every delay reads only what's already known, and so is cheaper.
 fn Stepper.allowed_length(self) -> Length {
-  var length = @next_length
+  wanted = min(@next_length, @max_length)
+  var length = wanted
   for delay in @equation.delays {
-    if 0 < delay < length and @next_length <= usual_rounds * delay { length = delay }
+    if 0 < delay < length and wanted <= usual_rounds * delay { length = delay }
   }
 
   length

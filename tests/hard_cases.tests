@@ -69,3 +69,21 @@ test "delays whose denominators are too much for the ticks are refused" {
   history = History.constant(Fraction(-1), Fraction(0), [1.0])
   expect solve(delays, history, Fraction(1), (_, _, _) => [0.0]) fails :out_of_range(_)
 }
+
+test "a limit on the step finds a brief pulse after a long calm" {
+  max_step = Fraction(1, 10)
+  run = solve_plain(0.0, 99, (time, _) => (-100.0 * (time - 70.0).powi(2)).exp(), Options {
+    max_step,
+  })
+
+  expect run.state.values[0].is_near(0.177245385, 1e-6)
+
+  times = run.solution.step_times()
+  expect every i in 1..times.size { not max_step.is_less_than(times[i].minus(times[i - 1])) }
+}
+
+test "a limit that no step could meet is refused" {
+  tiny = Fraction(1, Int.max_value())
+  max_step = each(Fraction(0), Fraction(-1), tiny.times(tiny))
+  expect solve_plain(0.0, 1, (_, _) => 1.0, Options { max_step }) fails :bad_max_step(_)
+}
