@@ -1,10 +1,12 @@
 // The history before the start, as the caller describes it.
 
+import ./fit { fit, has_room_to_fit }
 import ./fraction { Fraction, are_in_a_line, is_less }
 import ./grid { Grid }
 import ./past { Past }
 import ./piece { Piece, Quartic }
 import ./problem { Problem, Sizes, Span }
+import ./tolerance { Tolerance }
 
 // A history is drawn forward in time, like a path. Solving starts where it ends.
 pub type History {
@@ -19,6 +21,9 @@ pub type History {
 
 data Stretch { span: Span, curves: List<Quartic> }
 
+// This is well inside the solver's default, so that the fit adds nothing that a caller would see.
+const fit_tolerance = Tolerance { relative: 1e-10, absolute: 1e-12 }
+
 // Begins a history that's a single point so far.
 pub fn History.new(time: Fraction, values: [F64]) -> History fails Problem {
   check_finite(values, time.to_float())
@@ -31,6 +36,18 @@ pub fn History.constant(from: Fraction, to: Fraction, values: [F64]) -> History 
   history
 }
 
+// Returns a history that follows a smooth function, as `curve_to` does.
+pub fn History.curve<E>(
+  from: Fraction,
+  to: Fraction,
+  values_at: fn(F64) -> List<F64> fails E,
+  tolerance: Tolerance = fit_tolerance,
+) -> History fails Problem | E {
+  var history = History(from, values_at(from.to_float()))
+  if to != from { history.curve_to(to, values_at, tolerance) }
+  history
+}
+
 pub fn History.hold_until(edit self, time: Fraction) fails Problem { @line_to(time, @values) }
 
 pub fn History.line_to(edit self, time: Fraction, values: [F64]) fails Problem {
@@ -39,6 +56,35 @@ pub fn History.line_to(edit self, time: Fraction, values: [F64]) fails Problem {
   curves =
     List.filled_by(values.size, i => Quartic { first: @values[i], rise: values[i] - @values[i] })
   @stretches.push(Stretch { span, curves })
+  @pause_at(time, values)
+}
+
+// Follows a function until this time, jumping to it first if it starts elsewhere. It should be
+// smooth, ends included. Give each side of a corner or a jump its own call, so that it's tracked.
+pub fn History.curve_to<E>(
+  edit self,
+  time: Fraction,
+  values_at: fn(F64) -> List<F64> fails E,
+  tolerance: Tolerance = fit_tolerance,
+) fails Problem | E {
+  tolerance.verify()
+  variables = @values.size
+  var stretches = List<Stretch>(), to_fit: List<Span> = [@span_to(time)]
+  while to_fit.pop() is some(span) {
+    (from, to) = (span.from.to_float(), span.to.to_float())
+    if not has_room_to_fit(from, to) { fail Problem.rough_history(from) }
+    fitted = fit(from, to, tolerance, at => checked_values(at, variables, values_at))
+    if fitted is some(curves) {
+      stretches.push(Stretch { span, curves })
+    } else {
+      middle = span.from.plus(span.to).times(Fraction(1, 2))
+      to_fit.push(Span { from: middle, to: span.to })
+      to_fit.push(Span { from: span.from, to: middle })
+    }
+  }
+
+  values = checked_values(time.to_float(), variables, values_at)
+  @stretches.append(stretches)
   @pause_at(time, values)
 }
 
@@ -58,6 +104,16 @@ fn History.pause_at(edit self, time: Fraction, values: [F64]) {
   @end = time
   @values = values
   @kinks.push(time)
+}
+
+fn checked_values<E>(
+  time: F64,
+  expected: Size,
+  values_at: fn(F64) -> List<F64> fails E,
+) -> List<F64> fails Problem | E {
+  values = values_at(time)
+  check_values(values, expected, time)
+  values
 }
 
 fn check_values(values: [F64], expected: Size, time: F64) fails Problem {
@@ -103,7 +159,11 @@ internal fn History.past_in_reach(self, delays: [Fraction], grid: Grid) -> Past 
   stretches = @stretches.filter(stretch => horizon.is_less_than(stretch.span.to))
   var past = Past(grid.tick_at(stretches.first()?.span.from else @end))
   for stretch in take stretches {
-    past.add(Piece { start: past.end, end: grid.tick_at(stretch.span.to), curves: stretch.curves })
+    // A fit can cut finer than a tick, and nothing reads between two ticks.
+    end = grid.tick_at(stretch.span.to)
+    if end > past.end {
+      past.add(Piece { start: past.end, end, curves: stretch.curves })
+    }
   }
 
   past

@@ -8,6 +8,8 @@ pub data Sizes { expected: Size, found: Size }
 pub type Problem =
   // The longest delay reaches back into this span, which the history doesn't cover.
   | short_history(Span)
+  // A history's function jumps near this time, or changes too sharply to be fitted.
+  | rough_history(F64)
   | negative_delay(Fraction)
   // Time was asked to run from the span's start to an end that doesn't come after it.
   | not_forward(Span)
@@ -26,6 +28,7 @@ pub Problem is Shown {
   fn text(self) -> Text {
     match self {
       :short_history(span) => "the history is too short: it's missing {span.from} to {span.to}"
+      :rough_history(time) => "the history's function isn't smooth near time {time}"
       :negative_delay(delay) => "a delay can't be negative, but one is {delay}"
       :not_forward(span) => "time has to move forward, and not from {span.from} to {span.to}"
       :wrong_size(sizes) => "expected {sizes.expected.with_noun("number")}, but got {sizes.found}"

@@ -1,0 +1,71 @@
+// Histories that are given as functions.
+
+import dde { Fraction, History, Options, Tolerance, solve }
+import math { pi }
+
+const tight = Options { tolerance: Tolerance { relative: 1e-10, absolute: 1e-10 } }
+
+// Solves y' = y(t - 1) for one unit of time, and returns what that added, which is the history's
+// area.
+fn area_under(history: History) -> F64 {
+  until = history.end.plus(Fraction(1))
+  run = solve([Fraction(1)], history, until, (_, _, delayed) => [delayed[0][0]], tight)
+  run.state.values[0] - history.values[0]
+}
+
+test "a wave that solves the equation carries on unchanged" {
+  history =
+    History.curve(Fraction(-1), Fraction(0), t => [(pi / 2.0 * t).sin(), (pi / 2.0 * t).cos()])
+  run = solve(
+    [Fraction(1)],
+    history,
+    Fraction(20),
+    (_, _, delayed) => delayed[0].map(y => -pi / 2.0 * y),
+    tight,
+  )
+  expect run.echoes.map(echo => echo.time) == List.filled_by(5, i => Fraction(i + 1))
+  for i in 0..=200 {
+    time = F64(i) / 10.0
+    [sine, cosine] = run.solution.at(time) else panic("it's inside the run")
+    expect sine.is_near((pi / 2.0 * time).sin(), 2e-9)
+      and cosine.is_near((pi / 2.0 * time).cos(), 2e-9)
+  }
+}
+
+test "a fast wave isn't mistaken for a constant" {
+  history = History.curve(Fraction(-1), Fraction(0), t => [1.0 + (16.0 * pi * t).sin().powi(2)])
+  expect area_under(history).is_near(1.5, 1e-9)
+}
+
+test "a function can be steeper at its end than a tick can show" {
+  expect area_under(History.curve(Fraction(-1), Fraction(0), t => [(-t).sqrt()]))
+    .is_near(2.0 / 3.0, 1e-8)
+}
+
+test "a function can start late" {
+  start = 1_800_000_000
+  history = History.curve(Fraction(start), Fraction(start + 1), t => [(t - F64(start)).exp()])
+  expect area_under(history).is_near(F64(1).exp() - 1.0, 1e-9)
+}
+
+test "the joint between two functions echoes" {
+  var history = History.curve(Fraction(-1), Fraction(-1, 3), t => [t * t])
+  history.curve_to(Fraction(0), _ => [6.0])
+  expect area_under(history).is_near(26.0 / 81.0 + 2.0, 1e-12)
+
+  run = solve([Fraction(1)], history, Fraction(1), (_, _, delayed) => [delayed[0][0]])
+  expect run.echoes.map(echo => echo.time) == [Fraction(2, 3), Fraction(1)]
+}
+
+test "a function that can't be fitted is refused, and changes nothing" {
+  var history = History(Fraction(-1), [0.0])
+  jump = each(-0.3, 0.0)
+  expect history.curve_to(Fraction(0), t => [F64(Int(t >= jump))]) fails :rough_history(time)
+    and time.is_near(jump, 1e-12)
+
+  expect history.curve_to(Fraction(0), _ => [F64(Random.below(1000))]) fails :rough_history(_)
+  expect history.curve_to(Fraction(0), t => [1.0 / t]) fails :not_finite(_)
+  expect history.curve_to(Fraction(0), t => [t, t]) fails :wrong_size(_)
+  expect history.curve_to(Fraction(0), t => [t], Tolerance { relative: 0.0 }) fails :bad_tolerance
+  expect history.end == Fraction(-1) and history.values == [0.0]
+}
