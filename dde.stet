@@ -53,9 +53,9 @@ pub fn resume<E>(
   until: Fraction,
   rate: fn(F64, [F64], [List<F64>]) -> List<F64> fails E,
 ) -> Run fails Problem | E {
-  span = Span { from: state.time, to: until }
-  trail = run_until(edit state, until, rate)
+  span = Span { from: state.time(), to: until }
+  (trail, next) = run_until(state, until, rate)
   echoes = trail.echoes.map(echo => Echo { time: trail.grid.time_of(echo.tick), depth: echo.depth })
-  solution = solution_of(span, trail.grid, trail.pieces, trail.echoes, state.values)
-  Run { solution, echoes, state }
+  solution = solution_of(span, trail.grid, trail.pieces, trail.echoes, next.values)
+  Run { solution, echoes, state: next }
 }

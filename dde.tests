@@ -11,7 +11,7 @@ fn listed(echoes: [Echo]) -> Text { echoes.map(echo => "{echo.time}@{echo.depth}
 
 test "y' = -y(t - 1) gives the textbook's values" {
   run = solve([Fraction(1)], flat(Fraction(1)), Fraction(3), feedback)
-  expect run.state.time == Fraction(3) and run.state.values[0].is_near(-1.0 / 6.0, 1e-14)
+  expect run.state.time() == Fraction(3) and run.state.values[0].is_near(-1.0 / 6.0, 1e-14)
   expect listed(run.echoes) == "1@1 2@2 3@3"
 }
 

@@ -5,6 +5,8 @@
 // finds the next echo from those. Echoes that coincide then need no merging, and one that would
 // have fallen before the start is never seen.
 
+import bytes { Bytes }
+import json { Json }
 import ./grid { Delay, Tick }
 
 // A kink in the starting history has depth 0.
@@ -21,7 +23,9 @@ pub type Echoes {
   claim every source in @sources { source.tick <= @now and source.depth < @max_depth }
   claim every source in @sources { is_pending(source, @delays, @now) }
 
-pub fn is_pending(kink: Kink, delays: [Delay], now: Tick) -> Bool {
+pub Echoes is Json, Bytes
+
+fn is_pending(kink: Kink, delays: [Delay], now: Tick) -> Bool {
   delays.any(delay => kink.tick + delay > now)
 }
 

@@ -2,6 +2,8 @@
 // never rounds. A grid converts between those and the caller's times.
 
 import big { Integer }
+import bytes { Bytes }
+import json { Json }
 import ./fraction { Fraction, ratio }
 import ./problem { Problem }
 
@@ -17,6 +19,8 @@ pub const resolution: i128 = 1 << 64
 
 pub type Grid { origin: Fraction, ticks_per_unit: Integer }
   where not ticks_per_unit.negative and not ticks_per_unit.is_zero()
+
+pub Grid is Json, Bytes
 
 // Returns a grid on which each delay and each kink is a whole number of ticks, and so each echo is.
 pub fn Grid.new(origin: Fraction, delays: [Fraction], kinks: [Fraction]) -> Grid {
@@ -41,6 +45,10 @@ fn ticks_in(length: Fraction, ticks_per_unit: Integer) -> Fraction {
 // Returns the last tick that isn't after this time.
 pub fn Grid.tick_at(self, time: Fraction) -> Tick fails Problem {
   @whole_ticks(time.minus(@origin)) else fail :out_of_range(time)
+}
+
+pub fn Grid.is_tick_of(self, tick: Tick, time: Fraction) -> Bool {
+  @whole_ticks(time.minus(@origin)) == tick
 }
 
 // Rounds down, and is exact for each delay that the grid was made for.

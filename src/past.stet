@@ -1,5 +1,7 @@
 // The part of the history and the solution that a delay can still reach.
 
+import bytes { Bytes }
+import json { Json }
 import ./grid { Delay, Tick }
 import ./piece { Piece }
 
@@ -16,6 +18,8 @@ pub type Past {
   }
 
   claim every i in 1..@pieces.size { @pieces[i - 1].end == @pieces[i].start }
+
+pub Past is Json, Bytes
 
 pub fn Past.new(start: Tick) -> Past {
   claim result.start == start and result.end == start and result.pieces.is_empty()
@@ -62,4 +66,8 @@ pub fn Past.serves(self, delays: [Delay]) -> Bool { delays.all(delay => @start +
 // Some delay lands before the end of the oldest piece, and so it has yet to read every piece.
 pub fn Past.is_needed_by(self, delays: [Delay]) -> Bool {
   @pieces.is_empty() or delays.any(delay => @pieces[0].end + delay > @end)
+}
+
+pub fn Past.has_variables(self, count: Size) -> Bool {
+  @pieces.all(piece => piece.curves.size == count)
 }

@@ -1,9 +1,11 @@
 // What the solver carries from one moment to the next, and the loop that moves it forward.
 
+import bytes { Bytes }
+import json { Json }
 import ./echoes { Echoes }
 import ./equation { Equation }
 import ./fraction { Fraction }
-import ./grid { Grid, max_tick }
+import ./grid { Grid, Tick, max_tick }
 import ./history { History }
 import ./past { Past }
 import ./problem { Problem, Span }
@@ -21,25 +23,32 @@ pub data Options {
   max_step: Fraction? = none,
 }
 
-// All that's needed to carry on from `time`, apart from the rate function.
+// The time that the caller asked for, and the tick that stands for it.
+data Position { grid: Grid, time: Fraction, tick: Tick } where grid.is_tick_of(tick, time)
+
+// All that's needed to carry on from the end of a run, apart from the rate function.
 pub type State {
-  pub readonly time: Fraction,
   pub readonly values: List<F64>,
-  grid: Grid,
+  position: Position,
   echoes: Echoes,
   past: Past,
   tolerance: Tolerance,
   max_length: Length,
   next_length: Length,
-}
-  claim 0 <= @past.end and @echoes.now == @past.end
+} where tolerance.is_usable() and past.has_variables(values.size)
+  claim 0 <= @past.end and @echoes.now == @past.end and @position.tick == @past.end
 
   // Every delay can reach its history, and one of them still needs the oldest piece.
   claim @past.serves(@echoes.delays)
   claim @past.is_needed_by(@echoes.delays)
 
+pub State is Json { is_saved = true }
+pub State is Bytes
+
+pub fn State.time(self) -> Fraction { @position.time }
+
 // Returns the earliest time whose values are still kept.
-pub fn State.kept_from(self) -> Fraction { @grid.time_of(@past.start) }
+pub fn State.kept_from(self) -> Fraction { @position.grid.time_of(@past.start) }
 
 pub fn initial_state(delays: [Fraction], history: History, options: Options) -> State
     fails Problem {
@@ -55,14 +64,13 @@ pub fn initial_state(delays: [Fraction], history: History, options: Options) -> 
   if past.end != 0 or not past.serves(delay_ticks) { panic("the grid keeps every delay exact") }
 
   State {
-    time: history.end,
+    position: Position { grid, time: history.end, tick: 0 },
     values: history.values,
     echoes: Echoes(delay_ticks, options.depth, kinks.map(kink => grid.tick_at(kink))),
     past,
     tolerance: options.tolerance,
     max_length: max_length_of(options, grid),
     next_length: first_length(delay_ticks, grid.in_floats(history.end, history.end)),
-    grid,
   }
 }
 
@@ -72,46 +80,55 @@ fn max_length_of(options: Options, grid: Grid) -> Length fails Problem {
   Length.of(grid.ticks_of(max_step)) else fail :bad_max_step(max_step)
 }
 
+// Returns the steps that were taken, and the state after them.
 pub fn run_until<E>(
-  edit state: State,
+  take state: State,
   until: Fraction,
   rate: fn(F64, [F64], [List<F64>]) -> List<F64> fails E,
-) -> Trail fails Problem | E {
-  claim if succeeds { result.leads(old state.echoes, state.echoes) }
-
-  if until.is_less_than(state.time) {
-    fail Problem.not_forward(Span { from: state.time, to: until })
-  }
-
-  end = state.grid.tick_at(until)
-  var stepper = Stepper {
-    equation: Equation(
-      state.echoes.delays,
-      state.grid.in_floats(state.time, until),
-      state.values.size,
-    ),
-    tolerance: state.tolerance,
-    max_length: state.max_length,
-    values: state.values,
-    next_length: state.next_length,
-  }
+) -> (Trail, State) fails Problem | E {
+  claim if succeeds { result.0.leads(old state.echoes, result.1.echoes) }
+  claim if succeeds { result.1.time() == until }
 
   spec start = state.echoes
-  var trail = Trail { grid: state.grid }
-  while state.past.end < end {
-    invariant 0 <= state.past.end and state.echoes.now == state.past.end
-    invariant state.past.serves(start.delays) and state.past.is_needed_by(start.delays)
-    invariant stepper.equation.delays == start.delays
-    invariant trail.leads(start, state.echoes)
+  State {
+    position,
+    values,
+    tolerance,
+    max_length,
+    next_length,
+    echoes: first_echoes,
+    past: first_past,
+  } = take state
 
-    piece = stepper.step(state.past, state.echoes.next_stop(end), rate)
-    state.past.add(piece)
-    state.past.forget_unreachable(state.echoes.delays)
-    trail.add(piece, edit state.echoes, proof_only(start))
+  Position { grid, time, .. } = take position
+
+  if until.is_less_than(time) { fail Problem.not_forward(Span { from: time, to: until }) }
+
+  end = grid.tick_at(until)
+  var echoes = first_echoes, past = first_past, trail = Trail { grid }
+  equation = Equation(echoes.delays, grid.in_floats(time, until), values.size)
+  var stepper = Stepper { equation, tolerance, max_length, values, next_length }
+  while past.end < end {
+    invariant 0 <= past.end and echoes.now == past.end
+    invariant past.serves(start.delays) and past.is_needed_by(start.delays)
+    invariant stepper.equation.delays == start.delays
+    invariant trail.leads(start, echoes)
+
+    piece = stepper.step(past, echoes.next_stop(end), rate)
+    past.add(piece)
+    past.forget_unreachable(echoes.delays)
+    trail.add(piece, edit echoes, proof_only(start))
   }
 
-  state.time = until
-  state.values = stepper.values
-  state.next_length = stepper.next_length
-  trail
+  next = State {
+    position: Position { grid, time: until, tick: past.end },
+    values: stepper.values,
+    echoes,
+    past,
+    tolerance,
+    max_length,
+    next_length: stepper.next_length,
+  }
+
+  (trail, next)
 }
