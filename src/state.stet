@@ -5,7 +5,7 @@ import json { Json }
 import ./echoes { Echoes }
 import ./equation { Equation }
 import ./fraction { Fraction }
-import ./grid { Grid, Tick, max_tick }
+import ./grid { Delay, Grid, Tick, max_tick }
 import ./history { History }
 import ./past { Past }
 import ./problem { Problem, Span }
@@ -52,13 +52,22 @@ pub fn State.kept_from(self) -> Fraction { @position.grid.time_of(@past.start) }
 
 pub fn initial_state(delays: [Fraction], history: History, options: Options) -> State
     fails Problem {
-  options.tolerance.verify()
-  if delays.first_where(delay => delay.sign() < 0) is some(delay) { fail :negative_delay(delay) }
+  claim if history.missing_span(delays) is some(missing) {
+    fails Problem.short_history(span) and span == missing
+  }
+
+  claim if fails Problem.short_history(_) { history.missing_span(delays) is not none }
+
   if history.missing_span(delays) is some(span) { fail :short_history(span) }
+  if delays.first_where(delay => delay.sign() < 0) is some(delay) { fail :negative_delay(delay) }
+  options.tolerance.verify()
 
   kinks = history.kinks_in_reach(delays)
   grid = Grid(history.end, delays, kinks)
-  delay_ticks = delays.map(delay => grid.ticks_of(delay))
+  var delay_ticks = List<Delay>(), kink_ticks = List<Tick>()
+  for delay in delays { delay_ticks.push(grid.ticks_of(delay)) }
+  for kink in kinks { kink_ticks.push(grid.tick_at(kink)) }
+
   var past = history.past_in_reach(delays, grid)
   past.forget_unreachable(delay_ticks)
   if past.end != 0 or not past.serves(delay_ticks) { panic("the grid keeps every delay exact") }
@@ -66,7 +75,7 @@ pub fn initial_state(delays: [Fraction], history: History, options: Options) -> 
   State {
     position: Position { grid, time: history.end, tick: 0 },
     values: history.values,
-    echoes: Echoes(delay_ticks, options.depth, kinks.map(kink => grid.tick_at(kink))),
+    echoes: Echoes(delay_ticks, options.depth, kink_ticks),
     past,
     tolerance: options.tolerance,
     max_length: max_length_of(options, grid),
