@@ -14,3 +14,21 @@
 5. Stopping and continuing gives me the same echoes as one long run, and the same solution to
    within the tolerance.
 6. I get a solution that's as accurate as I asked for, or else a failure that says why not.
+
+## Other rules
+- A kink in the history echoes only where a delay carries it past the start, since the equation
+  doesn't apply before then.
+- A joint counts as a kink even if the history happens to be smooth there.
+- A zero delay reads the current values and makes no echoes. A repeated delay, or none at all, is
+  fine. A negative one is refused.
+- A run may have no length, but can't go backward.
+- An echo at the very end of a run is listed by that run, and not by the next.
+- Resuming isn't a kink, and nor is a switch inside the rate function. Neither is echoed, and the
+  error control has to find them.
+- A tick is at most 2^-64 of the shortest delay, and of one unit of time. An end that falls between
+  two ticks is solved to the earlier one.
+- Times reach 2^122 ticks either side of the start, which is over 10^17 times the shortest delay or
+  one unit, whichever is less. It's less if the delays and kinks have a huge common denominator. A
+  time beyond that is refused as `:out_of_range`, and never rounded.
+- A relative tolerance below a float's precision is refused.
+- A run that fails returns no partial solution. A failure of the stepping names its time.

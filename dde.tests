@@ -129,3 +129,15 @@ test "a tiny delay doesn't force tiny steps, and still has its effect" {
     (solution.at(2.0) else [], solution.at(10.0) else []) else panic("they're inside")
   expect (early / late).ln().is_near(8.0 * decay, 1e-8)
 }
+
+test "each problem says what went wrong" {
+  (problem, message) = each(
+    (Problem.rough_history(0.5), "the history's function isn't smooth near time 0.5"),
+    (Problem.negative_delay(Fraction(-1, 3)), "a delay can't be negative, but one is -1/3"),
+    (Problem.wrong_size(Sizes { expected: 1, found: 2 }), "expected 1 number, but got 2"),
+    (Problem.not_finite(2.5), "a value or a rate isn't finite at time 2.5"),
+    (Problem.step_too_small(1.0), "no step is short enough to meet the tolerance at time 1"),
+  )
+
+  expect "{problem}" == message
+}
