@@ -71,3 +71,12 @@ pub fn Past.is_needed_by(self, delays: [Delay]) -> Bool {
 pub fn Past.has_variables(self, count: Size) -> Bool {
   @pieces.all(piece => piece.curves.size == count)
 }
+
+// The test above only looks at the oldest piece, and this says that it speaks for all of them.
+pub proof fn keeps_nothing_out_of_reach(past: Past, delays: [Delay]) {
+  claim past.is_needed_by(delays) == every piece in past.pieces {
+    any delay in delays { past.end - delay < piece.end }
+  }
+
+  prove every i in 0..past.pieces.size { past.pieces[0].end <= past.pieces[i].end }
+}
