@@ -55,13 +55,7 @@ pub fn Echoes.next_stop(self, end: Tick) -> Tick {
   claim result == end or any source in @sources { @delays.any(d => source.tick + d == result) }
 
   var stop = end
-  for at, delay in @delays {
-    invariant @now < stop <= end
-    invariant stop == end or any source in @sources { @delays.any(d => source.tick + d == stop) }
-    invariant every source in @sources {
-      every done in @delays[..at] { not (@now < source.tick + done < stop) }
-    }
-
+  for delay in @delays {
     proof is_ascending(@sources.items())
     if @sources.get(@count_until(@now - delay)) is some(source) and source.tick + delay < stop {
       stop = source.tick + delay

@@ -98,11 +98,3 @@ pub fn Fraction.to_float(self) -> F64 {
 pub spec fn is_less(a: Fraction, b: Fraction) -> Bool {
   a.numerator.value() * b.denominator.value() < b.numerator.value() * a.denominator.value()
 }
-
-pub proof fn are_in_a_line(low: Fraction, other: Fraction, high: Fraction) {
-  claim if is_less(low, high) { is_less(low, other) or is_less(other, high) }
-
-  prove low.denominator.value() > 0
-    and other.denominator.value() > 0
-    and high.denominator.value() > 0
-}

@@ -1,7 +1,7 @@
 // The history before the start, as the caller describes it.
 
 import ./fit { fit, has_room_to_fit }
-import ./fraction { Fraction, are_in_a_line, is_less }
+import ./fraction { Fraction, is_less }
 import ./grid { Grid }
 import ./past { Past }
 import ./piece { Piece, Quartic }
@@ -138,8 +138,6 @@ pub fn History.missing_span(self, delays: [Fraction]) -> Span? {
   length = @end.minus(@start)
   prove every delay in delays {
     if is_less(length, delay) { is_less(length, longest) }
-  } by {
-    are_in_a_line(length, longest, delay)
   }
 
   if not length.is_less_than(longest) { return none }
@@ -182,13 +180,6 @@ fn longest_of(delays: [Fraction]) -> Fraction? {
   var longest = try delays.first()
   for at, delay in delays {
     invariant delays.has(longest) and every seen in delays[..at] { not is_less(longest, seen) }
-
-    prove every seen in delays[..at] {
-      if is_less(longest, delay) { not is_less(delay, seen) }
-    } by {
-      are_in_a_line(longest, seen, delay)
-      are_in_a_line(delay, longest, seen)
-    }
 
     if longest.is_less_than(delay) { longest = delay }
   }

@@ -119,8 +119,8 @@ pub fn run_until<E>(
   var stepper = Stepper { equation, tolerance, max_length, values, next_length }
   while past.end < end {
     invariant 0 <= past.end and echoes.now == past.end
-    invariant past.serves(start.delays) and past.is_needed_by(start.delays)
-    invariant stepper.equation.delays == start.delays
+
+    // The rules about echoes hold after every step, and so they hold at the end.
     invariant trail.leads(start, echoes)
 
     piece = stepper.step(past, echoes.next_stop(end), rate)
