@@ -1,4 +1,4 @@
-// Compares the package with a plain version, on random linear equations. Their delays and their
+// Compares the package with a plain version, on random linear systems. Their delays and their
 // histories' kinks are whole numbers of cells, so within a cell the solution is a power series.
 
 import dde { Echo, Fraction, History, Options, Run, Tolerance }
@@ -9,13 +9,24 @@ type Terms = List<Term> where 1 <= it.size <= 3
 type Strokes = List<Stroke> where it.size <= 3
 type Legs = List<u8> where it.size <= 4
 
-// Adds gain / 4 * y(t - delay) to the rate.
-data Term { delay: Cells, gain: Small }
+const max_variables = 4
+
+type Variables = u8 where 1 <= it <= max_variables
+
+// A number for each variable. A smaller system uses the first few.
+type Row = [Small; max_variables]
+
+// Adds gains[v] / 4 * y[v + shift](t - delay) to the rate of each variable v. The shift wraps
+// round.
+data Term { delay: Cells, gains: Row, shift: Cells = 0 }
 
 // A jump to `from`, and then a line to `to` that's one cell longer than `extra`.
-data Stroke { from: Small, extra: Cells, to: Small }
+data Stroke { from: Row, extra: Cells, to: Row }
 
-data Case { start: Small, terms: Terms, strokes: Strokes, initial: Small }
+data Case { variables: Variables, start: Small, terms: Terms, strokes: Strokes, initial: Row }
+
+// Each variable's power series, in the share of one cell that has gone by.
+type Cell = List<List<F64>>
 
 const cells_per_unit = 6
 const cells_solved = 30
@@ -35,22 +46,30 @@ fn Case.kinks(self) -> List<Int> {
   kinks
 }
 
+fn Case.values(self, row: Row) -> List<F64> { row[..@variables].map(value => F64(value)) }
+
 fn Case.history(self) -> History {
   kinks = @kinks()
-  var history = History.constant(@time(kinks[0] - lead_in), @time(kinks[0]), [1.0])
+  ones = List.filled(@variables, 1.0)
+  var history = History.constant(@time(kinks[0] - lead_in), @time(kinks[0]), ones)
   for i, stroke in @strokes {
-    history.jump_to([F64(stroke.from)])
-    history.line_to(@time(kinks[i + 1]), [F64(stroke.to)])
+    history.jump_to(@values(stroke.from))
+    history.line_to(@time(kinks[i + 1]), @values(stroke.to))
   }
 
-  history.jump_to([F64(@initial)])
+  history.jump_to(@values(@initial))
   history
 }
 
 fn Case.rate(self, delayed: [List<F64>]) -> List<F64> {
-  var sum = 0.0
-  for i, term in @terms { sum += F64(term.gain) / 4.0 * delayed[i][0] }
-  [sum]
+  List.filled_by(@variables, v => {
+    var sum = 0.0
+    for i, term in @terms {
+      sum += F64(term.gains[v]) / 4.0 * delayed[i][(v + term.shift) % @variables]
+    }
+
+    sum
+  })
 }
 
 fn Case.solve(self, until: Fraction, options: Options) -> Run {
@@ -60,25 +79,36 @@ fn Case.solve(self, until: Fraction, options: Options) -> Run {
 
 fn line(first: F64, rise: F64) -> List<F64> { [first, rise] + List.filled(series_size - 2, 0.0) }
 
-// Returns each solved cell's power series, in the share of that cell which has gone by.
-fn Case.series(self) -> List<List<F64>> {
-  var cells = List.filled(lead_in, line(1.0, 0.0))
-  for stroke in @strokes {
-    rise = F64(stroke.to - stroke.from) / F64(stroke.extra + 1)
-    for i in 0..=Int(stroke.extra) { cells.push(line(F64(stroke.from) + F64(i) * rise, rise)) }
-  }
-
-  @series_after(cells, F64(@initial))
+fn Case.holding(self, value: F64) -> List<Cell> {
+  List.filled(lead_in, List.filled(@variables, line(value, 0.0)))
 }
 
-fn Case.series_after(self, take cells: List<List<F64>>, initial: F64) -> List<List<F64>> {
-  first = cells.size
-  for cell in first..first + cells_solved {
-    cells.push([if cell == first { initial } else { cells[cell - 1].sum() }])
-    for power in 1..series_size {
-      slope = @terms.sum(term => F64(term.gain) / 4.0 * cells[cell - term.delay][power - 1])
-      cells[cell].push(slope / F64(power * cells_per_unit))
+// Returns the solved cells.
+fn Case.series(self) -> List<Cell> {
+  var cells = @holding(1.0)
+  for stroke in @strokes {
+    for i in 0..=Int(stroke.extra) {
+      cells.push(List.filled_by(@variables, v => {
+        rise = F64(stroke.to[v] - stroke.from[v]) / F64(stroke.extra + 1)
+        line(F64(stroke.from[v]) + F64(i) * rise, rise)
+      }))
     }
+  }
+
+  @series_after(cells, @values(@initial))
+}
+
+fn Case.series_after(self, take cells: List<Cell>, initial: [F64]) -> List<Cell> {
+  first = cells.size
+  var values = copy initial
+  for cell in first..first + cells_solved {
+    cells.push(values.map(value => List.filled(1, value)))
+    for power in 1..series_size {
+      delayed = @terms.map(term => cells[cell - term.delay].map(series => series[power - 1]))
+      for v, slope in @rate(delayed) { cells[cell][v].push(slope / F64(power * cells_per_unit)) }
+    }
+
+    values = cells[cell].map(series => series.sum())
   }
 
   cells.split_off(first)
@@ -105,23 +135,33 @@ fn Case.echoes(self, limit: Int) -> List<Echo> {
 
 // The worst error at a few points in each cell, as a share of the solution's size so far. An
 // unstable equation magnifies an error even where its solution happens to stay small, so the size
-// is at least what a nudge of 1 at the start has grown to.
+// is at least what a nudge of 1 to a variable at the start has grown to.
 fn Case.worst_error(self, runs: [Run]) -> F64 {
-  nudge = @series_after(List.filled(lead_in, line(0.0, 0.0)), 1.0)
-  var worst = 0.0, size = 1.0
-  for cell, series in @series() {
-    for share in [0.0, 0.3, 0.75] {
-      var exact = 0.0
-      for coefficient in reverse series { exact = exact * share + coefficient }
+  nudges = List.filled_by(@variables, nudged => {
+    @series_after(@holding(0.0), List.filled_by(@variables, v => F64(Int(v == nudged))))
+  })
 
-      time = @time(cell).to_float() + share / F64(cells_per_unit)
-      [found] = runs.filter_map(run => run.solution.at(time)).first() else panic("a run covers it")
-      size = max(size, max(exact.abs(), nudge[cell][0].abs()))
-      worst = max(worst, (found - exact).abs() / size)
+  var worst = 0.0, size = 1.0
+  for at, cell in @series() {
+    for series in nudges.flat_map(nudge => nudge[at]) { size = max(size, series[0].abs()) }
+    for share in [0.0, 0.3, 0.75] {
+      exact = cell.map(series => value_of(series, share))
+      for value in exact { size = max(size, value.abs()) }
+
+      time = @time(at).to_float() + share / F64(cells_per_unit)
+      found = runs.filter_map(run => run.solution.at(time)).first() else panic("a run covers it")
+      expect found.size == exact.size
+      for v, value in exact { worst = max(worst, (found[v] - value).abs() / size) }
     }
   }
 
   worst
+}
+
+fn value_of(series: [F64], share: F64) -> F64 {
+  var value = 0.0
+  for coefficient in reverse series { value = value * share + coefficient }
+  value
 }
 
 // Stops after each leg, which is some elevenths of a cell, and then goes on to the end.
@@ -168,10 +208,17 @@ test "the state goes back to the step that the longest delay is in" (case: Case)
 // In the first the rate depends only on the past, and in the second the estimate's terms cancel.
 test "the curve is accurate where the estimate for a step's end is too hopeful" {
   cases: List<Terms> = [
-    [Term { delay: 1, gain: 3 }],
-    [Term { delay: 0, gain: 2 }, Term { delay: 4, gain: -4 }],
+    [Term { delay: 1, gains: [3; max_variables] }],
+    [Term { delay: 0, gains: [2; max_variables] }, Term { delay: 4, gains: [-4; max_variables] }],
   ]
-  case = Case { start: 0, terms: cases[each(0, 1)], strokes: [], initial: 0 }
+  case = Case {
+    variables: 1,
+    start: 0,
+    terms: cases[each(0, 1)],
+    strokes: [],
+    initial: [0; max_variables],
+  }
+
   options = Options { tolerance: Tolerance { relative: 1e-10, absolute: 1e-10 } }
   expect case.worst_error(case.solve_in_legs([], options)) < 2e-10
 }
