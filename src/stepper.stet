@@ -34,6 +34,13 @@ const max_rounds = 8
 // Settling takes about this many rounds, so a step has to span more delays than that to pay.
 const usual_rounds = 4
 
+// A run is crawling if it would need more than this many steps to reach its next stop.
+const crawling_steps = 1_000_000
+
+// A step whose progress is rounded away can be a fifth of one that crosses an edge, so the edge is
+// then within a few floats for each variable that it depends on.
+const max_nudges = 32
+
 pub data Stepper {
   equation: Equation,
   tolerance: Tolerance,
@@ -72,7 +79,8 @@ pub fn Stepper.step<E>(
     }
 
     time = @equation.grid.time_of(past.end)
-    if trial is none and (length == 1 or @is_at_edge(slope, past, rate)) {
+    is_crawling = length < (stop - past.end) / crawling_steps
+    if trial is none and (length == 1 or @is_at_edge(slope, is_crawling, past, rate)) {
       fail Problem.not_finite(time)
     }
 
@@ -85,22 +93,42 @@ pub fn Stepper.step<E>(
 fn Stepper.is_at_edge<E>(
   edit self,
   slope: [F64],
+  is_crawling: Bool,
   past: Past,
   rate: fn(F64, [F64], [List<F64>]) -> List<F64> fails E,
 ) -> Bool fails Problem | E {
-  if not slope.all(part => part.is_finite()) { return true }
+  if not are_finite(slope) { return true }
 
-  nudged = List.filled_by(slope.size, i => {
-    if slope[i] == 0.0 {
-      @values[i]
-    } else {
-      @values[i].nextafter(F64.infinity().copysign(slope[i]))
+  nudged = List.filled_by(slope.size, i => nudge(@values[i], slope[i]))
+  if not are_finite(nudged) { return true }
+  if not are_finite(@equation.slope_at(past.end, nudged, past, none, rate)) { return true }
+
+  // Rounding can also hold a solution a few floats short of an edge, and an edge can lie between
+  // two variables, where nudging both keeps the gap. So each variable is walked on by itself. A
+  // healthy solution may run along such an edge, so this only counts once the steps have shrunk to
+  // a crawl.
+  if not is_crawling { return false }
+  for i in 0..slope.size {
+    var moved = copy @values, heading = slope[i]
+    for _ in 0..max_nudges {
+      moved[i] = nudge(moved[i], heading)
+      if not moved[i].is_finite() { return true }
+
+      slope_there = @equation.slope_at(past.end, moved, past, none, rate)
+      if not are_finite(slope_there) { return true }
+      heading = slope_there[i]
     }
-  })
+  }
 
-  not nudged.all(value => value.is_finite())
-    or not @equation.slope_at(past.end, nudged, past, none, rate).all(part => part.is_finite())
+  false
 }
+
+// Returns the next float in the direction of the slope.
+fn nudge(value: F64, slope: F64) -> F64 {
+  if slope == 0.0 { value } else { value.nextafter(F64.infinity().copysign(slope)) }
+}
+
+fn are_finite(numbers: [F64]) -> Bool { numbers.all(number => number.is_finite()) }
 
 // A step no longer than every delay reads only what's already known, and so is cheaper.
 fn Stepper.allowed_length(self) -> Length {

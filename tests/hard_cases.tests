@@ -34,6 +34,22 @@ test "a solution that runs into values where the rate isn't finite is reported" 
     and time.is_near(0.5, 1e-6)
 }
 
+// Rounding decides how near the steps get, and some starts leave them a float or two short.
+test "such values are reported from any start, and the run doesn't crawl forever" {
+  gap = F64(each(1..=60)) / 61.0
+  var calls = 0
+  expect solve_plain(1.0 - gap, 9, (_, y) => {
+    calls += 1
+    expect calls < 10_000
+    1.0 + (1.0 - y).sqrt() * 0.0
+  }) fails :not_finite(time) and time.is_near(gap, 1e-12)
+}
+
+test "a solution that comes to rest at the edge of such values carries on" {
+  run = solve_plain(F64(each(0..20)) / 20.0, 1_000_000_000, (_, y) => (1.0 - y).sqrt().powi(2))
+  expect run.state.values == [1.0]
+}
+
 test "a step that overshoots into such values is only tried again" {
   var overshoots = 0
   run = solve_plain(1.0, 100, (_, y) => {
