@@ -39,6 +39,16 @@ pub fn Fraction.parse(text: Str) -> Fraction? {
   ratio(try Integer.parse_decimal(whole + places), Integer.from_int(10).pow(places.size))
 }
 
+// Returns the exact value of a finite float.
+internal fn fraction_of(number: F64) -> Fraction {
+  (mantissa, exponent) = number.frexp()
+  digits = Integer.from_float(mantissa.ldexp(float_bits)) else panic("the float is finite")
+  shift = exponent - float_bits
+  ratio(digits.shl(max(shift, 0)), Integer.from_int(1).shl(max(-shift, 0)))
+}
+
+const float_bits = 53
+
 internal fn ratio(numerator: Integer, denominator: Integer) -> Fraction {
   require not denominator.is_zero()
 

@@ -38,3 +38,8 @@ test "a fraction can outgrow both Ints and floats" {
   expect huge.plus(Fraction(1, 3)).minus(huge) == Fraction(1, 3)
   expect huge.to_float() == -F64.infinity()
 }
+
+test "a float's exact value rounds back to it" (number: F64) {
+  expect fraction_of(-0.375) == Fraction(-3, 8)
+  if number.is_finite() { expect fraction_of(number).to_float() == number }
+}

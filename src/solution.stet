@@ -1,8 +1,8 @@
 // The solution over one run, which can be read at any time within it.
 
 import ./echoes { Kink }
-import ./fraction { Fraction }
-import ./grid { FloatGrid, Grid }
+import ./fraction { Fraction, fraction_of }
+import ./grid { FloatGrid, Grid, Tick }
 import ./piece { Piece }
 import ./problem { Problem, Span }
 
@@ -11,6 +11,10 @@ pub type Solution {
   pub readonly end: Fraction,
   grid: Grid,
   floats: FloatGrid,
+  // Times are measured from the first step's start, since rounding each step's own time to a float
+  // would spoil a run that starts late. `lead` is how far the start's float is after that tick.
+  first_tick: Tick,
+  lead: F64,
   // One for each step.
   pieces: List<Piece>,
   end_values: List<F64>,
@@ -24,10 +28,14 @@ pub fn solution_of(
   echoes: [Kink],
   take end_values: List<F64>,
 ) -> Solution fails Problem {
+  floats = grid.in_floats(span.from, span.to)
+  first_tick = pieces.first()?.start else 0
   Solution {
     start: span.from,
     end: span.to,
-    floats: grid.in_floats(span.from, span.to),
+    floats,
+    first_tick,
+    lead: fraction_of(floats.from).minus(grid.time_of(first_tick)).to_float(),
     ends_on_echo: echoes.last() is some(echo) and echo.tick == pieces.last()?.end,
     grid,
     pieces,
@@ -39,14 +47,14 @@ pub fn solution_of(
 pub fn Solution.at(self, time: F64) -> List<F64>? {
   if not (@floats.from <= time <= @floats.to) { return none }
 
-  step = @pieces.partition_point(piece => @floats.time_of(piece.end) <= time)
+  // The floats that are nearest to the run's ends stand for those ends.
+  elapsed = if time == @floats.from { 0.0 } else { time - @floats.from + @lead }
+  ticks = elapsed * @floats.ticks_per_unit
+  step = @pieces.partition_point(piece => F64(piece.end - @first_tick) <= ticks)
   if step == @pieces.size or time == @floats.to { return @end_values }
 
   piece = @pieces[step]
-  (from, to) = (@floats.time_of(piece.start), @floats.time_of(piece.end))
-
-  // Only rounding can put the first step's start after the run's.
-  share = if time <= from { 0.0 } else { (time - from) / (to - from) }
+  share = (ticks - F64(piece.start - @first_tick)) / F64(piece.end - piece.start)
   piece.curves.map(curve => curve.at(share))
 }
 
