@@ -86,7 +86,10 @@ pub fn initial_state(delays: [Fraction], history: History, options: Options) -> 
 fn max_length_of(options: Options, grid: Grid) -> Length fails Problem {
   max_step = options.max_step else return max_tick
   if max_step.sign() <= 0 { fail :bad_max_step(max_step) }
-  Length.of(grid.ticks_of(max_step)) else fail :bad_max_step(max_step)
+
+  // No run is long enough to meet a limit that's too large to count.
+  ticks = grid.ticks_of(max_step) catch :out_of_range(_) { max_tick }
+  Length.of(ticks) else fail :bad_max_step(max_step)
 }
 
 // Returns the steps that were taken, and the state after them.
