@@ -4,10 +4,10 @@
 import dde { Echo, Fraction, History, Options, Run, Tolerance }
 
 type Small = i8 where -4 <= it <= 4
-type Cells = u8 where it <= 7
+pub type Cells = u8 where it <= 7
 type Terms = List<Term> where 1 <= it.size <= 3
 type Strokes = List<Stroke> where it.size <= 3
-type Legs = List<u8> where it.size <= 4
+pub type Legs = List<u8> where it.size <= 4
 
 const max_variables = 4
 
@@ -23,7 +23,7 @@ data Term { delay: Cells, gains: Row, shift: Cells = 0 }
 // A jump to `from`, and then a line to `to` that's one cell longer than `extra`.
 data Stroke { from: Row, extra: Cells, to: Row }
 
-data Case { variables: Variables, start: Small, terms: Terms, strokes: Strokes, initial: Row }
+pub data Case { variables: Variables, start: Small, terms: Terms, strokes: Strokes, initial: Row }
 
 // Each variable's power series, in the share of one cell that has gone by.
 type Cell = List<List<F64>>
@@ -35,7 +35,7 @@ const series_size = 16
 // The history begins by holding 1 for long enough to serve any delay.
 const lead_in = 7
 
-fn Case.time(self, cell: Int) -> Fraction {
+pub fn Case.time(self, cell: Int) -> Fraction {
   Fraction(@start, 7).plus(Fraction(cell, cells_per_unit))
 }
 
@@ -61,7 +61,7 @@ fn Case.history(self) -> History {
   history
 }
 
-fn Case.rate(self, delayed: [List<F64>]) -> List<F64> {
+pub fn Case.rate(self, delayed: [List<F64>]) -> List<F64> {
   List.filled_by(@variables, v => {
     var sum = 0.0
     for i, term in @terms {
@@ -165,7 +165,7 @@ fn value_of(series: [F64], share: F64) -> F64 {
 }
 
 // Stops after each leg, which is some elevenths of a cell, and then goes on to the end.
-fn Case.solve_in_legs(self, legs: [u8], options: Options) -> List<Run> {
+pub fn Case.solve_in_legs(self, legs: [u8], options: Options) -> List<Run> {
   var runs: List<Run> = [@solve(@time(0), options)], gone = 0
   for leg in legs.map(leg => Int(leg)) + [cells_solved * 11] {
     gone = min(gone + leg, cells_solved * 11)
