@@ -1,6 +1,7 @@
 // Exact fractions of any size, which is how callers give and get times and delays.
 
 import big { Integer }
+import ./exact { Exact }
 
 // A fraction is always in lowest terms, so == compares values.
 pub type Fraction { pub readonly numerator: Integer, pub readonly denominator: Integer }
@@ -72,6 +73,8 @@ fn exact_quotient(dividend: Integer, divisor: Integer) -> Integer {
 }
 
 pub fn Fraction.plus(self, other: Fraction) -> Fraction {
+  claim result.exact().minus(@exact()).is_same(other.exact())
+
   numerator = @numerator.mul(other.denominator).add(other.numerator.mul(@denominator))
   ratio(numerator, @denominator.mul(other.denominator))
 }
@@ -82,6 +85,7 @@ pub fn Fraction.minus(self, other: Fraction) -> Fraction {
       @numerator.value() * other.denominator.value()
         - other.numerator.value() * @denominator.value()
     ) * result.denominator.value()
+  claim result.exact().is_same(@exact().minus(other.exact()))
 
   numerator = @numerator.mul(other.denominator).sub(other.numerator.mul(@denominator))
   ratio(numerator, @denominator.mul(other.denominator))
@@ -103,6 +107,10 @@ pub fn Fraction.sign(self) -> Int { @numerator.sign() }
 // Returns the nearest float, which is an infinity if the fraction is beyond all the others.
 pub fn Fraction.to_float(self) -> F64 {
   @numerator.divide_to_float(@denominator) else F64.infinity().copysign(F64(@sign()))
+}
+
+internal spec fn Fraction.exact(self) -> Exact {
+  Exact { numerator: @numerator.value(), denominator: @denominator.value() }
 }
 
 pub spec fn is_less(a: Fraction, b: Fraction) -> Bool {

@@ -4,8 +4,11 @@
 import big { Integer }
 import bytes { Bytes }
 import json { Json }
+import ./exact { Exact, minus_keeps_order, order_chains, same_compares_alike }
 import ./fraction { Fraction, ratio }
 import ./problem { Problem }
+
+part proofs/grid
 
 // This leaves room in an i128 to subtract two ticks, and multiply the difference by up to 15.
 pub const max_tick: i128 = 1 << 122
@@ -24,18 +27,57 @@ pub Grid is Json, Bytes
 
 // Returns a grid on which each delay and each kink is a whole number of ticks, and so each echo is.
 pub fn Grid.new(origin: Fraction, delays: [Fraction], kinks: [Fraction]) -> Grid {
-  var ticks_per_unit = Integer.from_int(1), shortest = Fraction(1)
-  for length in kinks.map(kink => kink.minus(origin)) + delays {
-    ticks_per_unit = ticks_per_unit.mul(ticks_in(length, ticks_per_unit).denominator)
-  }
+  claim result.is_at(0, origin.exact())
+  claim every delay in delays { result.divides(delay.exact()) }
+  claim every kink in kinks { result.has_tick_at(kink.exact()) }
 
+  lengths = kinks.map(kink => kink.minus(origin)) + delays
+  ticks_per_unit = common_denominator(lengths)
+  var shortest = Fraction(1)
   for delay in delays {
     if delay.sign() > 0 and delay.is_less_than(shortest) { shortest = delay }
   }
 
   bits = ticks_in(shortest, ticks_per_unit).numerator.magnitude.bit_length()
   missing_bits = Integer.from_i128(resolution).magnitude.bit_length() - bits
-  Grid { origin, ticks_per_unit: ticks_per_unit.shl(max(missing_bits, 0)) }
+  grid = Grid { origin, ticks_per_unit: ticks_per_unit.shl(max(missing_bits, 0)) }
+  prove every length in lengths { grid.divides(length.exact()) } by {
+    stays_whole(length.exact(), ticks_per_unit.value(), Int(2).power(max(missing_bits, 0)))
+  }
+
+  prove every i in 0..kinks.size { grid.has_tick_at(kinks[i].exact()) } by {
+    same_is_whole(
+      lengths[i].exact(),
+      kinks[i].exact().minus(origin.exact()),
+      grid.ticks_per_unit.value(),
+    )
+  }
+
+  prove every i in 0..delays.size { grid.divides(delays[i].exact()) } by {
+    prove lengths[kinks.size + i] == delays[i]
+  }
+
+  grid
+}
+
+fn common_denominator(lengths: [Fraction]) -> Integer {
+  claim every length in lengths { is_whole(length.exact(), result.value()) }
+
+  var common = Integer.from_int(1)
+  for at, length in lengths {
+    invariant every seen in lengths[..at] { is_whole(seen.exact(), common.value()) }
+
+    ticks = ticks_in(length, common)
+    spec next = common.value() * ticks.denominator.value()
+    proof makes_whole(length.exact(), next, ticks.numerator.value())
+    prove every seen in lengths[..at] { is_whole(seen.exact(), next) } by {
+      stays_whole(seen.exact(), common.value(), ticks.denominator.value())
+    }
+
+    common = common.mul(ticks.denominator)
+  }
+
+  common
 }
 
 fn ticks_in(length: Fraction, ticks_per_unit: Integer) -> Fraction {
@@ -44,28 +86,70 @@ fn ticks_in(length: Fraction, ticks_per_unit: Integer) -> Fraction {
 
 // Returns the last tick that isn't after this time.
 pub fn Grid.tick_at(self, time: Fraction) -> Tick fails Problem {
-  @whole_ticks(time.minus(@origin)) else fail :out_of_range(time)
+  claim if succeeds { @rounds_to(result, time.exact()) }
+  claim if succeeds and @has_tick_at(time.exact()) { @is_at(result, time.exact()) }
+  claim succeeds or fails :out_of_range(_)
+
+  @last_tick_by(time) else fail :out_of_range(time)
 }
 
 pub fn Grid.is_tick_of(self, tick: Tick, time: Fraction) -> Bool {
-  @whole_ticks(time.minus(@origin)) == tick
+  claim if result { @rounds_to(tick, time.exact()) }
+
+  @last_tick_by(time) == tick
+}
+
+fn Grid.last_tick_by(self, time: Fraction) -> Tick? {
+  claim if result is some(tick) { @rounds_to(tick, time.exact()) }
+  claim if result is some(tick) and @has_tick_at(time.exact()) { @is_at(tick, time.exact()) }
+
+  length = time.minus(@origin)
+  tick = try @whole_ticks(length)
+  proof {
+    same_is_whole(time.exact().minus(@origin.exact()), length.exact(), @ticks_per_unit.value())
+    compares_from_origin(self, tick, time.exact(), length.exact())
+    compares_from_origin(self, tick + 1, time.exact(), length.exact())
+  }
+
+  tick
 }
 
 // Rounds down, and is exact for each delay that the grid was made for.
 pub fn Grid.ticks_of(self, length: Fraction) -> Delay fails Problem {
   require length.sign() >= 0
 
+  claim if succeeds { @counts(result, length.exact()) }
+  claim if succeeds and @divides(length.exact()) { @length(result).is_same(length.exact()) }
+  claim if fails {
+    fails :out_of_range(_) and @length(max_tick).is_below(length.exact())
+  }
+
   Delay(@whole_ticks(length) else fail :out_of_range(length))
 }
 
 fn Grid.whole_ticks(self, length: Fraction) -> Tick? {
+  claim if result is some(count) { @counts(count, length.exact()) }
+  claim if result is some(count) and @divides(length.exact()) {
+    @length(count).is_same(length.exact())
+  }
+
+  claim if result is none and length.numerator.value() >= 0 {
+    @length(max_tick).is_below(length.exact())
+  }
+
   ticks = length.numerator.mul(@ticks_per_unit).div_rounded(length.denominator, :floor)
     else panic("a denominator is never zero")
   Tick.of(try ticks.to_i128())
 }
 
 pub fn Grid.time_of(self, tick: Tick) -> Fraction {
-  @origin.plus(ratio(Integer.from_i128(tick), @ticks_per_unit))
+  claim @is_at(tick, result.exact())
+
+  length = ratio(Integer.from_i128(tick), @ticks_per_unit)
+  time = @origin.plus(length)
+  prove @length(tick).is_same(length.exact())
+  proof compares_from_origin(self, tick, time.exact(), length.exact())
+  time
 }
 
 // A quick conversion between ticks and floats, for one run.
@@ -87,3 +171,37 @@ pub fn Grid.in_floats(self, from: Fraction, to: Fraction) -> FloatGrid fails Pro
 pub fn FloatGrid.time_of(self, tick: i128) -> F64 { (@origin + @length_of(tick)).clamp(@from, @to) }
 
 pub fn FloatGrid.length_of(self, ticks: i128) -> F64 { F64(ticks) / @ticks_per_unit }
+
+// How long so many ticks are.
+pub spec fn Grid.length(self, ticks: Int) -> Exact {
+  opaque
+  Exact { numerator: ticks, denominator: @ticks_per_unit.value() }
+}
+
+// The time that a tick stands for.
+pub spec fn Grid.time(self, tick: Int) -> Exact {
+  opaque
+  @origin.exact().minus(@length(-tick))
+}
+
+pub spec fn Grid.is_at(self, tick: Int, time: Exact) -> Bool { @time(tick).is_same(time) }
+
+// The tick is the last one that isn't after the time.
+pub spec fn Grid.rounds_to(self, tick: Int, time: Exact) -> Bool {
+  @time(tick).is_at_most(time) and time.is_below(@time(tick + 1))
+}
+
+// So many whole ticks fit in the length, and no more.
+pub spec fn Grid.counts(self, ticks: Int, length: Exact) -> Bool {
+  @length(ticks).is_at_most(length) and length.is_below(@length(ticks + 1))
+}
+
+// The length is a whole number of ticks.
+pub spec fn Grid.divides(self, length: Exact) -> Bool { is_whole(length, @ticks_per_unit.value()) }
+
+pub spec fn Grid.has_tick_at(self, time: Exact) -> Bool { @divides(time.minus(@origin.exact())) }
+
+spec fn is_whole(length: Exact, scale: Int) -> Bool {
+  opaque
+  (length.numerator * scale).floor_mod(length.denominator) == 0
+}

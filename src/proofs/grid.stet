@@ -1,0 +1,52 @@
+// Lemmas about ticks and the times that they stand for.
+
+part of grid
+
+proof fn makes_whole(length: Exact, scale: Int, count: Int) {
+  require length.numerator * scale == count * length.denominator
+
+  claim is_whole(length, scale)
+}
+
+proof fn stays_whole(length: Exact, scale: Int, factor: Int) {
+  require is_whole(length, scale)
+
+  claim is_whole(length, scale * factor)
+
+  makes_whole(
+    length,
+    scale * factor,
+    (length.numerator * scale).floor_div(length.denominator) * factor,
+  )
+}
+
+proof fn same_is_whole(a: Exact, b: Exact, scale: Int) {
+  require a.is_same(b)
+
+  claim if is_whole(a, scale) { is_whole(b, scale) } by {
+    count = (a.numerator * scale).floor_div(a.denominator)
+    prove a.numerator * scale == count * a.denominator
+    prove a.numerator * b.denominator == b.numerator * a.denominator
+    makes_whole(b, scale, count)
+  }
+}
+
+proof fn compares_from_origin(grid: Grid, tick: Int, time: Exact, length: Exact) {
+  require length.is_same(time.minus(grid.origin.exact()))
+
+  claim grid.time(tick).is_below(time) == grid.length(tick).is_below(length)
+  claim time.is_below(grid.time(tick)) == length.is_below(grid.length(tick))
+
+  origin = grid.origin.exact()
+  minus_keeps_order(grid.time(tick), time, origin)
+  minus_keeps_order(time, grid.time(tick), origin)
+  same_compares_alike(length, time.minus(origin))
+  same_compares_alike(grid.length(tick), grid.time(tick).minus(origin))
+}
+
+pub proof fn ticks_are_in_order(grid: Grid, a: Int, b: Int) {
+  claim grid.time(a).is_below(grid.time(b)) == (a < b)
+  claim grid.length(a).is_below(grid.length(b)) == (a < b)
+
+  minus_keeps_order(grid.length(-b), grid.length(-a), grid.origin.exact())
+}
