@@ -1,5 +1,6 @@
 // The history before the start, as the caller describes it.
 
+import ./exact { minus_keeps_order, order_chains }
 import ./fit { fit, has_room_to_fit }
 import ./fraction { Fraction, is_less }
 import ./grid { Grid }
@@ -18,6 +19,10 @@ pub type History {
   // Each time at which the drawing paused, the last of which is the end.
   kinks: List<Fraction>,
 }
+  claim @kinks.first() == @start and @kinks.last() == @end
+
+// The times at which a stroke begins or ends.
+internal spec fn History.joints(self) -> [Fraction] { @kinks }
 
 data Stretch { span: Span, curves: List<Quartic> }
 
@@ -26,11 +31,17 @@ const fit_tolerance = Tolerance { relative: 1e-10, absolute: 1e-12 }
 
 // Begins a history that's a single point so far.
 pub fn History.new(time: Fraction, values: [F64]) -> History fails Problem {
+  claim if succeeds { result.joints() == [time] }
+
   check_finite(values, time.to_float())
   History { start: time, end: time, values, stretches: [], kinks: [time] }
 }
 
 pub fn History.constant(from: Fraction, to: Fraction, values: [F64]) -> History fails Problem {
+  claim if succeeds {
+    result.joints() == if to == from { [from] } else { [from, to] }
+  }
+
   var history = History(from, values)
   if to != from { history.hold_until(to) }
   history
@@ -43,14 +54,24 @@ pub fn History.curve<E>(
   values_at: fn(F64) -> List<F64> fails E,
   tolerance: Tolerance = fit_tolerance,
 ) -> History fails Problem | E {
+  claim if succeeds {
+    result.joints() == if to == from { [from] } else { [from, to] }
+  }
+
   var history = History(from, values_at(from.to_float()))
   if to != from { history.curve_to(to, values_at, tolerance) }
   history
 }
 
-pub fn History.hold_until(edit self, time: Fraction) fails Problem { @line_to(time, @values) }
+pub fn History.hold_until(edit self, time: Fraction) fails Problem {
+  claim @joints() == if succeeds { old @joints() + [time] } else { old @joints() }
+
+  @line_to(time, @values)
+}
 
 pub fn History.line_to(edit self, time: Fraction, values: [F64]) fails Problem {
+  claim @joints() == if succeeds { old @joints() + [time] } else { old @joints() }
+
   span = @span_to(time)
   check_values(values, @values.size, time.to_float())
   curves =
@@ -67,6 +88,8 @@ pub fn History.curve_to<E>(
   values_at: fn(F64) -> List<F64> fails E,
   tolerance: Tolerance = fit_tolerance,
 ) fails Problem | E {
+  claim @joints() == if succeeds { old @joints() + [time] } else { old @joints() }
+
   tolerance.verify()
   variables = @values.size
   var stretches = List<Stretch>(), to_fit: List<Span> = [@span_to(time)]
@@ -90,6 +113,8 @@ pub fn History.curve_to<E>(
 
 // Changes the values at once. A jump at the very end sets the initial values.
 pub fn History.jump_to(edit self, values: [F64]) fails Problem {
+  claim @joints() == old @joints()
+
   check_values(values, @values.size, @end.to_float())
   @values = values
 }
@@ -147,7 +172,22 @@ pub fn History.missing_span(self, delays: [Fraction]) -> Span? {
 // Returns the kinks that the longest delay can reach, oldest first. Older ones never echo, and
 // their denominators would only make the grid finer.
 internal fn History.kinks_in_reach(self, delays: [Fraction]) -> List<Fraction> {
+  claim every kink in result { @joints().has(kink) }
+  claim every joint in @joints() {
+    every delay in delays {
+      if @end.exact().minus(delay.exact()).is_below(joint.exact()) { result.has(joint) }
+    }
+  }
+
   horizon = @horizon(delays)
+  prove every joint in @kinks {
+    every delay in delays {
+      if @end.exact().minus(delay.exact()).is_below(joint.exact()) { is_less(horizon, joint) }
+    }
+  } by {
+    order_chains(horizon.exact(), @end.exact().minus(delay.exact()), joint.exact())
+  }
+
   @kinks.filter(kink => horizon.is_less_than(kink))
 }
 
@@ -168,7 +208,22 @@ internal fn History.past_in_reach(self, delays: [Fraction], grid: Grid) -> Past 
 }
 
 fn History.horizon(self, delays: [Fraction]) -> Fraction {
-  if longest_of(delays) is some(longest) { @end.minus(longest) } else { @end }
+  claim every delay in delays { result.exact().is_at_most(@end.exact().minus(delay.exact())) }
+
+  longest = longest_of(delays) else return @end
+  horizon = @end.minus(longest)
+  prove every delay in delays {
+    horizon.exact().is_at_most(@end.exact().minus(delay.exact()))
+  } by {
+    minus_keeps_order(longest.exact(), delay.exact(), @end.exact())
+    order_chains(
+      horizon.exact(),
+      @end.exact().minus(longest.exact()),
+      @end.exact().minus(delay.exact()),
+    )
+  }
+
+  horizon
 }
 
 fn longest_of(delays: [Fraction]) -> Fraction? {
