@@ -56,7 +56,7 @@ spec fn Trail.lists_once(self, from: i128, to: i128) -> Bool {
 }
 
 // The kink is one that the run began with, or an echo that it listed.
-spec fn Trail.knows(self, kink: Kink, start: Echoes) -> Bool {
+pub spec fn Trail.knows(self, kink: Kink, start: Echoes) -> Bool {
   (any source in start.sources { source == kink }) or any echo in @echoes { echo == kink }
 }
 
@@ -66,10 +66,10 @@ spec fn Trail.has_cause(self, echo: Kink, start: Echoes) -> Bool {
     and any kink: Kink { @knows(kink, start) and is_echo(echo, kink, start.delays) }
 }
 
-spec fn Trail.never_straddles(self, tick: i128) -> Bool {
+pub spec fn Trail.never_straddles(self, tick: i128) -> Bool {
   every piece in @pieces { not (piece.start < tick < piece.end) }
 }
 
-spec fn Trail.lists(self, tick: i128, depth: Int) -> Bool {
+pub spec fn Trail.lists(self, tick: i128, depth: Int) -> Bool {
   any echo in @echoes { echo.tick == tick and echo.depth <= depth }
 }
