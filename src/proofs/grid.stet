@@ -50,3 +50,33 @@ pub proof fn ticks_are_in_order(grid: Grid, a: Int, b: Int) {
 
   minus_keeps_order(grid.length(-b), grid.length(-a), grid.origin.exact())
 }
+
+// A time compares with every other tick as its own tick does.
+pub proof fn compares_by_ticks(grid: Grid, tick: Int, time: Exact, other: Int) {
+  require grid.rounds_to(tick, time)
+
+  claim time.is_below(grid.time(other)) == (tick < other)
+  claim if other < tick { grid.time(other).is_below(time) }
+
+  ticks_are_in_order(grid, other, tick)
+  ticks_are_in_order(grid, tick, other)
+  ticks_are_in_order(grid, other, tick + 1)
+  order_chains(grid.time(other), grid.time(tick), time)
+  order_chains(time, grid.time(tick + 1), grid.time(other))
+}
+
+// A tick and a time compare as before, once each has gone back by the same delay.
+pub proof fn goes_back_alike(grid: Grid, tick: Int, time: Exact, ticks: Int, delay: Exact) {
+  require grid.length(ticks).is_same(delay)
+
+  claim grid.time(tick - ticks).is_below(time.minus(delay)) == grid.time(tick).is_below(time)
+  claim time.minus(delay).is_below(grid.time(tick - ticks)) == time.is_below(grid.time(tick))
+
+  moved = grid.time(tick).minus(grid.length(ticks))
+  same_compares_alike(grid.time(tick - ticks), moved)
+  minus_keeps_order(grid.length(ticks), delay, grid.time(tick))
+  minus_keeps_order(delay, grid.length(ticks), grid.time(tick))
+  same_compares_alike(moved, grid.time(tick).minus(delay))
+  minus_keeps_order(grid.time(tick), time, delay)
+  minus_keeps_order(time, grid.time(tick), delay)
+}

@@ -1,0 +1,132 @@
+// Only for claims: what the caller passed to `solve`, and what an echo is in those terms.
+
+import ./chains { Chains }
+import ./exact { Exact, order_chains, same_compares_alike }
+import ./fraction { Fraction }
+import ./grid { Delay, Grid, Tick, compares_by_ticks, goes_back_alike, ticks_are_in_order }
+import ./history { History }
+import ./state { Options }
+
+pub spec data Setup { delays: List<Fraction>, history: History, options: Options }
+
+// At most `depth` delays lead to this time from a joint in the history, and each lands after the
+// start. After the start, such a time is an echo.
+pub spec fn Setup.has_kink(self, time: Exact, depth: Int) -> Bool {
+  decreases depth
+
+  if time.is_at_most(@history.end.exact()) {
+    return any joint in @history.joints() { joint.exact().is_same(time) }
+  }
+
+  depth > 0 and any delay in @delays { @has_kink(time.minus(delay.exact()), depth - 1) }
+}
+
+// The start is tick 0, these are the caller's delays, and each joint that they reach has a tick.
+pub spec fn Setup.fits(self, grid: Grid, delays: [Delay]) -> Bool {
+  grid.is_at(0, @history.end.exact())
+    and delays.size == @delays.size
+    and (every i in 0..delays.size { grid.length(delays[i]).is_same(@delays[i].exact()) })
+    and every joint in @history.joints() {
+      every delay in delays {
+        if grid.time(-delay).is_below(joint.exact()) {
+          any tick: Tick { grid.is_at(tick, joint.exact()) }
+        }
+      }
+    }
+}
+
+pub spec fn Setup.chains(self, grid: Grid, delays: [Delay]) -> Chains {
+  Chains { grid, joints: @history.joints(), delays }
+}
+
+// Counting in ticks finds the same kinks as counting in fractions.
+pub proof fn ticks_find_same_kinks(
+  setup: Setup,
+  grid: Grid,
+  delays: [Delay],
+  tick: Int,
+  time: Exact,
+  depth: Int,
+) {
+  require setup.fits(grid, delays), grid.is_at(tick, time)
+  decreases depth
+
+  claim setup.has_kink(time, depth) == setup.chains(grid, delays).reach(tick, depth)
+
+  same_compares_alike(grid.time(tick), time)
+  same_compares_alike(grid.time(0), setup.history.end.exact())
+  ticks_are_in_order(grid, 0, tick)
+  prove time.is_at_most(setup.history.end.exact()) == (tick <= 0)
+  if tick > 0 and depth > 0 {
+    prove every i in 0..delays.size {
+      setup.has_kink(time.minus(setup.delays[i].exact()), depth - 1)
+        == setup.chains(grid, delays).reach(tick - delays[i], depth - 1)
+    } by {
+      goes_back_alike(grid, tick, time, delays[i], setup.delays[i].exact())
+      ticks_find_same_kinks(
+        setup,
+        grid,
+        delays,
+        tick - delays[i],
+        time.minus(setup.delays[i].exact()),
+        depth - 1,
+      )
+    }
+  }
+}
+
+// No kink that matters falls between two ticks.
+pub proof fn no_kink_between_ticks(
+  setup: Setup,
+  grid: Grid,
+  delays: [Delay],
+  tick: Int,
+  time: Exact,
+  depth: Int,
+) {
+  require setup.fits(grid, delays), tick >= 0 or any delay in delays { tick + delay >= 0 }
+  require grid.time(tick).is_below(time), time.is_below(grid.time(tick + 1))
+  decreases depth
+
+  claim not setup.has_kink(time, depth)
+
+  if time.is_at_most(setup.history.end.exact()) {
+    prove tick < 0 by {
+      compares_by_ticks(grid, tick, time, 0)
+      same_compares_alike(grid.time(0), setup.history.end.exact())
+    }
+
+    prove every joint in setup.history.joints() { not joint.exact().is_same(time) } by {
+      same_compares_alike(joint.exact(), time)
+      prove every delay in delays {
+        if tick + delay >= 0 { grid.time(-delay).is_below(joint.exact()) }
+      } by {
+        compares_by_ticks(grid, tick, time, -delay)
+      }
+
+      prove every other: Tick { not grid.is_at(other, joint.exact()) } by {
+        compares_by_ticks(grid, tick, time, other)
+      }
+    }
+  } else if depth > 0 {
+    prove tick >= 0 by {
+      compares_by_ticks(grid, tick, time, 0)
+      same_compares_alike(grid.time(0), setup.history.end.exact())
+    }
+
+    prove every i in 0..delays.size {
+      not setup.has_kink(time.minus(setup.delays[i].exact()), depth - 1)
+    } by {
+      goes_back_alike(grid, tick, time, delays[i], setup.delays[i].exact())
+      goes_back_alike(grid, tick + 1, time, delays[i], setup.delays[i].exact())
+      no_kink_between_ticks(
+        setup,
+        grid,
+        delays,
+        tick - delays[i],
+        time.minus(setup.delays[i].exact()),
+        depth - 1,
+      )
+    }
+  }
+}
