@@ -1,6 +1,7 @@
 // Only for claims: what the caller passed to `solve`, and what an echo is in those terms.
 
-import ./chains { Chains }
+import ./chains { Chains, stands_for }
+import ./echoes { Echoes, Kink }
 import ./exact { Exact, order_chains, same_compares_alike }
 import ./fraction { Fraction }
 import ./grid { Delay, Grid, Tick, compares_by_ticks, goes_back_alike, ticks_are_in_order }
@@ -127,6 +128,67 @@ pub proof fn no_kink_between_ticks(
         time.minus(setup.delays[i].exact()),
         depth - 1,
       )
+    }
+  }
+}
+
+// Echoes that begin with the joints in reach, each at its own tick, account for the whole history.
+pub proof fn starts_tracked(
+  setup: Setup,
+  grid: Grid,
+  kinks: [Fraction],
+  ticks: [Tick],
+  echoes: Echoes,
+) {
+  spec joints = setup.history.joints()
+  spec start = setup.history.end.exact()
+  spec delays = echoes.delays
+
+  require grid.is_at(0, start), echoes.now == 0
+  require delays.size == setup.delays.size, ticks.size == kinks.size
+  require every i in 0..delays.size { grid.length(delays[i]).is_same(setup.delays[i].exact()) }
+  require every i in 0..ticks.size { grid.is_at(ticks[i], kinks[i].exact()) }
+  require every kink in kinks { joints.has(kink) }
+  require every joint in joints {
+    every delay in setup.delays {
+      if start.minus(delay.exact()).is_below(joint.exact()) { kinks.has(joint) }
+    }
+  }
+
+  require every source in echoes.sources { source.depth == 0 and ticks.has(source.tick) }
+  require every tick in ticks { echoes.follows(Kink { tick, depth: 0 }) }
+
+  claim setup.fits(grid, delays) and setup.chains(grid, delays).are_tracked_by(echoes)
+
+  prove every joint in joints {
+    every i in 0..delays.size {
+      if grid.time(-delays[i]).is_below(joint.exact()) {
+        any tick in ticks { grid.is_at(tick, joint.exact()) }
+      }
+    }
+  } by {
+    goes_back_alike(grid, 0, start, delays[i], setup.delays[i].exact())
+    order_chains(start.minus(setup.delays[i].exact()), grid.time(-delays[i]), joint.exact())
+  }
+
+  prove every kink: Kink {
+    if setup.chains(grid, delays).reach(kink.tick, kink.depth) and kink.tick <= 0 {
+      stands_for(echoes, kink)
+    }
+  } by {
+    if joints.first_where(joint => grid.is_at(kink.tick, joint.exact())) is some(joint)
+        and delays.find_where(delay => kink.tick + delay > 0) is some(i) {
+      same_compares_alike(grid.time(kink.tick), joint.exact())
+      ticks_are_in_order(grid, -delays[i], kink.tick)
+      prove grid.time(-delays[i]).is_below(joint.exact())
+      prove every tick in ticks {
+        if grid.is_at(tick, joint.exact()) { tick == kink.tick }
+      } by {
+        ticks_are_in_order(grid, tick, kink.tick)
+        ticks_are_in_order(grid, kink.tick, tick)
+      }
+
+      prove ticks.has(kink.tick)
     }
   }
 }

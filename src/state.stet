@@ -9,6 +9,7 @@ import ./grid { Delay, Grid, Tick, max_tick }
 import ./history { History }
 import ./past { Past }
 import ./problem { Problem, Span }
+import ./setup { Setup, starts_tracked }
 import ./stepper { Length, Stepper, first_length }
 import ./tolerance { Tolerance }
 import ./trail { Trail }
@@ -50,6 +51,25 @@ pub fn State.time(self) -> Fraction { @position.time }
 // Returns the earliest time whose values are still kept.
 pub fn State.kept_from(self) -> Fraction { @position.grid.time_of(@past.start) }
 
+// The state belongs to a `solve` of this setup. It has the same delays and options, and every kink
+// of that history that has an echo still to come.
+internal spec fn State.continues(self, setup: Setup) -> Bool {
+  setup.fits(@grid(), @echoes.delays)
+    and setup.chains(@grid(), @echoes.delays).are_tracked_by(@echoes)
+    and @echoes.max_depth == setup.options.depth
+    and identical(@tolerance, setup.options.tolerance)
+    and is_limit(@max_length, setup.options.max_step, @grid())
+}
+
+spec fn State.grid(self) -> Grid { @position.grid }
+
+// This is the most ticks that `max_step` allows.
+spec fn is_limit(ticks: Length, max_step: Fraction?, grid: Grid) -> Bool {
+  longest = max_step else return ticks == max_tick
+  grid.length(ticks).is_at_most(longest.exact())
+    and (ticks == max_tick or grid.counts(ticks, longest.exact()))
+}
+
 pub fn initial_state(delays: [Fraction], history: History, options: Options) -> State
     fails Problem {
   claim if history.missing_span(delays) is some(missing) {
@@ -57,6 +77,10 @@ pub fn initial_state(delays: [Fraction], history: History, options: Options) -> 
   }
 
   claim if fails Problem.short_history(_) { history.missing_span(delays) is not none }
+  claim if succeeds { result.continues(Setup { delays, history, options }) }
+  claim if succeeds {
+    result.time() == history.end and identical(result.values, history.values)
+  }
 
   if history.missing_span(delays) is some(span) { fail :short_history(span) }
   if delays.first_where(delay => delay.sign() < 0) is some(delay) { fail :negative_delay(delay) }
@@ -65,8 +89,22 @@ pub fn initial_state(delays: [Fraction], history: History, options: Options) -> 
   kinks = history.kinks_in_reach(delays)
   grid = Grid(history.end, delays, kinks)
   var delay_ticks = List<Delay>(), kink_ticks = List<Tick>()
-  for delay in delays { delay_ticks.push(grid.ticks_of(delay)) }
-  for kink in kinks { kink_ticks.push(grid.tick_at(kink)) }
+  for at, delay in delays {
+    invariant delay_ticks.size == at
+    invariant every i in 0..at { grid.length(delay_ticks[i]).is_same(delays[i].exact()) }
+
+    delay_ticks.push(grid.ticks_of(delay))
+  }
+
+  for at, kink in kinks {
+    invariant kink_ticks.size == at
+    invariant every i in 0..at { grid.is_at(kink_ticks[i], kinks[i].exact()) }
+
+    kink_ticks.push(grid.tick_at(kink))
+  }
+
+  echoes = Echoes(delay_ticks, options.depth, kink_ticks)
+  proof starts_tracked(Setup { delays, history, options }, grid, kinks, kink_ticks, echoes)
 
   var past = history.past_in_reach(delays, grid)
   past.forget_unreachable(delay_ticks)
@@ -75,7 +113,7 @@ pub fn initial_state(delays: [Fraction], history: History, options: Options) -> 
   State {
     position: Position { grid, time: history.end, tick: 0 },
     values: history.values,
-    echoes: Echoes(delay_ticks, options.depth, kink_ticks),
+    echoes,
     past,
     tolerance: options.tolerance,
     max_length: max_length_of(options, grid),
@@ -84,6 +122,8 @@ pub fn initial_state(delays: [Fraction], history: History, options: Options) -> 
 }
 
 fn max_length_of(options: Options, grid: Grid) -> Length fails Problem {
+  claim if succeeds { is_limit(result, options.max_step, grid) }
+
   max_step = options.max_step else return max_tick
   if max_step.sign() <= 0 { fail :bad_max_step(max_step) }
 
