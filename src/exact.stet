@@ -22,6 +22,11 @@ pub spec fn Exact.is_same(self, other: Exact) -> Bool {
   @is_at_most(other) and other.is_at_most(self)
 }
 
+// Leaves out `from` and includes `to`, as a run's echoes do.
+pub spec fn Exact.is_within(self, from: Exact, to: Exact) -> Bool {
+  from.is_below(self) and @is_at_most(to)
+}
+
 pub proof fn order_chains(a: Exact, b: Exact, c: Exact) {
   claim if a.is_at_most(b) and b.is_at_most(c) { a.is_at_most(c) }
   claim if a.is_below(b) and b.is_at_most(c) { a.is_below(c) }

@@ -11,7 +11,7 @@ import ./state { Options }
 pub spec data Setup { delays: List<Fraction>, history: History, options: Options }
 
 // At most `depth` delays lead to this time from a joint in the history, and each lands after the
-// start. After the start, such a time is an echo.
+// start.
 pub spec fn Setup.has_kink(self, time: Exact, depth: Int) -> Bool {
   decreases depth
 
@@ -20,6 +20,15 @@ pub spec fn Setup.has_kink(self, time: Exact, depth: Int) -> Bool {
   }
 
   depth > 0 and any delay in @delays { @has_kink(time.minus(delay.exact()), depth - 1) }
+}
+
+// After the start, a kink is an echo, and it's tracked if it isn't too deep.
+pub spec fn Setup.has_echo(self, time: Exact, depth: Size) -> Bool {
+  depth <= @options.depth and @has_kink(time, depth)
+}
+
+pub spec fn Setup.allows_step(self, length: Exact) -> Bool {
+  if @options.max_step is some(longest) { length.is_at_most(longest.exact()) }
 }
 
 // The start is tick 0, these are the caller's delays, and each joint that they reach has a tick.

@@ -2,17 +2,23 @@
 
 import bytes { Bytes }
 import json { Json }
-import ./echoes { Echoes }
+import ./chains { known_is_reached, reached_is_listed, stay_tracked }
+import ./echoes { Echoes, Kink }
 import ./equation { Equation }
-import ./fraction { Fraction }
-import ./grid { Delay, Grid, Tick, max_tick }
+import ./exact { Exact, order_chains, same_compares_alike }
+import ./fraction { Fraction, is_less }
+import ./grid {
+  Delay, Grid, Tick, compares_by_ticks, goes_back_alike, max_tick, ticks_are_in_order,
+}
 import ./history { History }
 import ./past { Past }
 import ./problem { Problem, Span }
-import ./setup { Setup, starts_tracked }
+import ./setup { Setup, no_kink_between_ticks, starts_tracked, ticks_find_same_kinks }
 import ./stepper { Length, Stepper, first_length }
 import ./tolerance { Tolerance }
 import ./trail { Trail }
+
+part proofs/state
 
 pub data Options {
   // The error that's allowed in each step.
@@ -49,7 +55,19 @@ pub State is Bytes
 pub fn State.time(self) -> Fraction { @position.time }
 
 // Returns the earliest time whose values are still kept.
-pub fn State.kept_from(self) -> Fraction { @position.grid.time_of(@past.start) }
+pub fn State.kept_from(self) -> Fraction {
+  claim every setup: Setup {
+    if @continues(setup) {
+      every delay in setup.delays {
+        result.exact().is_at_most(@time().exact().minus(delay.exact()))
+      }
+    }
+  } by {
+    keeps_what_delays_reach(setup, self, result.exact())
+  }
+
+  @position.grid.time_of(@past.start)
+}
 
 // The state belongs to a `solve` of this setup. It has the same delays and options, and every kink
 // of that history that has an echo still to come.
@@ -59,6 +77,16 @@ internal spec fn State.continues(self, setup: Setup) -> Bool {
     and @echoes.max_depth == setup.options.depth
     and identical(@tolerance, setup.options.tolerance)
     and is_limit(@max_length, setup.options.max_step, @grid())
+}
+
+// The trail goes from this state to the next, with the same grid and options all the way.
+internal spec fn State.leads_to(self, trail: Trail, next: State) -> Bool {
+  trail.leads(@echoes, next.echoes)
+    and trail.grid == @grid()
+    and next.grid() == @grid()
+    and identical(next.tolerance, @tolerance)
+    and next.max_length == @max_length
+    and every piece in trail.pieces { piece.end - piece.start <= @max_length }
 }
 
 spec fn State.grid(self) -> Grid { @position.grid }
@@ -138,8 +166,9 @@ pub fn run_until<E>(
   until: Fraction,
   rate: fn(F64, [F64], [List<F64>]) -> List<F64> fails E,
 ) -> (Trail, State) fails Problem | E {
-  claim if succeeds { result.0.leads(old state.echoes, result.1.echoes) }
+  claim if succeeds { (old state).leads_to(result.0, result.1) }
   claim if succeeds { result.1.time() == until }
+  claim if is_less(until, old state.time()) { fails Problem.not_forward(_) }
 
   spec start = state.echoes
   State {
@@ -165,6 +194,7 @@ pub fn run_until<E>(
 
     // The rules about echoes hold after every step, and so they hold at the end.
     invariant trail.leads(start, echoes)
+    invariant every piece in trail.pieces { piece.end - piece.start <= max_length }
 
     piece = stepper.step(past, echoes.next_stop(end), rate)
     past.add(piece)

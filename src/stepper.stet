@@ -61,8 +61,10 @@ pub fn Stepper.step<E>(
   proved require 0 <= past.end < stop and past.serves(@equation.delays)
 
   claim if succeeds { result.start == past.end and result.end <= stop }
+  claim if succeeds { result.end - result.start <= @max_length }
   claim if succeeds { result.curves.size == @values.size }
   claim @equation.delays == old @equation.delays and @values.size == old @values.size
+  claim @max_length == old @max_length and identical(@tolerance, old @tolerance)
 
   slope = @slope.take() else @equation.slope_at(past.end, @values, past, none, rate)
   loop {
@@ -132,6 +134,8 @@ fn are_finite(numbers: [F64]) -> Bool { numbers.all(number => number.is_finite()
 
 // A step no longer than every delay reads only what's already known, and so is cheaper.
 fn Stepper.allowed_length(self) -> Length {
+  claim result <= @max_length
+
   wanted = min(@next_length, @max_length)
   var length = wanted
   for delay in @equation.delays {

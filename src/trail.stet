@@ -25,6 +25,9 @@ pub spec fn Trail.leads(self, start: Echoes, current: Echoes) -> Bool {
     and @covers(start.now, current.now)
     and @lists_once(start.now, current.now)
     and (every echo in @echoes { @has_cause(echo, start) })
+    and (every echo in @echoes {
+      any piece in @pieces { piece.end == echo.tick }
+    })
     and (every source in current.sources { @knows(source, start) })
     and every kink: Kink {
       if @knows(kink, start) and kink.depth < start.max_depth {

@@ -80,3 +80,16 @@ pub proof fn goes_back_alike(grid: Grid, tick: Int, time: Exact, ticks: Int, del
   minus_keeps_order(grid.time(tick), time, delay)
   minus_keeps_order(time, grid.time(tick), delay)
 }
+
+// Every time has a tick that it rounds to, even if that's too large for a Tick.
+pub spec fn Grid.tick_by(self, time: Exact) -> Int {
+  opaque
+
+  claim @rounds_to(result, time) by {
+    compares_from_origin(self, result, time, time.minus(@origin.exact()))
+    compares_from_origin(self, result + 1, time, time.minus(@origin.exact()))
+  }
+
+  length = time.minus(@origin.exact())
+  (length.numerator * @ticks_per_unit.value()).floor_div(length.denominator)
+}
