@@ -5,32 +5,26 @@
 
 pub module
 
-import ./src/fraction
+import ./src/fraction { is_less }
 import ./src/history
 import ./src/problem
-import ./src/solution as solutions { solution_of }
-import ./src/state as states { initial_state, run_until }
+import ./src/run as runs { keeps_rules, run_of }
+import ./src/setup as setups { Setup }
+import ./src/solution as solutions
+import ./src/state as states { continues, initial_state, run_until }
 import ./src/tolerance
 
+pub type Echo = runs.Echo
 pub type Fraction = fraction.Fraction
 pub type History = history.History
 pub type Options = states.Options
 pub type Problem = problem.Problem
+pub type Run = runs.Run
 pub type Sizes = problem.Sizes
 pub type Solution = solutions.Solution
 pub type Span = problem.Span
 pub type State = states.State
 pub type Tolerance = tolerance.Tolerance
-
-// `depth` is the fewest delays that lead here from a kink in the history.
-pub data Echo { time: Fraction, depth: Size }
-
-pub data Run {
-  solution: Solution,
-  // The echoes after the run's start and up to its end, in order, with each time listed once.
-  echoes: List<Echo>,
-  state: State,
-}
 
 // Solves from the end of the history until the given time.
 //
@@ -44,6 +38,16 @@ pub fn solve<E>(
   rate: fn(F64, [F64], [List<F64>]) -> List<F64> fails E,
   options: Options = Options {},
 ) -> Run fails Problem | E {
+  claim if succeeds { keeps_rules(result, Setup { delays, history, options }) }
+  claim if succeeds { result.solution.start == history.end }
+  claim if succeeds {
+    result.solution.end == until and result.state.time() == until
+  }
+
+  claim if history.missing_span(delays) is some(missing) {
+    fails Problem.short_history(span) and span == missing
+  }
+
   resume(initial_state(delays, history, options), until, rate)
 }
 
@@ -53,9 +57,19 @@ pub fn resume<E>(
   until: Fraction,
   rate: fn(F64, [F64], [List<F64>]) -> List<F64> fails E,
 ) -> Run fails Problem | E {
+  claim every setup: Setup {
+    if succeeds and continues(old state, setup) { keeps_rules(result, setup) }
+  }
+
+  claim if succeeds { result.solution.start == old state.time() }
+  claim if succeeds {
+    result.solution.end == until and result.state.time() == until
+  }
+
+  claim if is_less(until, old state.time()) { fails Problem.not_forward(_) }
+
+  spec first = state
   span = Span { from: state.time(), to: until }
   (trail, next) = run_until(state, until, rate)
-  echoes = trail.echoes.map(echo => Echo { time: trail.grid.time_of(echo.tick), depth: echo.depth })
-  solution = solution_of(span, trail.grid, trail.pieces, trail.echoes, next.values)
-  Run { solution, echoes, state: next }
+  run_of(span, trail, next, proof_only(first))
 }

@@ -1,10 +1,13 @@
 // The solution over one run, which can be read at any time within it.
 
-import ./echoes { Kink }
+import ./echoes { Echoes, Kink }
+import ./exact { Exact, same_compares_alike }
 import ./fraction { Fraction, fraction_of }
-import ./grid { FloatGrid, Grid, Tick }
+import ./grid { FloatGrid, Grid, Tick, ticks_are_in_order }
 import ./piece { Piece }
 import ./problem { Problem, Span }
+import ./setup { Setup }
+import ./trail { Trail }
 
 pub type Solution {
   pub readonly start: Fraction,
@@ -28,6 +31,9 @@ pub fn solution_of(
   echoes: [Kink],
   take end_values: List<F64>,
 ) -> Solution fails Problem {
+  claim if succeeds { result.start == span.from and result.end == span.to }
+  claim if succeeds { result.is_made_of(old grid, old pieces, echoes) }
+
   floats = grid.in_floats(span.from, span.to)
   first_tick = pieces.first()?.start else 0
   Solution {
@@ -60,8 +66,19 @@ pub fn Solution.at(self, time: F64) -> List<F64>? {
 
 // Returns the run's start, and then the exact time at which each step ended.
 pub fn Solution.step_times(self) -> List<Fraction> {
+  claim every time: Exact {
+    if @lands_on(time) {
+      any end in result { end.exact().is_same(time) }
+    }
+  }
+
   var times: List<Fraction> = [@start]
-  for piece in @pieces { times.push(@grid.time_of(piece.end)) }
+  for at, piece in @pieces {
+    invariant times.size == at + 1
+    invariant every i in 0..at { @grid.is_at(@pieces[i].end, times[i + 1].exact()) }
+
+    times.push(@grid.time_of(piece.end))
+  }
 
   // An end that falls between two ticks was solved to the one before. That tick stands for it,
   // unless it's an echo's own time.
@@ -70,5 +87,63 @@ pub fn Solution.step_times(self) -> List<Fraction> {
     times.push(@end)
   }
 
+  prove every time: Exact {
+    every i in 0..@pieces.size {
+      if @step_ends_at(i, time) { i + 1 < times.size and times[i + 1].exact().is_same(time) }
+    }
+  } by {
+    same_compares_alike(@grid.time(@pieces[i].end), time)
+  }
+
   times
+}
+
+// A step ends at exactly this time, and none straddles it.
+internal spec fn Solution.lands_on(self, time: Exact) -> Bool {
+  (any i in 0..@pieces.size { @step_ends_at(i, time) }) and not any piece in @pieces {
+    @grid.time(piece.start).is_below(time) and time.is_below(@grid.time(piece.end))
+  }
+}
+
+// The last step only counts if it ends on an echo, since otherwise it stands for the run's end.
+spec fn Solution.step_ends_at(self, step: Int, time: Exact) -> Bool {
+  0 <= step < @pieces.size
+    and @grid.is_at(@pieces[step].end, time)
+    and (step < @pieces.size - 1 or @ends_on_echo)
+}
+
+internal spec fn Solution.has_steps_allowed_by(self, setup: Setup) -> Bool {
+  every piece in @pieces { setup.allows_step(@grid.length(piece.end - piece.start)) }
+}
+
+internal spec fn Solution.is_made_of(self, grid: Grid, pieces: [Piece], echoes: [Kink]) -> Bool {
+  @grid == grid
+    and identical(@pieces, pieces)
+    and @ends_on_echo == (echoes.last() is some(echo) and echo.tick == pieces.last()?.end)
+}
+
+pub proof fn lands_on_echo(solution: Solution, trail: Trail, echo: Kink, time: Exact) {
+  require solution.is_made_of(trail.grid, trail.pieces, trail.echoes)
+  require trail.echoes.has(echo),
+    trail.grid.is_at(echo.tick, time),
+    trail.never_straddles(echo.tick)
+  require any start: Echoes {
+    any end: Echoes { trail.leads(start, end) }
+  }
+
+  claim solution.lands_on(time)
+
+  same_compares_alike(trail.grid.time(echo.tick), time)
+  prove every piece in trail.pieces {
+    not (trail.grid.time(piece.start).is_below(time) and time.is_below(trail.grid.time(piece.end)))
+  } by {
+    ticks_are_in_order(trail.grid, piece.start, echo.tick)
+    ticks_are_in_order(trail.grid, echo.tick, piece.end)
+  }
+
+  if trail.pieces.find_where(piece => piece.end == echo.tick) is some(step)
+      and trail.echoes.find(echo) is some(at) {
+    prove if at + 1 < trail.echoes.size { echo.tick < trail.echoes[at + 1].tick }
+    prove solution.step_ends_at(step, time)
+  }
 }

@@ -57,7 +57,7 @@ pub fn State.time(self) -> Fraction { @position.time }
 // Returns the earliest time whose values are still kept.
 pub fn State.kept_from(self) -> Fraction {
   claim every setup: Setup {
-    if @continues(setup) {
+    if continues(self, setup) {
       every delay in setup.delays {
         result.exact().is_at_most(@time().exact().minus(delay.exact()))
       }
@@ -71,12 +71,12 @@ pub fn State.kept_from(self) -> Fraction {
 
 // The state belongs to a `solve` of this setup. It has the same delays and options, and every kink
 // of that history that has an echo still to come.
-internal spec fn State.continues(self, setup: Setup) -> Bool {
-  setup.fits(@grid(), @echoes.delays)
-    and setup.chains(@grid(), @echoes.delays).are_tracked_by(@echoes)
-    and @echoes.max_depth == setup.options.depth
-    and identical(@tolerance, setup.options.tolerance)
-    and is_limit(@max_length, setup.options.max_step, @grid())
+pub spec fn continues(state: State, setup: Setup) -> Bool {
+  setup.fits(state.grid(), state.echoes.delays)
+    and setup.chains(state.grid(), state.echoes.delays).are_tracked_by(state.echoes)
+    and state.echoes.max_depth == setup.options.depth
+    and identical(state.tolerance, setup.options.tolerance)
+    and is_limit(state.max_length, setup.options.max_step, state.grid())
 }
 
 // The trail goes from this state to the next, with the same grid and options all the way.
@@ -105,7 +105,7 @@ pub fn initial_state(delays: [Fraction], history: History, options: Options) -> 
   }
 
   claim if fails Problem.short_history(_) { history.missing_span(delays) is not none }
-  claim if succeeds { result.continues(Setup { delays, history, options }) }
+  claim if succeeds { continues(result, Setup { delays, history, options }) }
   claim if succeeds {
     result.time() == history.end and identical(result.values, history.values)
   }

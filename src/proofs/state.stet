@@ -13,7 +13,7 @@ proof fn compares_with_state(state: State, tick: Int, time: Exact) {
 }
 
 proof fn keeps_what_delays_reach(setup: Setup, state: State, kept_from: Exact) {
-  require state.continues(setup), state.grid().is_at(state.past.start, kept_from)
+  require continues(state, setup), state.grid().is_at(state.past.start, kept_from)
 
   claim every delay in setup.delays {
     kept_from.is_at_most(state.time().exact().minus(delay.exact()))
@@ -30,15 +30,15 @@ proof fn keeps_what_delays_reach(setup: Setup, state: State, kept_from: Exact) {
 }
 
 pub proof fn still_continues(setup: Setup, state: State, trail: Trail, next: State) {
-  require state.continues(setup), state.leads_to(trail, next)
+  require continues(state, setup), state.leads_to(trail, next)
 
-  claim next.continues(setup)
+  claim continues(next, setup)
 
   stay_tracked(setup.chains(state.grid(), state.echoes.delays), trail, state.echoes, next.echoes)
 }
 
 pub proof fn steps_keep_limit(setup: Setup, state: State, trail: Trail, next: State) {
-  require state.continues(setup), state.leads_to(trail, next)
+  require continues(state, setup), state.leads_to(trail, next)
 
   claim every piece in trail.pieces {
     setup.allows_step(trail.grid.length(piece.end - piece.start))
@@ -59,7 +59,7 @@ pub proof fn listed_is_echo(
   kink: Kink,
   time: Exact,
 ) {
-  require state.continues(setup), state.leads_to(trail, next)
+  require continues(state, setup), state.leads_to(trail, next)
   require trail.echoes.has(kink), trail.grid.is_at(kink.tick, time)
 
   claim setup.has_echo(time, kink.depth)
@@ -85,7 +85,7 @@ pub proof fn echo_is_listed(
   time: Exact,
   depth: Size,
 ) {
-  require state.continues(setup), state.leads_to(trail, next)
+  require continues(state, setup), state.leads_to(trail, next)
   require setup.has_echo(time, depth), time.is_within(state.time().exact(), next.time().exact())
 
   claim any kink in trail.echoes {

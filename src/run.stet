@@ -1,0 +1,75 @@
+// What the caller gets from a run, and the rules that it's proved to keep.
+
+import ./exact { Exact, same_compares_alike }
+import ./fraction { Fraction, is_less }
+import ./grid { ticks_are_in_order }
+import ./problem { Problem, Span }
+import ./setup as setups { Setup }
+import ./solution as solutions { Solution, lands_on_echo, solution_of }
+import ./state as states { State, continues }
+import ./trail as trails { Trail }
+
+part proofs/run
+
+// `depth` is the fewest delays that lead here from a kink in the history.
+pub data Echo { time: Fraction, depth: Size }
+
+pub data Run {
+  solution: Solution,
+  // The echoes after the run's start and up to its end, in order, with each time listed once.
+  echoes: List<Echo>,
+  state: State,
+}
+
+// What each run promises, given the delays, history and options that were passed to `solve`. Only
+// its two ends say which echoes it has, so it makes no difference where earlier runs stopped.
+pub spec fn keeps_rules(run: Run, setup: Setup) -> Bool {
+  (from, to) = (run.solution.start.exact(), run.solution.end.exact())
+  continues(run.state, setup)
+    and run.solution.has_steps_allowed_by(setup)
+    and (every i in 1..run.echoes.size { is_less(run.echoes[i - 1].time, run.echoes[i].time) })
+    and (every echo in run.echoes {
+      setup.has_echo(echo.time.exact(), echo.depth) and echo.time.exact().is_within(from, to)
+    })
+    and every time: Exact {
+      every depth: Size {
+        if setup.has_echo(time, depth) and time.is_within(from, to) { run.meets(time, depth) }
+      }
+    }
+}
+
+// The run steps onto this time, and lists it at this depth or a shallower one.
+spec fn Run.meets(self, time: Exact, depth: Size) -> Bool {
+  @solution.lands_on(time)
+    and any echo in @echoes { echo.time.exact().is_same(time) and echo.depth <= depth }
+}
+
+// `first` and `next` are the states at the two ends of the trail.
+pub fn run_of(span: Span, take trail: Trail, take next: State, first: ProofOnly<State>) -> Run
+    fails Problem {
+  proved require first.leads_to(trail, next)
+    and span.from == first.time()
+    and span.to == next.time()
+
+  claim every setup: Setup {
+    if succeeds and continues(first, setup) { keeps_rules(result, setup) }
+  }
+
+  claim if succeeds {
+    result.solution.start == span.from and result.solution.end == span.to
+  }
+
+  claim if succeeds { identical(result.state, old next) }
+
+  spec steps = trail
+  echoes = trail.echoes.map(echo => Echo { time: trail.grid.time_of(echo.tick), depth: echo.depth })
+  solution = solution_of(span, trail.grid, trail.pieces, trail.echoes, next.values)
+  run = Run { solution, echoes, state: next }
+  prove every setup: Setup {
+    if continues(first, setup) { keeps_rules(run, setup) }
+  } by {
+    run_keeps_rules(setup, first, steps, run)
+  }
+
+  run
+}
