@@ -44,8 +44,14 @@ pub fn solve<E>(
     result.solution.end == until and result.state.time() == until
   }
 
+  claim if is_less(until, history.end) { fails }
   claim if history.missing_span(delays) is some(missing) {
     fails Problem.short_history(span) and span == missing
+  }
+
+  // Once solving has begun, the caller's own rate function could fail with any Problem.
+  claim if fails Problem.short_history(_) and resume never called {
+    history.missing_span(delays) is not none
   }
 
   resume(initial_state(delays, history, options), until, rate)

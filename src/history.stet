@@ -20,6 +20,7 @@ pub type History {
   kinks: List<Fraction>,
 }
   claim @kinks.first() == @start and @kinks.last() == @end
+  claim every kink in @kinks { kink.exact().is_at_most(@end.exact()) }
 
 // The times at which a stroke begins or ends.
 internal spec fn History.joints(self) -> [Fraction] { @kinks }
@@ -126,6 +127,12 @@ fn History.span_to(self, time: Fraction) -> Span fails Problem {
 }
 
 fn History.pause_at(edit self, time: Fraction, values: [F64]) {
+  proved require is_less(@end, time)
+
+  prove every kink in @kinks { kink.exact().is_at_most(time.exact()) } by {
+    order_chains(kink.exact(), @end.exact(), time.exact())
+  }
+
   @end = time
   @values = values
   @kinks.push(time)

@@ -99,6 +99,8 @@ fn Stepper.is_at_edge<E>(
   past: Past,
   rate: fn(F64, [F64], [List<F64>]) -> List<F64> fails E,
 ) -> Bool fails Problem | E {
+  proved require past.serves(@equation.delays)
+
   if not are_finite(slope) { return true }
 
   nudged = List.filled_by(slope.size, i => nudge(@values[i], slope[i]))
@@ -159,6 +161,8 @@ fn Stepper.try_until<E>(
   past: Past,
   rate: fn(F64, [F64], [List<F64>]) -> List<F64> fails E,
 ) -> Trial? fails Problem | E {
+  proved require past.serves(@equation.delays)
+
   if not @equation.looks_inside(end - past.end) { return @try_once(end, slope, past, none, rate) }
 
   length = @equation.grid.length_of(end - past.end)
@@ -191,6 +195,9 @@ fn Stepper.try_once<E>(
   guess: Piece?,
   rate: fn(F64, [F64], [List<F64>]) -> List<F64> fails E,
 ) -> Trial? fails Problem | E {
+  proved require past.serves(@equation.delays)
+  proved require guess is not none or not @equation.looks_inside(end - past.end)
+
   length = @equation.grid.length_of(end - past.end)
   try_step(@values, slope, length, @tolerance, (node, values) => {
     @equation.slope_at(tick_of(node, past.end, end), values, past, guess, rate)

@@ -1,0 +1,57 @@
+// Laws about the package as a caller uses it. Nothing runs these functions.
+
+import ./dde { Fraction, History, Options, Tolerance }
+import ./src/proofs/laws {
+  first_echoes_are_met, has_first_echoes, same_echoes, stopping_changes_no_echo,
+}
+import ./src/setup { Setup }
+
+// A generic function is only proved for the closures that it's given. A port can answer anything,
+// so these stand for whatever a caller's functions return, and for their failing.
+port Caller {
+  rate(time: F64, values: [F64], delayed: [List<F64>]) -> List<F64>?
+  values_at(time: F64) -> List<F64>?
+}
+
+pub data GaveUp {}
+
+fn any_rate(time: F64, values: [F64], delayed: [List<F64>]) -> List<F64> {
+  Caller.rate(time, values, delayed) else fail GaveUp {}
+}
+
+pub fn any_curve(from: Fraction, to: Fraction, tolerance: Tolerance) -> History {
+  claim if succeeds { result.start == from and result.end == to }
+
+  History.curve(from, to, time => Caller.values_at(time) else fail GaveUp {}, tolerance)
+}
+
+pub fn stopping_gives_the_same_echoes(
+  delays: [Fraction],
+  history: History,
+  pause: Fraction,
+  until: Fraction,
+  options: Options,
+) -> ProofOnly<Bool> {
+  claim if succeeds { result }
+
+  whole = dde.solve(delays, history, until, any_rate, options)
+  first = dde.solve(delays, history, pause, any_rate, options)
+  second = dde.resume(copy first.state, until, any_rate)
+  proof stopping_changes_no_echo(Setup { delays, history, options }, whole, first, second)
+  proof_only(same_echoes(whole.echoes, first.echoes + second.echoes))
+}
+
+// The sharpest kinks are one delay after a joint, and stepping over one would do the most harm.
+// This doesn't rest on how `has_echo` is defined.
+pub fn no_first_echo_is_missed(
+  delays: [Fraction],
+  history: History,
+  until: Fraction,
+) -> ProofOnly<Bool> {
+  claim if succeeds { result }
+
+  run = dde.solve(delays, history, until, any_rate)
+  times = run.solution.step_times()
+  proof first_echoes_are_met(Setup { delays, history, options: Options {} }, run, times)
+  proof_only(has_first_echoes(times, delays, history, until))
+}
