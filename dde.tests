@@ -56,9 +56,13 @@ test "other bad input is refused" {
   expect solve([one], history, Fraction(-1), feedback) fails :not_forward(_)
   expect solve([one], history, Fraction(Int.max_value()), feedback) fails :out_of_range(_)
   expect solve([one], history, one, (_, _, _) => [1.0, 2.0]) fails :wrong_size(_)
+  expect solve([one], history, one, (_, _, _) => []) fails :wrong_size(_)
+  expect History(one, [1.0, F64.nan()]) fails :not_finite(_)
 
   tolerance = each(
     Tolerance { relative: 0.0 },
+    Tolerance { relative: F64.epsilon() / 2.0 },
+    Tolerance { relative: F64.infinity() },
     Tolerance { relative: F64.nan() },
     Tolerance { absolute: -1.0 },
     Tolerance { absolute: F64.infinity() },
@@ -98,6 +102,13 @@ test "the steps land on an echo and on the end, even when the end is a hair late
   expect every i in 1..times.size { times[i - 1].is_less_than(times[i]) }
 }
 
+test "an end between two ticks stands for the earlier one" {
+  hair = Fraction(1, Int.max_value()).times(Fraction(1, Int.max_value()))
+  until = each(hair, Fraction(1, 3_000_000))
+  run = solve([Fraction(1)], flat(Fraction(1)), until, feedback)
+  expect run.solution.step_times() == [Fraction(0), until]
+}
+
 test "an echo a hair after the end waits for the next run" {
   hair = Fraction(1, Int.max_value()).times(Fraction(1, Int.max_value()))
   first = solve([Fraction(1)], flat(Fraction(1)), Fraction(1).minus(hair), feedback)
@@ -114,6 +125,15 @@ test "a rate can depend on the time, and there needn't be any delay" {
     [wave, decay] = run.solution.at(time) else panic("it's inside the run")
     expect wave.is_near(time.sin(), 1e-5) and decay.is_near((10.0 - time).exp(), 1e-6)
   }
+}
+
+test "a later run gives the rate its own times, and joins the one before" {
+  (start, pause) = (Fraction(10), Fraction(each(91..=99), 7))
+  first = solve([], History(start, [F64(10).sin()]), pause, (time, _, _) => [time.cos()])
+  second = resume(first.state, Fraction(20), (time, _, _) => [time.cos()])
+  expect second.state.values[0].is_near(F64(20).sin(), 1e-5)
+  expect first.solution.at(pause.to_float()) == first.state.values
+  expect second.solution.at(pause.to_float()) == first.state.values
 }
 
 // Far from the start, y' = -y(t - d) decays like e^(-rt), where r = e^(rd).

@@ -44,3 +44,15 @@ test "the error estimate covers the whole curve" {
   share = F64(each(0..=20)) / 20.0
   expect trial is some(step) and step.curves[0].at(share).is_near(share.powi(5), step.error)
 }
+
+test "the method's own estimate counts, even if the curve passes both of its checks" {
+  tolerance = Tolerance { relative: 0.0, absolute: 1.0 }
+  first = try_step([0.0], [1.0], 1.0, tolerance, (_, _) => [0.0]) else panic("the step is finite")
+  var calls = 0
+  second = try_step([0.0], [1.0], 1.0, tolerance, (node, _) => {
+    calls += 1
+    [if calls <= stages.size { 0.0 } else { first.curves[0].slope_at(node.share()) }]
+  })
+
+  expect second?.error == 71.0 / 57600.0
+}

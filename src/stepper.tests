@@ -1,3 +1,5 @@
+import ./grid { resolution }
+
 const unit: i128 = 1000
 
 // The past is 1 from time -2 to -1, and 3 from then until 0.
@@ -36,6 +38,22 @@ test "a step is shortened until it meets the tolerance" {
   piece = stepper.step(past_with_jump(), unit, (_, _, delayed) => [-5.0 * delayed[0][0]])
   expect piece.end < unit / 10
   expect stepper.values[0].is_near((-5.0 * F64(piece.end) / F64(unit)).exp(), 1e-6)
+}
+
+test "a step meets the tolerance all along its curve, whatever length is tried first" {
+  tolerance = Tolerance { relative: F64.epsilon(), absolute: 1e-6 }
+
+  // The ticks are as fine as a real run's, since rounding a stage to a coarse one adds its own
+  // error.
+  grid = FloatGrid { origin: 0.0, ticks_per_unit: F64(resolution), from: 0.0, to: 9.0 }
+  next_length = resolution / 100 * each(1..=100)
+  var stepper = Stepper { equation: Equation([], grid, 1), tolerance, values: [1.0], next_length }
+  piece = stepper.step(Past(0), 9 * resolution, (time, _, _) => [5.0 * time.powi(4)])
+  for i in 0..=20 {
+    share = F64(i) / 20.0
+    time = share * grid.length_of(piece.end)
+    expect piece.curves[0].at(share).is_near(1.0 + time.powi(5), 1e-6)
+  }
 }
 
 test "it gives up when even one tick is too long" {

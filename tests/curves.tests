@@ -32,6 +32,36 @@ test "a wave that solves the equation carries on unchanged" {
   }
 }
 
+test "the rate is given the history's values to within the fit's tolerance" {
+  (limit, speed) = (each(1e-4, 1e-8, 1e-13), F64(each(1..=12)))
+  tolerance = Tolerance { relative: F64.epsilon(), absolute: limit }
+  history = History.curve(Fraction(-1), Fraction(0), t => [(speed * t).sin()], tolerance)
+
+  // The fit is only checked near where its error peaks, so the peaks can be a little higher.
+  _ = solve(
+    [Fraction(1)],
+    history,
+    Fraction(1),
+    (time, _, delayed) => {
+      expect delayed[0][0].is_near((speed * (time - 1.0)).sin(), 1.1 * limit)
+      [0.0]
+    },
+    Options { max_step: Fraction(1, 97) },
+  )
+}
+
+test "a bump is found in any part of a function's span" {
+  middle = each(-0.93, -0.68, -0.31, -0.07)
+  history =
+    History.curve(Fraction(-1), Fraction(0), t => [(-10_000.0 * (t - middle).powi(2)).exp()])
+  run = solve([Fraction(1)], history, Fraction(1), (_, _, delayed) => [delayed[0][0]], Options {
+    ..tight,
+    max_step: Fraction(1, 97),
+  })
+
+  expect run.state.values[0].is_near(pi.sqrt() / 100.0, 1e-9)
+}
+
 test "a fast wave isn't mistaken for a constant" {
   history = History.curve(Fraction(-1), Fraction(0), t => [1.0 + (16.0 * pi * t).sin().powi(2)])
   expect area_under(history).is_near(1.5, 1e-9)

@@ -20,6 +20,11 @@ test "a solution that blows up is reported near the time when it does" {
 
 test "a solution that outgrows a float is reported" {
   expect solve_plain(1.0, 800, (_, y) => y) fails :not_finite(time) and 700.0 < time < 710.0
+  expect solve_plain(
+    F64.max_value() / 2.0,
+    999,
+    (_, _) => F64.max_value() / 200.0,
+  ) fails :not_finite(time) and time.is_near(100.0, 1e-9)
 }
 
 test "a rate that stops being finite at some time is reported at that time" {
@@ -70,6 +75,26 @@ test "the tightest tolerance can be met" {
   expect solve_plain(1.0, 1, (_, y) => y, options).state.values[0].is_near(F64(1).exp(), 1e-13)
 }
 
+test "a value that stays zero meets a tolerance that's only relative" {
+  options = Options { tolerance: Tolerance { absolute: 0.0 } }
+  expect solve_plain(0.0, 9, (_, y) => y, options).state.values == [0.0]
+}
+
+// The solution is sin t, which allows long steps, but the feedback keeps those from settling.
+test "strong feedback through a tiny delay doesn't spoil the solution" {
+  (delay, gain, limit) = (Fraction(1, 100_000), each(10.0, 100.0, 1000.0), each(1e-3, 1e-6, 1e-9))
+  history = History.curve(Fraction(-1), Fraction(0), time => [time.sin()])
+  options = Options { tolerance: Tolerance { relative: F64.epsilon(), absolute: limit } }
+  run = solve([delay], history, Fraction(3), (time, _, delayed) => {
+    [time.cos() - gain * (delayed[0][0] - (time - 1e-5).sin())]
+  }, options)
+
+  for i in 0..=300 {
+    time = F64(i) / 100.0
+    expect run.solution.at(time) is some([y]) and y.is_near(time.sin(), limit)
+  }
+}
+
 test "the scale of time and the size of the start make no difference" {
   delay = each(Fraction(1, 7_000_000_000_000), Fraction(1, 3), Fraction(86_400_000_000_000))
   start = each(Fraction(0), Fraction(-1_800_000_000, 7))
@@ -96,6 +121,12 @@ test "delays whose denominators are too much for the ticks are refused" {
   delays = List.filled_by(3, i => Fraction(Int.max_value() - i - 1, Int.max_value() - i))
   history = History.constant(Fraction(-1), Fraction(0), [1.0])
   expect solve(delays, history, Fraction(1), (_, _, _) => [0.0]) fails :out_of_range(_)
+}
+
+test "a start that's beyond every float is refused" {
+  start = Fraction.parse("9".repeat(400)) else panic("it's a whole number")
+  expect solve([], History(start, [1.0]), start, (_, _, _) => [0.0]) fails :out_of_range(time)
+    and time == start
 }
 
 test "a limit on the step finds a brief pulse after a long calm" {

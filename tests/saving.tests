@@ -91,3 +91,13 @@ test "a state whose parts disagree isn't read" {
 
   expect text.contains(before) and json.try_decode<State>(text.replace(before, after)) is none
 }
+
+test "a state isn't read if any one step has the wrong number of variables" {
+  parts =
+    json.encode(blood_until(Fraction(20)).state).split_text(`"curves":[`).map(part => "{part}")
+  var damaged = copy parts
+  step = each(1..parts.size)
+  damaged[step] = parts[step].cut('}').0 + "}," + parts[step]
+  expect json.try_decode<State>(parts.join(`"curves":[`)) is not none
+  expect json.try_decode<State>(damaged.join(`"curves":[`)) is none
+}
