@@ -20,11 +20,12 @@ test "a solution that blows up is reported near the time when it does" {
 
 test "a solution that outgrows a float is reported" {
   expect solve_plain(1.0, 800, (_, y) => y) fails :not_finite(time) and 700.0 < time < 710.0
-  expect solve_plain(
-    F64.max_value() / 2.0,
-    999,
-    (_, _) => F64.max_value() / 200.0,
-  ) fails :not_finite(time) and time.is_near(100.0, 1e-9)
+}
+
+test "a solution that creeps up to the largest float is reported" {
+  (half, arrival) = (F64.max_value() / 2.0, F64(each(100..120)))
+  expect solve_plain(half, 999, (_, _) => half / arrival) fails :not_finite(time)
+    and time.is_near(arrival, 1e-9)
 }
 
 test "a rate that stops being finite at some time is reported at that time" {
