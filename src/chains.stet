@@ -36,6 +36,7 @@ pub spec fn stands_for(echoes: Echoes, kink: Kink) -> Bool {
     or any source in echoes.sources { source.tick == kink.tick and source.depth <= kink.depth }
 }
 
+// A run makes up no echo.
 pub proof fn known_is_reached(
   chains: Chains,
   trail: Trail,
@@ -57,6 +58,7 @@ pub proof fn known_is_reached(
   }
 }
 
+// A run misses no echo.
 pub proof fn reached_is_listed(
   chains: Chains,
   trail: Trail,
@@ -75,13 +77,12 @@ pub proof fn reached_is_listed(
       is some(delay) {
     cause = Kink { tick: kink.tick - delay, depth: kink.depth - 1 }
     if cause.tick <= start.now {
+      // The cause came before this run, so one of the state's sources stands for it.
       prove stands_for(start, cause)
       if start.sources.items()
             .first_where(source => source.tick == cause.tick and source.depth <= cause.depth)
           is some(source) {
         prove trail.knows(source, start)
-        prove trail.lists(source.tick + delay, source.depth + 1)
-          and trail.never_straddles(source.tick + delay)
       }
     } else {
       reached_is_listed(chains, trail, start, end, cause)
@@ -90,13 +91,12 @@ pub proof fn reached_is_listed(
             echo => echo.tick == cause.tick and echo.depth <= cause.depth
           ) is some(echo) {
         prove trail.knows(echo, start)
-        prove trail.lists(echo.tick + delay, echo.depth + 1)
-          and trail.never_straddles(echo.tick + delay)
       }
     }
   }
 }
 
+// A run leaves the next one all that it needs.
 pub proof fn stay_tracked(chains: Chains, trail: Trail, start: Echoes, end: Echoes) {
   require chains.are_tracked_by(start), trail.leads(start, end)
 

@@ -39,11 +39,6 @@ pub proof fn same_compares_alike(a: Exact, b: Exact) {
 
   claim every c: Exact {
     a.is_below(c) == b.is_below(c) and c.is_below(a) == c.is_below(b)
-  } by {
-    order_chains(a, b, c)
-    order_chains(b, a, c)
-    order_chains(c, a, b)
-    order_chains(c, b, a)
   }
 }
 

@@ -69,7 +69,6 @@ fn common_denominator(lengths: [Fraction]) -> Integer {
 
     ticks = ticks_in(length, common)
     spec next = common.value() * ticks.denominator.value()
-    proof makes_whole(length.exact(), next, ticks.numerator.value())
     prove every seen in lengths[..at] { is_whole(seen.exact(), next) } by {
       stays_whole(seen.exact(), common.value(), ticks.denominator.value())
     }
@@ -147,7 +146,6 @@ pub fn Grid.time_of(self, tick: Tick) -> Fraction {
 
   length = ratio(Integer.from_i128(tick), @ticks_per_unit)
   time = @origin.plus(length)
-  prove @length(tick).is_same(length.exact())
   proof compares_from_origin(self, tick, time.exact(), length.exact())
   time
 }

@@ -66,7 +66,6 @@ pub proof fn ticks_find_same_kinks(
   same_compares_alike(grid.time(tick), time)
   same_compares_alike(grid.time(0), setup.history.end.exact())
   ticks_are_in_order(grid, 0, tick)
-  prove time.is_at_most(setup.history.end.exact()) == (tick <= 0)
   if tick > 0 and depth > 0 {
     prove every i in 0..delays.size {
       setup.has_kink(time.minus(setup.delays[i].exact()), depth - 1)
@@ -101,10 +100,7 @@ pub proof fn no_kink_between_ticks(
   claim not setup.has_kink(time, depth)
 
   if time.is_at_most(setup.history.end.exact()) {
-    prove tick < 0 by {
-      compares_by_ticks(grid, tick, time, 0)
-      same_compares_alike(grid.time(0), setup.history.end.exact())
-    }
+    prove tick < 0 by { same_compares_alike(grid.time(0), setup.history.end.exact()) }
 
     prove every joint in setup.history.joints() { not joint.exact().is_same(time) } by {
       same_compares_alike(joint.exact(), time)
@@ -177,7 +173,6 @@ pub proof fn starts_tracked(
     }
   } by {
     goes_back_alike(grid, 0, start, delays[i], setup.delays[i].exact())
-    order_chains(start.minus(setup.delays[i].exact()), grid.time(-delays[i]), joint.exact())
   }
 
   prove every kink: Kink {

@@ -140,10 +140,4 @@ pub proof fn lands_on_echo(solution: Solution, trail: Trail, echo: Kink, time: E
     ticks_are_in_order(trail.grid, piece.start, echo.tick)
     ticks_are_in_order(trail.grid, echo.tick, piece.end)
   }
-
-  if trail.pieces.find_where(piece => piece.end == echo.tick) is some(step)
-      and trail.echoes.find(echo) is some(at) {
-    prove if at + 1 < trail.echoes.size { echo.tick < trail.echoes[at + 1].tick }
-    prove solution.step_ends_at(step, time)
-  }
 }

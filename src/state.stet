@@ -126,6 +126,8 @@ pub fn initial_state(delays: [Fraction], history: History, options: Options) -> 
 
   for at, kink in kinks {
     invariant kink_ticks.size == at
+
+    // Nothing is rounded, since the grid was made for these kinks.
     invariant every i in 0..at { grid.is_at(kink_ticks[i], kinks[i].exact()) }
 
     kink_ticks.push(grid.tick_at(kink))
@@ -194,6 +196,8 @@ pub fn run_until<E>(
 
     // The rules about echoes hold after every step, and so they hold at the end.
     invariant trail.leads(start, echoes)
+
+    // So does the caller's limit on a step.
     invariant every piece in trail.pieces { piece.end - piece.start <= max_length }
 
     piece = stepper.step(past, echoes.next_stop(end), rate)

@@ -2,22 +2,10 @@
 
 part of grid
 
-proof fn makes_whole(length: Exact, scale: Int, count: Int) {
-  require length.numerator * scale == count * length.denominator
-
-  claim is_whole(length, scale)
-}
-
 proof fn stays_whole(length: Exact, scale: Int, factor: Int) {
   require is_whole(length, scale)
 
   claim is_whole(length, scale * factor)
-
-  makes_whole(
-    length,
-    scale * factor,
-    (length.numerator * scale).floor_div(length.denominator) * factor,
-  )
 }
 
 proof fn same_is_whole(a: Exact, b: Exact, scale: Int) {
@@ -26,8 +14,6 @@ proof fn same_is_whole(a: Exact, b: Exact, scale: Int) {
   claim if is_whole(a, scale) { is_whole(b, scale) } by {
     count = (a.numerator * scale).floor_div(a.denominator)
     prove a.numerator * scale == count * a.denominator
-    prove a.numerator * b.denominator == b.numerator * a.denominator
-    makes_whole(b, scale, count)
   }
 }
 
@@ -59,10 +45,8 @@ pub proof fn compares_by_ticks(grid: Grid, tick: Int, time: Exact, other: Int) {
   claim if other < tick { grid.time(other).is_below(time) }
 
   ticks_are_in_order(grid, other, tick)
-  ticks_are_in_order(grid, tick, other)
   ticks_are_in_order(grid, other, tick + 1)
   order_chains(grid.time(other), grid.time(tick), time)
-  order_chains(time, grid.time(tick + 1), grid.time(other))
 }
 
 // A tick and a time compare as before, once each has gone back by the same delay.
@@ -75,7 +59,6 @@ pub proof fn goes_back_alike(grid: Grid, tick: Int, time: Exact, ticks: Int, del
   moved = grid.time(tick).minus(grid.length(ticks))
   same_compares_alike(grid.time(tick - ticks), moved)
   minus_keeps_order(grid.length(ticks), delay, grid.time(tick))
-  minus_keeps_order(delay, grid.length(ticks), grid.time(tick))
   same_compares_alike(moved, grid.time(tick).minus(delay))
   minus_keeps_order(grid.time(tick), time, delay)
   minus_keeps_order(time, grid.time(tick), delay)

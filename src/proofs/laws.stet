@@ -54,9 +54,6 @@ pub proof fn first_echoes_are_met(setup: Setup, run: Run, times: [Fraction]) {
         }
       }
     }
-  } by {
-    order_chains(time.minus(delay.exact()), joint.exact(), setup.history.end.exact())
-    prove setup.has_kink(time.minus(delay.exact()), 0)
   }
 }
 
@@ -72,7 +69,6 @@ pub proof fn stopping_changes_no_echo(setup: Setup, whole: Run, first: Run, seco
 
   (from, middle, to) =
     (whole.solution.start.exact(), first.solution.end.exact(), whole.solution.end.exact())
-  prove from.is_at_most(middle) and middle.is_at_most(to)
   prove every echo in whole.echoes {
     is_among(echo, first.echoes) or is_among(echo, second.echoes)
   } by {

@@ -25,7 +25,6 @@ proof fn keeps_what_delays_reach(setup: Setup, state: State, kept_from: Exact) {
     goes_back_alike(grid, now, time, state.echoes.delays[i], delay.exact())
     ticks_are_in_order(grid, then, state.past.start)
     order_chains(kept_from, grid.time(state.past.start), grid.time(then))
-    order_chains(kept_from, grid.time(then), time.minus(delay.exact()))
   }
 }
 
@@ -73,7 +72,6 @@ pub proof fn listed_is_echo(
     kink,
   )
   ticks_find_same_kinks(setup, state.grid(), state.echoes.delays, kink.tick, time, kink.depth)
-  compares_with_state(state, kink.tick, time)
   compares_with_state(next, kink.tick, time)
 }
 
@@ -104,7 +102,6 @@ pub proof fn echo_is_listed(
   }
 
   ticks_find_same_kinks(setup, grid, delays, tick, time, depth)
-  compares_with_state(state, tick, time)
   compares_with_state(next, tick, time)
   reached_is_listed(setup.chains(grid, delays), trail, state.echoes, next.echoes, Kink {
     tick,
