@@ -30,5 +30,9 @@
 - Times reach 2^122 ticks either side of the start, which is over 10^17 times the shortest delay or
   one unit, whichever is less. It's less if the delays and kinks have a huge common denominator. A
   time beyond that is refused as `:out_of_range`, and never rounded.
+- A `max_step` that's too long to count in ticks is no limit.
+- `at` takes a float at its exact value, but the floats nearest a run's ends stand for those ends.
+- A solution that runs into values where its rate isn't finite fails as `:not_finite`. One that comes
+  to rest at their edge carries on.
 - A relative tolerance below a float's precision is refused.
 - A run that fails returns no partial solution. A failure of the stepping names its time.
