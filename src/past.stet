@@ -57,7 +57,17 @@ pub fn Past.piece_after(self, tick: i128) -> read Piece {
 
   claim result.start <= tick < result.end
 
-  @pieces[@pieces.size.partition_point(i => @pieces[i].end <= tick)]
+  @pieces[@count_until(tick)]
+}
+
+// Returns where the next `count` pieces after this tick end, if there are more than that.
+pub fn Past.end_of_next(self, count: Size, tick: i128) -> Tick? {
+  @pieces.get(@count_until(tick) + count)?.start
+}
+
+// Returns the number of pieces that end at or before this tick.
+inline fn Past.count_until(self, tick: i128) -> Size {
+  @pieces.size.partition_point(i => @pieces[i].end <= tick)
 }
 
 // Every delay lands on something that's still kept.

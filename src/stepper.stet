@@ -34,6 +34,11 @@ const max_rounds = 8
 // Settling takes about this many rounds, so a step has to span more delays than that to pay.
 const usual_rounds = 4
 
+// A step only samples the past, and a long one could miss a pulse there. But a pulse took many
+// pieces to follow, so a step that reads only this many through each delay ends inside it. With
+// fewer, an equation with many delays would take several times as many steps.
+const max_pieces_read = 6
+
 // A run is crawling if it would need more than this many steps to reach its next stop.
 const crawling_steps = 1_000_000
 
@@ -68,7 +73,7 @@ pub fn Stepper.step<E>(
 
   slope = @slope.take() else @equation.slope_at(past.end, @values, past, none, rate)
   loop {
-    length = fit(@allowed_length(), stop - past.end)
+    length = fit(@allowed_length(past), stop - past.end)
     end = Tick(past.end + length)
     trial = @try_until(end, slope, past, rate)
     @adapt(length, trial?.error else F64.infinity())
@@ -134,11 +139,18 @@ fn nudge(value: F64, slope: F64) -> F64 {
 
 fn are_finite(numbers: [F64]) -> Bool { numbers.all(number => number.is_finite()) }
 
-// A step no longer than every delay reads only what's already known, and so is cheaper.
-fn Stepper.allowed_length(self) -> Length {
+fn Stepper.allowed_length(self, past: Past) -> Length {
   claim result <= @max_length
 
-  wanted = min(@next_length, @max_length)
+  var wanted = min(@next_length, @max_length)
+  for delay in @equation.delays {
+    then = past.end - delay
+    if past.end_of_next(max_pieces_read, then) is some(end) and end - then < wanted {
+      wanted = end - then
+    }
+  }
+
+  // A step no longer than every delay reads only what's already known, and so is cheaper.
   var length = wanted
   for delay in @equation.delays {
     if 0 < delay < length and wanted <= usual_rounds * delay { length = delay }
