@@ -26,19 +26,27 @@ pub type Span = problem.Span
 pub type State = states.State
 pub type Tolerance = tolerance.Tolerance
 
+// A solution keeps every step, so a run whose steps have shrunk to almost nothing would fill the
+// memory. This many take a few seconds, and about half a gigabyte for one variable.
+pub const default_step_limit = 5_000_000
+
 // Solves from the end of the history until the given time.
 //
 // `rate(time, values, delayed)` returns each variable's rate of change, where `delayed[k]` holds
 // the values at `time - delays[k]`. It's also called for steps that are then rejected, so its times
 // aren't in order.
+//
+// A run that needs more than `step_limit` steps fails as `:too_many_steps`.
 pub fn solve<E>(
   delays: [Fraction],
   history: History,
   until: Fraction,
   rate: fn(F64, [F64], [List<F64>]) -> List<F64> fails E,
   options: Options = Options {},
+  step_limit: Size = default_step_limit,
 ) -> Run fails Problem | E {
   claim if succeeds { keeps_rules(result, Setup { delays, history, options }) }
+  claim if succeeds { result.solution.step_count() <= step_limit }
   claim if succeeds { result.solution.start == history.end }
   claim if succeeds {
     result.solution.end == until and result.state.time() == until
@@ -54,7 +62,7 @@ pub fn solve<E>(
     history.missing_span(delays) is not none
   }
 
-  resume(initial_state(delays, history, options), until, rate)
+  resume(initial_state(delays, history, options), until, rate, step_limit)
 }
 
 // Carries on from an earlier run's state, with that run's delays and options.
@@ -62,11 +70,13 @@ pub fn resume<E>(
   take state: State,
   until: Fraction,
   rate: fn(F64, [F64], [List<F64>]) -> List<F64> fails E,
+  step_limit: Size = default_step_limit,
 ) -> Run fails Problem | E {
   claim every setup: Setup {
     if succeeds and continues(old state, setup) { keeps_rules(result, setup) }
   }
 
+  claim if succeeds { result.solution.step_count() <= step_limit }
   claim if succeeds { result.solution.start == old state.time() }
   claim if succeeds {
     result.solution.end == until and result.state.time() == until
@@ -76,6 +86,6 @@ pub fn resume<E>(
 
   spec first = state
   span = Span { from: state.time(), to: until }
-  (trail, next) = run_until(state, until, rate)
+  (trail, next) = run_until(state, until, rate, step_limit)
   run_of(span, trail, next, proof_only(first))
 }

@@ -60,6 +60,7 @@ pub fn run_of(span: Span, take trail: Trail, take next: State, first: ProofOnly<
   }
 
   claim if succeeds { identical(result.state, old next) }
+  claim if succeeds { result.solution.step_count() == old trail.pieces.size }
 
   spec steps = trail
   echoes = trail.echoes.map(echo => Echo { time: trail.grid.time_of(echo.tick), depth: echo.depth })

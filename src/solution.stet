@@ -98,6 +98,8 @@ pub fn Solution.step_times(self) -> List<Fraction> {
   times
 }
 
+pub spec fn Solution.step_count(self) -> Size { @pieces.size }
+
 // A step ends at exactly this time, and none straddles it.
 internal spec fn Solution.lands_on(self, time: Exact) -> Bool {
   (any i in 0..@pieces.size { @step_ends_at(i, time) }) and not any piece in @pieces {

@@ -167,8 +167,10 @@ pub fn run_until<E>(
   take state: State,
   until: Fraction,
   rate: fn(F64, [F64], [List<F64>]) -> List<F64> fails E,
+  step_limit: Size,
 ) -> (Trail, State) fails Problem | E {
   claim if succeeds { (old state).leads_to(result.0, result.1) }
+  claim if succeeds { result.0.pieces.size <= step_limit }
   claim if succeeds { result.1.time() == until }
   claim if is_less(until, old state.time()) { fails Problem.not_forward(_) }
 
@@ -197,7 +199,8 @@ pub fn run_until<E>(
     // The rules about echoes hold after every step, and so they hold at the end.
     invariant trail.leads(start, echoes)
 
-    // So does the caller's limit on a step.
+    // So do the caller's limits on the steps.
+    invariant trail.pieces.size <= step_limit
     invariant every piece in trail.pieces { piece.end - piece.start <= max_length }
 
     piece = stepper.step(past, echoes.next_stop(end), rate)
