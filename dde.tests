@@ -157,6 +157,7 @@ test "each problem says what went wrong" {
     (Problem.wrong_size(Sizes { expected: 1, found: 2 }), "expected 1 number, but got 2"),
     (Problem.not_finite(2.5), "a value or a rate isn't finite at time 2.5"),
     (Problem.step_too_small(1.0), "no step is short enough to meet the tolerance at time 1"),
+    (Problem.too_many_steps(1.5), "the run used up its step_limit, and only got to time 1.5"),
   )
 
   expect "{problem}" == message

@@ -21,6 +21,8 @@ pub type Problem =
   | not_finite(F64)
   // No step from this time meets the tolerance, which usually means that the solution blows up.
   | step_too_small(F64)
+  // The run had used up its `step_limit` by this time.
+  | too_many_steps(F64)
   // This time or delay is too large to count in ticks that are fine enough to keep echoes exact.
   | out_of_range(Fraction)
 
@@ -36,6 +38,7 @@ pub Problem is Shown {
       :bad_max_step(length) => "steps can't be as short as the max_step of {length}"
       :not_finite(time) => "a value or a rate isn't finite at time {time}"
       :step_too_small(time) => "no step is short enough to meet the tolerance at time {time}"
+      :too_many_steps(time) => "the run used up its step_limit, and only got to time {time}"
       :out_of_range(time) => "{time} is too far to reach exactly with these delays and kinks"
     }
   }

@@ -203,6 +203,10 @@ pub fn run_until<E>(
     invariant trail.pieces.size <= step_limit
     invariant every piece in trail.pieces { piece.end - piece.start <= max_length }
 
+    if trail.pieces.size == step_limit {
+      fail Problem.too_many_steps(stepper.equation.grid.time_of(past.end))
+    }
+
     piece = stepper.step(past, echoes.next_stop(end), rate)
     past.add(piece)
     past.forget_unreachable(echoes.delays)

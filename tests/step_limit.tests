@@ -1,6 +1,6 @@
 // Every run ends, however short its steps get.
 
-import dde { Fraction, History, solve }
+import dde { Fraction, History, resume, solve }
 
 // Stock comes in at 1 a day, and goes out at 2 a day while there is any. It runs out at time 1,
 // and from then on each step crosses the switch.
@@ -9,10 +9,23 @@ fn restock(_time: F64, stock: [F64], _delayed: [List<F64>]) -> List<F64> {
 }
 
 test "a run that chatters at a switch in its rate ends" {
-  var calls = 0
-  expect solve([], History(Fraction(0), [1.0]), Fraction(3), (time, stock, delayed) => {
-    calls += 1
-    expect calls < 100_000_000
-    restock(time, stock, delayed)
-  }) fails _
+  expect solve(
+    [],
+    History(Fraction(0), [1.0]),
+    Fraction(3),
+    restock,
+    step_limit: 1000,
+  ) fails :too_many_steps(time) and time.is_near(1.0, 1e-4)
+}
+
+test "each run may take exactly as many steps as its limit" {
+  state = solve([], History(Fraction(0), [1.0]), Fraction(1), (_, y, _) => [-y[0]]).state
+  whole = resume(state, Fraction(9), (_, y, _) => [-y[0]])
+  times = whole.solution.step_times()
+  steps = times.size - 1
+  expect resume(state, Fraction(9), (_, y, _) => [-y[0]], steps) == whole
+
+  fewer = each(0..steps)
+  expect resume(state, Fraction(9), (_, y, _) => [-y[0]], fewer) fails :too_many_steps(time)
+    and time == times[fewer].to_float()
 }
