@@ -22,3 +22,9 @@ test "a state that holds many steps can go on in many stages" {
   options = Options { max_step: Fraction(1) }
   expect_quick_stages(solve([Fraction(delay)], history, Fraction(delay), climb, options).state)
 }
+
+test "so can one that holds many kinks, with an echo in each stage" {
+  var history = History(Fraction(0), [1.0])
+  for time in 1..=delay { history.hold_until(Fraction(time)) }
+  expect_quick_stages(solve([Fraction(delay), Fraction(1)], history, history.end, climb).state)
+}
