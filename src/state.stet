@@ -42,7 +42,8 @@ pub type State {
   tolerance: Tolerance,
   max_length: Length,
   next_length: Length,
-} where tolerance.is_usable() and past.has_variables(values.size)
+} where tolerance.is_usable()
+  claim @past.has_variables(@values.size)
   claim 0 <= @past.end and @echoes.now == @past.end and @position.tick == @past.end
 
   // Every delay can reach its history, and one of them still needs the oldest piece.
@@ -139,6 +140,7 @@ pub fn initial_state(delays: [Fraction], history: History, options: Options) -> 
   var past = history.past_in_reach(delays, grid)
   past.forget_unreachable(delay_ticks)
   if past.end != 0 or not past.serves(delay_ticks) { panic("the grid keeps every delay exact") }
+  if not past.has_variables(history.values.size) { panic("each stroke has every variable") }
 
   State {
     position: Position { grid, time: history.end, tick: 0 },
