@@ -56,6 +56,10 @@ test "a solution that comes to rest at the edge of such values carries on" {
   expect run.state.values == [1.0]
 }
 
+test "a tank that drains stays empty" {
+  expect solve_plain(1.0, 3, (_, level) => -level.sqrt()).state.values == [0.0]
+}
+
 test "a step that overshoots into such values is only tried again" {
   var overshoots = 0
   run = solve_plain(1.0, 100, (_, y) => {
