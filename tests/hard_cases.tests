@@ -35,7 +35,7 @@ test "a rate that stops being finite at some time is reported at that time" {
 }
 
 test "a solution that runs into values where the rate isn't finite is reported" {
-  edge = each(1.0, 1e6)
+  edge = each(0.0, 1.0, 1e6)
   expect solve_plain(edge - 0.5, 9, (_, y) => 1.0 + (edge - y).sqrt() * 0.0) fails :not_finite(time)
     and time.is_near(0.5, 1e-6)
 }
@@ -58,6 +58,30 @@ test "a solution that comes to rest at the edge of such values carries on" {
 
 test "a tank that drains stays empty" {
   expect solve_plain(1.0, 3, (_, level) => -level.sqrt()).state.values == [0.0]
+}
+
+type Tenths = u8 where 1 <= it <= 9
+type Edge = i8 where -1 <= it <= 1
+
+// The gap to the edge closes at a rate of gap^power, so gap^(1 - power) falls in a straight line.
+test "a solution comes to rest at any edge, from either side" (
+  edge: Edge,
+  is_above: Bool,
+  tenths: Tenths,
+  distance: u8,
+) {
+  side = if is_above { 1.0 } else { -1.0 }
+  (power, gap) = (F64(tenths) / 10.0, F64(distance) / 16.0)
+  run = solve_plain(
+    F64(edge) + side * gap,
+    99,
+    (_, y) => -side * (side * (y - F64(edge))).pow(power),
+  )
+  expect run.state.values == [F64(edge)]
+
+  arrival = gap.pow(1.0 - power) / (1.0 - power)
+  left = gap * F64(0.5).pow(1.0 / (1.0 - power))
+  expect run.solution.at(arrival / 2.0) is some([y]) and y.is_near(F64(edge) + side * left, 1e-4)
 }
 
 test "a step that overshoots into such values is only tried again" {

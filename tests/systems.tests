@@ -90,3 +90,16 @@ test "a system can run along such an edge, even if its steps overshoot another" 
 
   expect overshoots > 0 and run.state.values.all(value => value.is_near(0.0, 1e-9))
 }
+
+test "tanks that drain into one another all come to rest, and leave a tiny variable alone" {
+  (level, delay) = (F64(each(1..=12)) / 4.0, Fraction(each(1, 7), 3))
+  history = History.constant(Fraction(-3), Fraction(0), [1e-12, 1.0, level])
+  run = solve([delay], history, Fraction(30), (_, y, delayed) => {
+    [-y[0] / 30.0, max(delayed[0][2], 0.0).sqrt() - y[1].sqrt(), -y[2].sqrt()]
+  })
+
+  expect run.state.values is [tiny, lower, upper]
+    and lower == 0.0
+    and upper == 0.0
+    and tiny.is_near(1e-12 / F64(1).exp(), 1e-15)
+}
