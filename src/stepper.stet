@@ -21,9 +21,11 @@ pub fn first_length(delays: [Delay], grid: FloatGrid) -> Length {
   length_near(scale / 1000.0)
 }
 
-// The usual limits on how fast a step's length changes, and the margin that it leaves.
+// The limits on how fast a step's length changes, and the margin that it leaves. The two
+// mustn't cancel, or a solution that's a float short of an edge could go back and forth forever
+// between a step that's too short to move it and one that overshoots.
 const max_growth = 5.0
-const min_growth = 0.2
+const min_growth = 0.25
 const safety = 0.9
 
 // A step that reads from inside itself is repeated until its curves move by less than this share of
@@ -42,9 +44,12 @@ const max_pieces_read = 6
 // A run is crawling if it would need more than this many steps to reach its next stop.
 const crawling_steps = 1_000_000
 
-// A step whose progress is rounded away can be a fifth of one that crosses an edge, so the edge is
-// then within a few floats for each variable that it depends on.
+// A step whose progress is rounded away can be a quarter of one that crosses an edge, so the edge
+// is then within a few floats for each variable that it depends on.
 const max_nudges = 32
+
+// A step's stages can go several times as far as the step itself.
+const landing_ticks = 32
 
 pub data Stepper {
   equation: Equation,
@@ -71,7 +76,7 @@ pub fn Stepper.step<E>(
   claim @equation.delays == old @equation.delays and @values.size == old @values.size
   claim @max_length == old @max_length and identical(@tolerance, old @tolerance)
 
-  slope = @slope.take() else @equation.slope_at(past.end, @values, past, none, rate)
+  var slope = @slope.take() else @equation.slope_at(past.end, @values, past, none, rate)
   loop {
     length = fit(@allowed_length(past), stop - past.end)
     end = Tick(past.end + length)
@@ -85,6 +90,11 @@ pub fn Stepper.step<E>(
       return Piece { start: past.end, end, curves: good.curves }
     }
 
+    if trial is none and length == 1 and @land_on_zero(slope) {
+      slope = @equation.slope_at(past.end, @values, past, none, rate)
+      continue
+    }
+
     time = @equation.grid.time_of(past.end)
     is_crawling = length < (stop - past.end) / crawling_steps
     if trial is none and (length == 1 or @is_at_edge(slope, is_crawling, past, rate)) {
@@ -93,6 +103,22 @@ pub fn Stepper.step<E>(
 
     if length == 1 { fail Problem.step_too_small(time) }
   }
+}
+
+// Rounding lands a solution on most edges, but floats are too dense for that near zero, where even
+// a step of one tick overshoots. So this sets each variable that's about to get there to zero, and
+// says whether there were any.
+fn Stepper.land_on_zero(edit self, slope: [F64]) -> Bool {
+  soon = @equation.grid.length_of(landing_ticks)
+  var has_landed = false
+  for i, edit value in @values {
+    if 0.0 < -value / slope[i] <= soon and @tolerance.weigh(value, value.abs()) <= 1.0 {
+      value = 0.0
+      has_landed = true
+    }
+  }
+
+  has_landed
 }
 
 // Says whether the smallest move along the slope leaves the values for which the rate is finite.

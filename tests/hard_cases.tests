@@ -60,6 +60,10 @@ test "a tank that drains stays empty" {
   expect solve_plain(1.0, 3, (_, level) => -level.sqrt()).state.values == [0.0]
 }
 
+test "a solution isn't held one float short of where it comes to rest" {
+  expect solve_plain(-1.1875, 99, (_, y) => (-1.0 - y).pow(0.3)).state.values == [-1.0]
+}
+
 type Tenths = u8 where 1 <= it <= 9
 type Edge = i8 where -1 <= it <= 1
 
