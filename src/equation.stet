@@ -48,7 +48,48 @@ pub fn Equation.slope_at<E>(
     }
   }
 
-  slope = rate(@grid.time_of(tick), values, @delayed)
+  @call(@grid.time_of(tick), values, rate)
+}
+
+// Returns the slope where the past ends, with each of the rate's arguments moved on by so many of
+// its own rounding errors, or back if that's negative. Returns none if that leaves the run.
+pub fn Equation.slope_beside<E>(
+  edit self,
+  roundings: F64,
+  values: [F64],
+  slope: [F64],
+  past: Past,
+  rate: fn(F64, [F64], [List<F64>]) -> List<F64> fails E,
+) -> List<F64>? fails Problem | E {
+  proved require past.serves(@delays)
+
+  time = @grid.time_of(past.end) + roundings * @grid.rounding_at(past.end)
+  if not (@grid.from <= time <= @grid.to) { return none }
+
+  shift = roundings * F64.epsilon()
+  moved = List.filled_by(values.size, i => values[i] + shift * values[i].copysign(slope[i]))
+  for i, delay in @delays {
+    if delay == 0 {
+      @delayed[i].copy_from(moved)
+    } else {
+      piece = past.piece_after(past.end - delay)
+      share = piece.share_at(past.end - delay)
+      @delayed[i] = piece.curves.map(curve => {
+        curve.at(share) + shift * curve.magnitude().copysign(curve.slope_at(share))
+      })
+    }
+  }
+
+  @call(time, moved, rate)
+}
+
+fn Equation.call<E>(
+  self,
+  time: F64,
+  values: [F64],
+  rate: fn(F64, [F64], [List<F64>]) -> List<F64> fails E,
+) -> List<F64> fails Problem | E {
+  slope = rate(time, values, @delayed)
   if slope.size != values.size {
     fail Problem.wrong_size(Sizes { expected: values.size, found: slope.size })
   }

@@ -170,6 +170,11 @@ pub fn FloatGrid.time_of(self, tick: i128) -> F64 { (@origin + @length_of(tick))
 
 pub fn FloatGrid.length_of(self, ticks: i128) -> F64 { F64(ticks) / @ticks_per_unit }
 
+// Returns about how far rounding may move this tick's time.
+pub fn FloatGrid.rounding_at(self, tick: i128) -> F64 {
+  F64.epsilon() * max(@time_of(tick).abs(), @length_of(tick))
+}
+
 // How long so many ticks are.
 pub spec fn Grid.length(self, ticks: Int) -> Exact {
   opaque

@@ -32,9 +32,11 @@ pub fn Quartic.magnitude(self) -> F64 { max(@first.abs(), @last().abs()) }
 
 pub data Piece { start: Tick, end: Tick, curves: List<Quartic> } where start < end
 
+pub fn Piece.share_at(self, tick: i128) -> F64 { F64(tick - @start) / F64(@end - @start) }
+
 pub fn Piece.write_values(self, tick: i128, edit values: [F64]) {
   require values.size == @curves.size
 
-  share = F64(tick - @start) / F64(@end - @start)
+  share = @share_at(tick)
   for i, curve in @curves { values[i] = curve.at(share) }
 }
