@@ -94,3 +94,15 @@ test "a function that can't be fitted is refused, and changes nothing" {
   expect history.curve_to(Fraction(0), t => [t], Tolerance { relative: 0.0 }) fails :bad_tolerance
   expect history.end == Fraction(-1) and history.values == [0.0]
 }
+
+test "a daily cycle in Unix time can be fitted" {
+  (noon, day) = (1_800_014_400, 86_400.0)
+  history =
+    History.curve(Fraction(noon - 86_400), Fraction(noon), t => [(2.0 * pi * t / day).sin()])
+  expect area_under(history).is_near(pi / day, 1e-10)
+}
+
+test "so can a population that rises smoothly from nothing to a million" {
+  history = History.curve(Fraction(-30), Fraction(0), t => [5e5 * (1.0 + (t + 0.5).tanh())])
+  expect area_under(history).is_near(5e5, 1e-4)
+}
