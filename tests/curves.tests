@@ -106,3 +106,49 @@ test "so can a population that rises smoothly from nothing to a million" {
   history = History.curve(Fraction(-30), Fraction(0), t => [5e5 * (1.0 + (t + 0.5).tanh())])
   expect area_under(history).is_near(5e5, 1e-4)
 }
+
+type Digits = u8 where it <= 12
+type Shape = wave | rise | fall
+
+// A smooth function over the unit of time before `end`, written with no care about rounding.
+data Smooth { shape: Shape, end: i32, digits: Digits }
+
+fn Smooth.height(self) -> F64 { F64(10).powi(@digits) }
+
+fn Smooth.at(self, time: F64) -> F64 {
+  middle = F64(@end) - 0.5
+  @height() * match @shape {
+    :wave => (7.0 * time).sin()
+    :rise => 1.0 + (40.0 * time - 40.0 * middle).tanh()
+    :fall => 1.0 - (40.0 * time - 40.0 * middle).tanh()
+  }
+}
+
+test "a smooth function of any size, at any time, is fitted as closely as its rounding allows" (
+  smooth: Smooth,
+) {
+  (from, to) = (Fraction(Int(smooth.end) - 1), Fraction(smooth.end))
+  history = History.curve(from, to, t => [smooth.at(t)])
+  allowed = smooth.height() * (4e-10 + 400.0 * F64.epsilon() * F64(smooth.end).abs())
+  _ = solve([Fraction(1)], history, to.plus(Fraction(1)), (time, _, delayed) => {
+    expect delayed[0][0].is_near(smooth.at(time - 1.0), allowed)
+    [0.0]
+  })
+}
+
+test "a jump in such a function isn't taken for rounding" (smooth: Smooth, place: u16) {
+  (from, to) = (Fraction(Int(smooth.end) - 1), Fraction(smooth.end))
+  jump = F64(smooth.end) - F64(place) / 65_537.0
+  expect History.curve(from, to, t => [
+    smooth.at(t) + smooth.height() * F64(Int(t >= jump)),
+  ]) fails :rough_history(time) and time.is_near(jump, 1e-4)
+}
+
+test "a function with little rounding keeps its tolerance, even beside one with a lot" {
+  (noisy, growth) = (Smooth { shape: :rise, end: 0, digits: 9 }, each(30.0, 60.0, 200.0))
+  history = History.curve(Fraction(-1), Fraction(0), t => [noisy.at(t), (growth * (t + 1.0)).exp()])
+  _ = solve([Fraction(1)], history, Fraction(1), (time, _, delayed) => {
+    expect delayed[0][1].ln().is_near(growth * time, 1e-9)
+    [0.0, 0.0]
+  })
+}
