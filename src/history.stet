@@ -1,7 +1,7 @@
 // The history before the start, as the caller describes it.
 
 import ./exact { minus_keeps_order, order_chains }
-import ./fit { fit, has_room_to_fit }
+import ./fit { Fitter, has_room_to_fit }
 import ./fraction { Fraction, is_less }
 import ./grid { Grid }
 import ./past { Past }
@@ -93,11 +93,12 @@ pub fn History.curve_to<E>(
 
   tolerance.verify()
   variables = @values.size
+  var fitter = Fitter(tolerance, variables)
   var stretches = List<Stretch>(), to_fit: List<Span> = [@span_to(time)]
   while to_fit.pop() is some(span) {
     (from, to) = (span.from.to_float(), span.to.to_float())
     if not has_room_to_fit(from, to) { fail Problem.rough_history(from) }
-    fitted = fit(from, to, tolerance, at => checked_values(at, variables, values_at))
+    fitted = fitter.fit(from, to, at => checked_values(at, variables, values_at))
     if fitted is some(curves) {
       stretches.push(Stretch { span, curves })
     } else {
