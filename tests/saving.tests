@@ -101,3 +101,10 @@ test "a state isn't read if any one step has the wrong number of variables" {
   expect json.try_decode<State>(parts.join(`"curves":[`)) is not none
   expect json.try_decode<State>(damaged.join(`"curves":[`)) is none
 }
+
+// Stages that each end a thousandth later add three digits to the time.
+test "a state can be saved however many digits its time has" {
+  var until = Fraction(1)
+  for _ in 0..1700 { until = until.times(Fraction(1001, 1000)) }
+  expect_same_when_saved(blood_until(until).state, Fraction(9), blood)
+}
