@@ -29,16 +29,19 @@ pub fn Fraction.new(numerator: Int, denominator: Int = 1) -> Fraction {
 pub fn Fraction.parse(text: Str) -> Fraction? {
   (above, below) = text.cut('/')
   if below is some(digits) {
-    denominator = try Integer.parse_decimal(digits)
+    denominator = try parse_integer(digits)
     if denominator.is_zero() { return none }
-    return ratio(try Integer.parse_decimal(above), denominator)
+    return ratio(try parse_integer(above), denominator)
   }
 
   (whole, after_point) = text.cut('.')
   places = after_point else ""
   if not places.bytes.all(byte => byte.is_digit()) { return none }
-  ratio(try Integer.parse_decimal(whole + places), Integer.from_int(10).pow(places.size))
+  ratio(try parse_integer(whole + places), Integer.from_int(10).pow(places.size))
 }
+
+// The usual limit on digits would refuse a time that a state was saved with.
+fn parse_integer(text: Str) -> Integer? { Integer.parse_decimal(text, max_digits: text.size) }
 
 // Returns the exact value of a finite float.
 internal fn fraction_of(number: F64) -> Fraction {
