@@ -4,6 +4,19 @@
 - **How is the history given?** The spec doesn't say. Here it's drawn like a path, from holds,
   lines, jumps and functions. Every joint in it is a kink, and so is the start.
 - **How deep are echoes tracked?** The caller chooses, and the default is 5, the method's order.
+  With a depth of 0, a short stroke of the history can be stepped over and have no effect. Should 0
+  be refused?
+- **Should `max_step` have a default?** It has none, so a pulse in the rate function can be missed
+  without warning, even one of 30 days in a calm year. A default such as a hundredth of the run
+  would find that one, but would make each short stage take a hundred steps.
+- **How closely should a history's function be sampled?** One that looks flat at nine points is taken
+  to be flat, so a bump of up to a fifth of its span can be missed. More points would narrow that.
+- **Should ticks be finer for a very short run?** With no delay as short as the run, y' = -1e15 y is
+  off by 4e-5 of itself at time 1e-15, and y' = -1e18 y by 2% at 1e-18, without warning. A smaller
+  unit of time avoids it.
+- **Should a stroke that begins too far back be cut short?** A hold of 10^9 s with a delay of 1 ns is
+  refused as `:out_of_range`, though only its end is needed.
+- **How many steps may a run take?** Here it's 5 million, unless the call passes a `step_limit`.
 
 ## Rules that must always hold
 1. No step straddles an echo within the tracked depth.
@@ -34,5 +47,6 @@
 - `at` takes a float at its exact value, but the floats nearest a run's ends stand for those ends.
 - A solution that runs into values where its rate isn't finite fails as `:not_finite`. One that comes
   to rest at their edge carries on.
+- A solution that reaches a pole in its rate fails there, even if rounding keeps the rate finite.
 - A relative tolerance below a float's precision is refused.
 - A run that fails returns no partial solution. A failure of the stepping names its time.
