@@ -46,7 +46,6 @@ pub proof fn compares_by_ticks(grid: Grid, tick: Int, time: Exact, other: Int) {
 
   ticks_are_in_order(grid, other, tick)
   ticks_are_in_order(grid, other, tick + 1)
-  order_chains(grid.time(other), grid.time(tick), time)
 }
 
 // A tick and a time compare as before, once each has gone back by the same delay.

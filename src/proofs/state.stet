@@ -24,7 +24,6 @@ proof fn keeps_what_delays_reach(setup: Setup, state: State, kept_from: Exact) {
     then = now - state.echoes.delays[i]
     goes_back_alike(grid, now, time, state.echoes.delays[i], delay.exact())
     ticks_are_in_order(grid, then, state.past.start)
-    order_chains(kept_from, grid.time(state.past.start), grid.time(then))
   }
 }
 
