@@ -9,8 +9,6 @@
 - **Should `max_step` have a default?** It has none, so a pulse in the rate function can be missed
   without warning, even one of 30 days in a calm year. A default such as a hundredth of the run
   would find that one, but would make each short stage take a hundred steps.
-- **How closely should a history's function be sampled?** One that looks flat at nine points is taken
-  to be flat, so a bump of up to a fifth of its span can be missed. More points would narrow that.
 - **Should ticks be finer for a very short run?** With no delay as short as the run, y' = -1e15 y is
   off by 4e-5 of itself at time 1e-15, and y' = -1e18 y by 2% at 1e-18, without warning. A smaller
   unit of time avoids it.

@@ -1,7 +1,7 @@
 // The history before the start, as the caller describes it.
 
 import ./exact { minus_keeps_order, order_chains }
-import ./fit { Fitter, has_room_to_fit }
+import ./fit { Fitter, Sample, has_room_to_fit, survey }
 import ./fraction { Fraction, is_less }
 import ./grid { Grid }
 import ./past { Past }
@@ -83,6 +83,7 @@ pub fn History.line_to(edit self, time: Fraction, values: [F64]) fails Problem {
 
 // Follows a function until this time, jumping to it first if it starts elsewhere. It should be
 // smooth, ends included. Give each side of a corner or a jump its own call, so that it's tracked.
+// A bump that's narrower than a thousandth of the stroke can be missed.
 pub fn History.curve_to<E>(
   edit self,
   time: Fraction,
@@ -94,17 +95,23 @@ pub fn History.curve_to<E>(
   tolerance.verify()
   variables = @values.size
   var fitter = Fitter(tolerance, variables)
-  var stretches = List<Stretch>(), to_fit: List<Span> = [@span_to(time)]
-  while to_fit.pop() is some(span) {
+  stroke = @span_to(time)
+  surveyed =
+    survey(@end.to_float(), time.to_float(), at => checked_values(at, variables, values_at))
+  var stretches = List<Stretch>(), to_fit: List<(Span, List<Sample>)> = [(stroke, surveyed)]
+  while to_fit.pop() is some((span, known)) {
     (from, to) = (span.from.to_float(), span.to.to_float())
     if not has_room_to_fit(from, to) { fail Problem.rough_history(from) }
-    fitted = fitter.fit(from, to, at => checked_values(at, variables, values_at))
+
+    var seen = known
+    fitted = fitter.fit(from, to, edit seen, at => checked_values(at, variables, values_at))
     if fitted is some(curves) {
       stretches.push(Stretch { span, curves })
     } else {
       middle = span.from.plus(span.to).times(Fraction(1, 2))
-      to_fit.push(Span { from: middle, to: span.to })
-      to_fit.push(Span { from: span.from, to: middle })
+      cut = middle.to_float()
+      to_fit.push((Span { from: middle, to: span.to }, seen.filter(sample => sample.time > cut)))
+      to_fit.push((Span { from: span.from, to: middle }, seen.filter(sample => sample.time < cut)))
     }
   }
 

@@ -1,5 +1,6 @@
 // Histories that are given as functions.
 
+import bytes
 import dde { Fraction, History, Options, Tolerance, solve }
 import math { pi }
 
@@ -134,6 +135,15 @@ test "a smooth function of any size, at any time, is fitted as closely as its ro
     expect delayed[0][0].is_near(smooth.at(time - 1.0), allowed)
     [0.0]
   })
+}
+
+// At these times and sizes, the rounding is about as large as the tolerance.
+test "its rounding doesn't make the state large" {
+  end = i32(each(0, 7, 3000, 10_000, 65_535))
+  smooth = Smooth { shape: each(Shape.all), end, digits: u8(each(0, 6)) }
+  history = History.curve(Fraction(Int(end) - 1), Fraction(end), t => [smooth.at(t)])
+  state = solve([Fraction(1)], history, history.end, (_, _, _) => [0.0]).state
+  expect bytes.encode(state).size < 50_000
 }
 
 test "a jump in such a function isn't taken for rounding" (smooth: Smooth, place: u16) {

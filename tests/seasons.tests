@@ -67,7 +67,7 @@ test "any bump that's a thousandth of its stroke wide is kept" (stroke: Stroke, 
 }
 
 test "a narrower bump is kept if it's at any place that was looked at" (look: i16) {
-  stroke = Stroke { start: -1, extra_sevenths: 6 }
+  stroke = Stroke { start: 0, extra_sevenths: 6 }
   var shares = List<F64>()
   _ = stroke.follow(share => {
     if 0.0 < share < 1.0 { shares.push(share) }
