@@ -19,7 +19,8 @@ pub fn Equation.new(take delays: List<Delay>, grid: FloatGrid, variables: Size) 
 }
 
 // Returns the slope at a tick of the step that starts where the past ends. A delay that lands
-// inside that step reads `guess`.
+// inside that step reads `guess`. For a time between two ticks, `offset` is the part of a tick to
+// add, which leads on from the step's start, or back from a later tick.
 pub fn Equation.slope_at<E>(
   edit self,
   tick: Tick,
@@ -27,6 +28,7 @@ pub fn Equation.slope_at<E>(
   past: Past,
   guess: Piece?,
   rate: fn(F64, [F64], [List<F64>]) -> List<F64> fails E,
+  offset: F64 = 0.0,
 ) -> List<F64> fails Problem | E {
   proved require past.end <= tick and past.serves(@delays)
   proved require every delay in @delays {
@@ -40,15 +42,15 @@ pub fn Equation.slope_at<E>(
     if delay == 0 {
       @delayed[i].copy_from(values)
     } else if then > past.end and guess is some(piece) {
-      piece.write_values(then, edit @delayed[i])
+      piece.write_values(then, offset, edit @delayed[i])
     } else {
       // A step that starts or ends on the echo of a jump has to see its own side of that jump.
       piece = past.piece_after(if tick == past.end { then } else { then - 1 })
-      piece.write_values(then, edit @delayed[i])
+      piece.write_values(then, offset, edit @delayed[i])
     }
   }
 
-  @call(@grid.time_of(tick), values, rate)
+  @call(@grid.time_of(tick, offset), values, rate)
 }
 
 // Returns the slope where the past ends, with each of the rate's arguments moved on by so many of

@@ -166,7 +166,9 @@ pub fn Grid.in_floats(self, from: Fraction, to: Fraction) -> FloatGrid fails Pro
 }
 
 // Rounding is kept from taking a time outside the run, where a rate may not be defined.
-pub fn FloatGrid.time_of(self, tick: i128) -> F64 { (@origin + @length_of(tick)).clamp(@from, @to) }
+pub fn FloatGrid.time_of(self, tick: i128, offset: F64 = 0.0) -> F64 {
+  (@origin + (F64(tick) + offset) / @ticks_per_unit).clamp(@from, @to)
+}
 
 pub fn FloatGrid.length_of(self, ticks: i128) -> F64 { F64(ticks) / @ticks_per_unit }
 

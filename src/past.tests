@@ -10,7 +10,7 @@ fn ramp_and_jump() -> Past {
 
 fn value_of(piece: Piece, tick: i128) -> F64 {
   var values = [0.0]
-  piece.write_values(tick, edit values)
+  piece.write_values(tick, 0.0, edit values)
   values[0]
 }
 

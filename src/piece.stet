@@ -32,11 +32,14 @@ pub fn Quartic.magnitude(self) -> F64 { max(@first.abs(), @last().abs()) }
 
 pub data Piece { start: Tick, end: Tick, curves: List<Quartic> } where start < end
 
-pub fn Piece.share_at(self, tick: i128) -> F64 { F64(tick - @start) / F64(@end - @start) }
+// `offset` is a part of a tick, which is added to `tick`.
+pub fn Piece.share_at(self, tick: i128, offset: F64 = 0.0) -> F64 {
+  (F64(tick - @start) + offset) / F64(@end - @start)
+}
 
-pub fn Piece.write_values(self, tick: i128, edit values: [F64]) {
+pub fn Piece.write_values(self, tick: i128, offset: F64, edit values: [F64]) {
   require values.size == @curves.size
 
-  share = @share_at(tick)
+  share = @share_at(tick, offset)
   for i, curve in @curves { values[i] = curve.at(share) }
 }

@@ -278,17 +278,21 @@ fn Stepper.try_once<E>(
 
   length = @equation.grid.length_of(end - past.end)
   try_step(@values, slope, length, @tolerance, (node, values) => {
-    @equation.slope_at(tick_of(node, past.end, end), values, past, guess, rate)
+    (tick, offset) = place_of(node, past.end, end)
+    @equation.slope_at(tick, values, past, guess, rate, offset)
   })
 }
 
-// Rounds up, so that no later stage is mistaken for the step's start.
-fn tick_of(node: Node, start: Tick, end: Tick) -> Tick {
+// Returns a stage's tick, and its offset from that. The tick is rounded up, so that no later stage
+// is mistaken for the step's start.
+fn place_of(node: Node, start: Tick, end: Tick) -> (Tick, F64) {
   require start < end
 
-  claim start < result <= end
+  claim start < result.0 <= end
 
-  end - (end - start) * (node.denominator - node.numerator) / node.denominator
+  left = (end - start) * (node.denominator - node.numerator)
+  ticks = left / node.denominator
+  (end - ticks, F64(Int(ticks * node.denominator - left)) / F64(node.denominator))
 }
 
 // Chooses the next length from the error of a step that was just tried.

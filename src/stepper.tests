@@ -42,9 +42,6 @@ test "a step is shortened until it meets the tolerance" {
 
 test "a step meets the tolerance all along its curve, whatever length is tried first" {
   tolerance = Tolerance { relative: F64.epsilon(), absolute: 1e-6 }
-
-  // The ticks are as fine as a real run's, since rounding a stage to a coarse one adds its own
-  // error.
   grid = FloatGrid { origin: 0.0, ticks_per_unit: F64(resolution), from: 0.0, to: 9.0 }
   next_length = resolution / 100 * each(1..=100)
   var stepper = Stepper { equation: Equation([], grid, 1), tolerance, values: [1.0], next_length }
@@ -54,6 +51,14 @@ test "a step meets the tolerance all along its curve, whatever length is tried f
     time = share * grid.length_of(piece.end)
     expect piece.curves[0].at(share).is_near(1.0 + time.powi(5), 1e-6)
   }
+}
+
+test "a step of a few ticks has its stages at their own times" {
+  var past = Past(-unit), stepper = stepper_for([unit])
+  past.add(Piece { start: -unit, end: 0, curves: [Quartic { first: 0.0, rise: 1.0 }] })
+  ticks = i128(each(1..=7))
+  piece = stepper.step(past, ticks, (time, _, delayed) => [1e6 * (time + delayed[0][0])])
+  expect piece.end == ticks and stepper.values[0].is_near(F64(1 + ticks * ticks), 1e-12)
 }
 
 test "it gives up when even one tick is too long" {
