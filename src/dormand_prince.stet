@@ -57,7 +57,7 @@ const bend_weights: List<F64> = [
 // true one at two points. To leading order its error is s²(1 - s)²(a + bs), and whatever a and b
 // are, that's under a third of the worse mismatch at these two.
 const checkpoints = [Node { numerator: 1, denominator: 5 }, Node { numerator: 4, denominator: 5 }]
-const error_per_mismatch = 1.0 / 3.0
+pub const error_per_mismatch = 1.0 / 3.0
 
 fn stage(numerator: Int, denominator: Int, take weights: List<F64>) -> Stage {
   Stage { node: Node { numerator, denominator }, weights }

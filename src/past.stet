@@ -66,7 +66,7 @@ pub fn Past.end_of_next(self, count: Size, tick: i128) -> Tick? {
 }
 
 // Returns the number of pieces that end at or before this tick.
-inline fn Past.count_until(self, tick: i128) -> Size {
+pub inline fn Past.count_until(self, tick: i128) -> Size {
   @pieces.size.partition_point(i => @pieces[i].end <= tick)
 }
 

@@ -32,9 +32,11 @@ pub fn Quartic.magnitude(self) -> F64 { max(@first.abs(), @last().abs()) }
 
 pub data Piece { start: Tick, end: Tick, curves: List<Quartic> } where start < end
 
+pub fn Piece.length(self) -> F64 { F64(@end - @start) }
+
 // `offset` is a part of a tick, which is added to `tick`.
 pub fn Piece.share_at(self, tick: i128, offset: F64 = 0.0) -> F64 {
-  (F64(tick - @start) + offset) / F64(@end - @start)
+  (F64(tick - @start) + offset) / @length()
 }
 
 pub fn Piece.write_values(self, tick: i128, offset: F64, edit values: [F64]) {

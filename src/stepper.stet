@@ -1,6 +1,7 @@
 // Takes steps that are as long as the tolerance allows.
 
-import ./dormand_prince { Node, Trial, try_step }
+import ./details { blind_spots, next_jump }
+import ./dormand_prince { Node, Trial, error_per_mismatch, try_step }
 import ./equation { Equation }
 import ./grid { Delay, FloatGrid, Tick, max_tick }
 import ./past { Past }
@@ -36,10 +37,14 @@ const max_rounds = 8
 // Settling takes about this many rounds, so a step has to span more delays than that to pay.
 const usual_rounds = 4
 
-// A step only samples the past, and a long one could miss a pulse there. But a pulse took many
-// pieces to follow, so a step that reads only this many through each delay ends inside it. With
-// fewer, an equation with many delays would take several times as many steps.
+// A step only samples the past, and a long one could miss a pulse there. But a smooth pulse took
+// many pieces to follow, so a step that reads only this many through each delay ends inside it, and
+// a sharp one is among its `blind_spots`. With fewer, an equation with many delays would take
+// several times as many steps.
 const max_pieces_read = 6
+
+// Where a step has missed nothing, a blind spot can still show up to this many times its own error.
+const usual_excess = 3.0
 
 // A run is crawling if it would need more than this many steps to reach its next stop.
 const crawling_steps = 1_000_000
@@ -82,15 +87,17 @@ pub fn Stepper.step<E>(
 
   var slope = @slope.take() else @equation.slope_at(past.end, @values, past, none, rate)
   loop {
-    length = fit(@allowed_length(past), stop - past.end)
-    end = Tick(past.end + length)
-    trial = @try_until(end, slope, past, rate)
+    furthest = Tick(past.end + fit(@allowed_length(past), stop - past.end))
+    jump = next_jump(past, @equation.delays, furthest)
+    end = jump else furthest
+    length = Length(end - past.end)
+    trial = @try_checked(end, slope, past, rate)
     @adapt(length, trial?.error else F64.infinity())
     if trial is some(good) and good.error <= 1.0 {
       for i, curve in good.curves { @values[i] = curve.last() }
 
-      // The slope can jump at a stop.
-      if end < stop { @slope = good.end_slope }
+      // The slope can jump at a stop too.
+      if jump is none and end < stop { @slope = good.end_slope }
       return Piece { start: past.end, end, curves: good.curves }
     }
 
@@ -230,6 +237,35 @@ fn fit(wanted: Length, left: Length) -> Length {
   claim result <= min(wanted, left)
 
   if left <= wanted { left } else if left < 2 * wanted { left / 2 } else { wanted }
+}
+
+// Tries a step, and checks its curves' slopes wherever its stages could have missed something.
+fn Stepper.try_checked<E>(
+  edit self,
+  end: Tick,
+  slope: [F64],
+  past: Past,
+  rate: fn(F64, [F64], [List<F64>]) -> List<F64> fails E,
+) -> Trial? fails Problem | E {
+  proved require past.serves(@equation.delays)
+
+  var trial = try @try_until(end, slope, past, rate)
+  if trial.error > 1.0 { return trial }
+
+  length = @equation.grid.length_of(end - past.end)
+  for tick in blind_spots(past, @equation.delays, end, @tolerance) {
+    step = Piece { start: past.end, end, curves: trial.curves }
+    share = step.share_at(tick)
+    values = step.curves.map(curve => curve.at(share))
+    for i, true_slope in @equation.slope_at(tick, values, past, step, rate) {
+      mismatch = trial.curves[i].slope_at(share) - length * true_slope
+      if not mismatch.is_finite() { return none }
+      error = @tolerance.weigh(error_per_mismatch * mismatch, trial.curves[i].magnitude())
+      if error > max(1.0, usual_excess * trial.error) { return Trial { ..trial, error } }
+    }
+  }
+
+  trial
 }
 
 fn Stepper.try_until<E>(

@@ -147,16 +147,17 @@ test "any stroke arrives through each delay at any depth, even one within the to
   }
 }
 
-// The mean square of how much of a pulse has arrived, while it's arriving.
-table mean_square(shape: Shape) -> F64 {
-  :block => 1.0 / 3.0
-  :peak  => 23.0 / 60.0
-  :arch  => 13.0 / 35.0
-  :bell  => 181.0 / 462.0
+// The mean cube of how much of a pulse has arrived, while it's arriving.
+table mean_cube(shape: Shape) -> F64 {
+  :block => 1.0 / 4.0
+  :peak  => 13.0 / 40.0
+  :arch  => 43.0 / 140.0
+  :bell  => 26.0 / 77.0
 }
 
 // The second variable is what has come in through one delay and not yet left through the next,
-// which makes a pulse of a few steps. The third adds up its square.
+// which makes a pulse of a few steps. The third adds up its cube, which leaves out the tiny
+// error that the second keeps afterward.
 test "so does a short pulse that the solution makes" (
   pulse: Pulse,
   lead_times: LeadTimes,
@@ -170,11 +171,11 @@ test "so does a short pulse that the solution makes" (
     [
       0.0,
       delayed[0][0] - delayed[1][0],
-      delayed[2..].sum(then => then[1].powi(2)) / stay.to_float(),
+      delayed[2..].sum(then => then[1].powi(3)) / stay.to_float(),
     ]
   })
 
-  expect (values[2] / F64(lead_times.size)).is_near(2.0 * mean_square(pulse.shape), 1e-4)
+  expect (values[2] / F64(lead_times.size)).is_near(2.0 * mean_cube(pulse.shape), 1e-4)
 }
 
 test "a stroke arrives at any depth with no absolute tolerance" (pulse: Pulse, depth: Depth) {
