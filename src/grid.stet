@@ -92,6 +92,14 @@ pub fn Grid.tick_at(self, time: Fraction) -> Tick fails Problem {
   @last_tick_by(time) else fail :out_of_range(time)
 }
 
+// Returns how far this time is after its tick, as a part of a tick.
+pub fn Grid.offset_at(self, time: Fraction) -> F64 {
+  length = time.minus(@origin)
+  ticks = length.numerator.mul(@ticks_per_unit).div_rem_floor(length.denominator)
+    else panic("a denominator is never zero")
+  ticks.remainder.divide_to_float(length.denominator) else panic("a part is less than 1")
+}
+
 pub fn Grid.is_tick_of(self, tick: Tick, time: Fraction) -> Bool {
   claim if result { @rounds_to(tick, time.exact()) }
 

@@ -20,6 +20,7 @@ pub type Problem =
   // A value or a rate at this time is NaN or infinite.
   | not_finite(F64)
   // No step from this time meets the tolerance, which usually means that the solution blows up.
+  // It may also move too fast for the ticks, which a smaller unit of time mends.
   | step_too_small(F64)
   // The run had used up its `step_limit` by this time.
   | too_many_steps(F64)

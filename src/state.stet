@@ -215,6 +215,10 @@ pub fn run_until<E>(
     trail.add(piece, edit echoes, proof_only(start))
   }
 
+  if until != time {
+    stepper.check_remainder(grid.offset_at(until), past, trail.pieces.last(), rate)
+  }
+
   next = State {
     position: Position { grid, time: until, tick: past.end },
     values: stepper.values,
