@@ -112,6 +112,13 @@ pub fn Fraction.to_float(self) -> F64 {
   @numerator.divide_to_float(@denominator) else F64.infinity().copysign(F64(@sign()))
 }
 
+// Returns the float that's nearest to this divided by `whole`.
+internal fn Fraction.share_of(self, whole: Fraction) -> F64 {
+  require whole.sign() != 0
+
+  @times(ratio(whole.denominator, whole.numerator)).to_float()
+}
+
 internal spec fn Fraction.exact(self) -> Exact {
   Exact { numerator: @numerator.value(), denominator: @denominator.value() }
 }

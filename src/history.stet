@@ -25,7 +25,27 @@ pub type History {
 // The times at which a stroke begins or ends.
 internal spec fn History.joints(self) -> [Fraction] { @kinks }
 
-data Stretch { span: Span, curves: List<Quartic> }
+data Stretch {
+  span: Span,
+  curves: List<Quartic>,
+  // Where a hold or a line ends up. Its rise can be too large to give these back.
+  line_ends: List<F64>? = none,
+}
+
+// Drops the part of a hold or a line that's before this time, and may be too long to count in
+// ticks. A fitted curve is left whole, since it's only accurate for the size of its whole stretch.
+fn Stretch.trim_to(edit self, time: Fraction) {
+  ends = @line_ends else return
+  if not @span.from.is_less_than(time) { return }
+
+  kept = @span.to.minus(time).share_of(@span.to.minus(@span.from))
+  for i, edit curve in @curves {
+    first = ends[i] - kept * curve.rise
+    curve = Quartic { first, rise: ends[i] - first }
+  }
+
+  @span.from = time
+}
 
 // This is well inside the solver's default, so that the fit adds nothing that a caller would see.
 const fit_tolerance = Tolerance { relative: 1e-10, absolute: 1e-12 }
@@ -77,7 +97,7 @@ pub fn History.line_to(edit self, time: Fraction, values: [F64]) fails Problem {
   check_values(values, @values.size, time.to_float())
   curves =
     List.filled_by(values.size, i => Quartic { first: @values[i], rise: values[i] - @values[i] })
-  @stretches.push(Stretch { span, curves })
+  @stretches.push(Stretch { span, curves, line_ends: values })
   @pause_at(time, values)
 }
 
@@ -209,7 +229,9 @@ internal fn History.kinks_in_reach(self, delays: [Fraction]) -> List<Fraction> {
 // Returns the part of the history that the longest delay can reach.
 internal fn History.past_in_reach(self, delays: [Fraction], grid: Grid) -> Past fails Problem {
   horizon = @horizon(delays)
-  stretches = @stretches.filter(stretch => horizon.is_less_than(stretch.span.to))
+  var stretches = @stretches.filter(stretch => horizon.is_less_than(stretch.span.to))
+  if edit stretches.first() is some(oldest) { oldest.trim_to(horizon) }
+
   var past = Past(grid.tick_at(stretches.first()?.span.from else @end))
   for stretch in take stretches {
     // A fit can cut finer than a tick, and nothing reads between two ticks.
