@@ -68,6 +68,11 @@ test "a function can be steeper at its end than a tick can show" {
     .is_near(2.0 / 3.0, 1e-8)
 }
 
+test "a spike that's narrower than a tick isn't lost without a word" {
+  history = History.curve(Fraction(0), Fraction(1), t => [1e21 * (-1e21 * t).exp()])
+  expect area_under(history) fails :rough_history(time) and time.is_near(0.0, 1e-19)
+}
+
 test "a function can start late" {
   start = 1_800_000_000
   history = History.curve(Fraction(start), Fraction(start + 1), t => [(t - F64(start)).exp()])
