@@ -73,6 +73,29 @@ test "a spike that's narrower than a tick isn't lost without a word" {
   expect area_under(history) fails :rough_history(time) and time.is_near(0.0, 1e-19)
 }
 
+type Halvings = u8 where it <= 100
+
+test "a spike of any width arrives or is refused, and one that doesn't matter isn't refused" (
+  halvings: Halvings,
+  has_own_stroke: Bool,
+) {
+  var span = Fraction(1, 2)
+  for _ in 0..halvings { span = span.times(Fraction(1, 2)) }
+
+  (width, end) = (span.to_float() / 30.0, if has_own_stroke { span } else { Fraction(1, 2) })
+  for height in [1.0, 1.0 / width] {
+    var history = History.curve(Fraction(0), end, t => [height * (-t / width).exp()])
+    history.jump_to([0.0])
+    history.hold_until(Fraction(1))
+    area = area_under(history) catch :rough_history(_) {
+      expect height > 1e17
+      continue
+    }
+
+    expect area.is_near(height * width, 1e-8)
+  }
+}
+
 test "a function can start late" {
   start = 1_800_000_000
   history = History.curve(Fraction(start), Fraction(start + 1), t => [(t - F64(start)).exp()])
