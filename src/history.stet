@@ -227,21 +227,48 @@ internal fn History.kinks_in_reach(self, delays: [Fraction]) -> List<Fraction> {
 }
 
 // Returns the part of the history that the longest delay can reach.
-internal fn History.past_in_reach(self, delays: [Fraction], grid: Grid) -> Past fails Problem {
+internal fn History.past_in_reach(
+  self,
+  delays: [Fraction],
+  grid: Grid,
+  tolerance: Tolerance,
+) -> Past fails Problem {
   horizon = @horizon(delays)
   var stretches = @stretches.filter(stretch => horizon.is_less_than(stretch.span.to))
   if edit stretches.first() is some(oldest) { oldest.trim_to(horizon) }
 
   var past = Past(grid.tick_at(stretches.first()?.span.from else @end))
+  var slivers = List<Stretch>()
   for stretch in take stretches {
-    // A fit can cut finer than a tick, and nothing reads between two ticks.
+    // A fit can cut finer than a tick, and a piece can't be that short.
     end = grid.tick_at(stretch.span.to)
     if end > past.end {
       past.add(Piece { start: past.end, end, curves: stretch.curves })
+    } else {
+      slivers.push(stretch)
     }
   }
 
+  check_slivers(slivers, past, tolerance)
   past
+}
+
+// Refuses to leave out a stretch if one tick of it would move the past's mean beyond the tolerance.
+fn check_slivers(slivers: [Stretch], past: Past, tolerance: Tolerance) fails Problem {
+  first = slivers.first() else return
+  ticks = F64(past.end - past.start)
+  for i in 0..first.curves.size {
+    var mean = 0.0
+    for piece in past.pieces {
+      mean += piece.curves[i].magnitude() * (piece.length() / ticks)
+    }
+
+    for sliver in slivers {
+      if tolerance.weigh(sliver.curves[i].magnitude() / ticks, mean) > 1.0 {
+        fail :rough_history(sliver.span.from.to_float())
+      }
+    }
+  }
 }
 
 fn History.horizon(self, delays: [Fraction]) -> Fraction {

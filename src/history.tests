@@ -36,7 +36,7 @@ test "only what the longest delay reaches is put on the grid" {
   expect kinks == [Fraction(-1), Fraction(0)]
 
   grid = Grid(Fraction(0), delays, kinks)
-  past = history.past_in_reach(delays, grid)
+  past = history.past_in_reach(delays, grid, Tolerance {})
   expect grid.time_of(past.start) == Fraction(-4) and past.end == 0
   expect past.pieces.map(piece => piece.curves[0])
     == [Quartic { first: 1.0, rise: 6.0 }, Quartic { first: 2.0 }]

@@ -137,7 +137,7 @@ pub fn initial_state(delays: [Fraction], history: History, options: Options) -> 
   echoes = Echoes(delay_ticks, options.depth, kink_ticks)
   proof starts_tracked(Setup { delays, history, options }, grid, kinks, kink_ticks, echoes)
 
-  var past = history.past_in_reach(delays, grid)
+  var past = history.past_in_reach(delays, grid, options.tolerance)
   past.forget_unreachable(delay_ticks)
   if past.end != 0 or not past.serves(delay_ticks) { panic("the grid keeps every delay exact") }
   if not past.has_variables(history.values.size) { panic("each stroke has every variable") }
