@@ -33,8 +33,8 @@ fn jumps(piece: Piece, next: Piece) -> Bool {
 // share of a step's length, then two of the step's stages fall well inside it.
 const well_read_share = 2.0 / 3.0
 
-// A shorter one is read at this uneven place, where a pulse is unlikely to pass through zero.
-const spot_share = 0.4142136
+// Each spot is this far from its tick, so that it's inside even an arc of one tick.
+pub const spot_offset = -0.4
 
 // Returns the ticks at which a step from the past's end to `end` has to be checked, so that no arc
 // of the past can hide between its stages.
@@ -47,11 +47,12 @@ pub fn blind_spots(past: Past, delays: [Delay], end: Tick, tolerance: Tolerance)
       last = past.pieces[at - 1]
       if F64(last.end - first.start) >= well_read_share * F64(end - past.end) { continue }
 
-      // One check serves each delay for which it's well inside an arc.
+      // One spot serves each delay for which it's well inside an arc. A new one goes at an uneven
+      // place, where a pulse is unlikely to pass through zero.
       (from, to) = (max(first.start + delay, past.end), min(last.end + delay, end))
       margin = (to - from) / 4
       if not spots.any(tick => from + margin < tick <= to - margin) {
-        spots.push(Tick(from + 1 + i128(spot_share * F64(to - from))))
+        spots.push(Tick(to - (to - from) * 5 / 13))
       }
     }
   }
@@ -73,11 +74,13 @@ fn end_of_arc(past: Past, first: Size, limit: i128, tolerance: Tolerance) -> Siz
 // under this share of how far its curve bends. On a level or straight past, none is.
 const overlooked_share = 0.001
 
+const compared_share = 0.4142136
+
 // Says whether a piece is just more of the curves before it, as most of a fitted function's are.
 fn carries_on(before: Piece, piece: Piece, tolerance: Tolerance) -> Bool {
-  share = 1.0 + spot_share * piece.length() / before.length()
+  share = 1.0 + compared_share * piece.length() / before.length()
   for i, curve in piece.curves {
-    surprise = (curve.at(spot_share) - before.curves[i].at(share)).abs()
+    surprise = (curve.at(compared_share) - before.curves[i].at(share)).abs()
     is_slight = surprise <= overlooked_share * curve.bends[0].abs()
     if not is_slight or tolerance.weigh(surprise, curve.magnitude()) > 1.0 { return false }
   }

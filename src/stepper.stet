@@ -1,6 +1,6 @@
 // Takes steps that are as long as the tolerance allows.
 
-import ./details { blind_spots, next_jump }
+import ./details { blind_spots, next_jump, spot_offset }
 import ./dormand_prince { Node, Trial, error_per_mismatch, try_step }
 import ./equation { Equation }
 import ./grid { Delay, FloatGrid, Tick, max_tick }
@@ -295,9 +295,9 @@ fn Stepper.try_checked<E>(
   length = @equation.grid.length_of(end - past.end)
   for tick in blind_spots(past, @equation.delays, end, @tolerance) {
     step = Piece { start: past.end, end, curves: trial.curves }
-    share = step.share_at(tick)
+    share = step.share_at(tick, spot_offset)
     values = step.curves.map(curve => curve.at(share))
-    for i, true_slope in @equation.slope_at(tick, values, past, step, rate) {
+    for i, true_slope in @equation.slope_at(tick, values, past, step, rate, spot_offset) {
       mismatch = trial.curves[i].slope_at(share) - length * true_slope
       if not mismatch.is_finite() { return none }
       error = @tolerance.weigh(error_per_mismatch * mismatch, trial.curves[i].magnitude())

@@ -187,6 +187,19 @@ test "a stroke arrives at any depth with no absolute tolerance" (pulse: Pulse, d
   expect values[1].is_near(1.0, 1e-5)
 }
 
+test "a stroke that's only a tick or a few long arrives at a depth of 0" {
+  width = Fraction(each(1, 2, 3, 100), 1 << 32).times(Fraction(1, 1 << 32))
+  var history = History.constant(Fraction(-1), Fraction(0), [0.0])
+  history.curve_to(width, time => {
+    share = time / width.to_float()
+    [6.0 * share * (1.0 - share) / width.to_float()]
+  })
+
+  history.hold_until(Fraction(1))
+  run = solve([Fraction(2)], history, Fraction(3), deliver, Options { depth: 0 })
+  expect run.state.values[0].is_near(1.0, 1e-5)
+}
+
 // The fit has about six pieces for each step, and a call for each piece would double the work.
 test "a smooth past costs few calls of the rate, at any depth" {
   history = History.curve(Fraction(-400), Fraction(0), time => [1.0 + 0.5 * time.sin()])
