@@ -13,8 +13,12 @@ pub fn next_jump(past: Past, delays: [Delay], end: Tick) -> Tick? {
 
   var found: Tick? = none
   for delay in delays {
+    invariant if found is some(tick) { past.end < tick <= end }
+
     if delay <= past.end { continue }
     for i in past.count_until(past.end - delay)..past.pieces.size - 1 {
+      invariant if found is some(tick) { past.end < tick <= end }
+
       piece = past.pieces[i]
       if piece.end > 0 or piece.end + delay > (found else end) { break }
       if jumps(piece, past.pieces[i + 1]) { found = Tick(piece.end + delay) }
@@ -39,10 +43,19 @@ pub const spot_offset = -0.4
 // Returns the ticks at which a step from the past's end to `end` has to be checked, so that no arc
 // of the past can hide between its stages.
 pub fn blind_spots(past: Past, delays: [Delay], end: Tick, tolerance: Tolerance) -> List<Tick> {
+  require past.end < end
+
+  claim every tick in result { past.end < tick <= end }
+
   var spots = List<Tick>()
   for delay in delays {
+    invariant every tick in spots { past.end < tick <= end }
+
     var at = past.count_until(past.end - delay)
     while past.pieces.get(at) is some(first) and first.start + delay < end {
+      invariant every tick in spots { past.end < tick <= end }
+      invariant every i in at..past.pieces.size { past.end - delay < past.pieces[i].end }
+
       at = end_of_arc(past, at, end - delay, tolerance)
       last = past.pieces[at - 1]
       if F64(last.end - first.start) >= well_read_share * F64(end - past.end) { continue }
@@ -62,6 +75,11 @@ pub fn blind_spots(past: Past, delays: [Delay], end: Tick, tolerance: Tolerance)
 
 // Returns the index after the arc that begins with this piece, looking no further than `limit`.
 fn end_of_arc(past: Past, first: Size, limit: i128, tolerance: Tolerance) -> Size {
+  require first < past.pieces.size
+
+  claim first < result <= past.pieces.size
+  claim past.pieces[first].start < past.pieces[result - 1].end
+
   for i in first + 1..past.pieces.size {
     piece = past.pieces[i]
     if piece.start >= limit or not carries_on(past.pieces[i - 1], piece, tolerance) { return i }

@@ -67,6 +67,9 @@ pub fn Past.end_of_next(self, count: Size, tick: i128) -> Tick? {
 
 // Returns the number of pieces that end at or before this tick.
 pub inline fn Past.count_until(self, tick: i128) -> Size {
+  claim every i in 0..@pieces.size { (i < result) == (@pieces[i].end <= tick) }
+
+  proof ends_ascend(self)
   @pieces.size.partition_point(i => @pieces[i].end <= tick)
 }
 
@@ -89,4 +92,10 @@ pub proof fn keeps_nothing_out_of_reach(past: Past, delays: [Delay]) {
   }
 
   prove every i in 0..past.pieces.size { past.pieces[0].end <= past.pieces[i].end }
+}
+
+proof fn ends_ascend(past: Past) {
+  claim every j in 0..past.pieces.size {
+    every i in 0..j { past.pieces[i].end < past.pieces[j].end }
+  }
 }
