@@ -16,8 +16,8 @@ pub const max_tick: i128 = 1 << 122
 pub type Tick = i128 where -max_tick <= it <= max_tick
 pub type Delay = i128 where 0 <= it <= max_tick
 
-// One unit of time has at least this many ticks, and so does the shortest delay. That's finer than
-// a float can tell, so a step loses nothing by ending on a tick.
+// One unit of time has at least this many ticks, and so does the shortest delay. In all but the
+// shortest runs, that's finer than a float can tell.
 pub const resolution: i128 = 1 << 64
 
 pub type Grid { origin: Fraction, ticks_per_unit: Integer }

@@ -113,6 +113,16 @@ test "a value that stays zero meets a tolerance that's only relative" {
   expect solve_plain(0.0, 9, (_, y) => y, options).state.values == [0.0]
 }
 
+test "a population that almost dies out recovers, if there's no absolute tolerance" {
+  history = History.constant(Fraction(-1), Fraction(0), [0.1])
+  options = Options { tolerance: Tolerance { absolute: 0.0 } }
+  run = solve([Fraction(1)], history, Fraction(40), (_, y, delayed) => {
+    [4.0 * y[0] * (1.0 - delayed[0][0])]
+  }, options)
+
+  expect run.state.values[0].is_near(0.02968, 1e-5)
+}
+
 // The solution is sin t, which allows long steps, but the feedback keeps those from settling.
 test "strong feedback through a tiny delay doesn't spoil the solution" {
   (delay, gain, limit) = (Fraction(1, 100_000), each(10.0, 100.0, 1000.0), each(1e-3, 1e-6, 1e-9))
