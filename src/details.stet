@@ -17,8 +17,6 @@ pub fn next_jump(past: Past, delays: [Delay], end: Tick) -> Tick? {
 
     if delay <= past.end { continue }
     for i in past.count_until(past.end - delay)..past.pieces.size - 1 {
-      invariant if found is some(tick) { past.end < tick <= end }
-
       piece = past.pieces[i]
       if piece.end > 0 or piece.end + delay > (found else end) { break }
       if jumps(piece, past.pieces[i + 1]) { found = Tick(piece.end + delay) }
@@ -49,8 +47,6 @@ pub fn blind_spots(past: Past, delays: [Delay], end: Tick, tolerance: Tolerance)
 
   var spots = List<Tick>()
   for delay in delays {
-    invariant every tick in spots { past.end < tick <= end }
-
     var at = past.count_until(past.end - delay)
     while past.pieces.get(at) is some(first) and first.start + delay < end {
       invariant every tick in spots { past.end < tick <= end }

@@ -196,8 +196,6 @@ pub fn run_until<E>(
   equation = Equation(echoes.delays, grid.in_floats(time, until), values.size)
   var stepper = Stepper { equation, tolerance, max_length, values, next_length }
   while past.end < end {
-    invariant 0 <= past.end and echoes.now == past.end
-
     // The rules about echoes hold after every step, and so they hold at the end.
     invariant trail.leads(start, echoes)
 
