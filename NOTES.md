@@ -1,10 +1,8 @@
 # Notes
 
 ## Open questions about the spec
-- **May tiny stages that each move by less than the tolerance fail, once they add up to more?** Here
-  they do, if that happens within one tick, as y' = -1e21 y does in stages of 1e-28. A stage is judged
-  by its own rate from the last tick before its end, even if it began later. Letting each one pass
-  would break rules 5 and 6.
+- **Is a repeat of zero times refused if something else is wrong with it?** Here it is, like any other
+  change, since a NaN or a missing variable is a mistake whatever the count.
 
 ## Rules that must always hold
 1. No step straddles an echo within the tracked depth.
@@ -18,6 +16,9 @@
    from the limits that README.md lists.
 7. Whatever the past holds arrives through each delay, at every depth, whether or not I stop and
    continue.
+8. Each scheduled change is made exactly once, at exactly its time, and no step straddles it,
+   wherever I stop, save and continue.
+9. Rules 1 to 7 hold with a schedule as they do without one.
 
 ## Other rules
 - A kink in the history echoes only where a delay carries it past the start, since the equation
@@ -32,7 +33,7 @@
   error control has to find them.
 - A tick is at most 2^-64 of the shortest delay, and of one unit of time. An end that falls between
   two ticks is solved to the earlier one. If a value would move by more than the tolerance between
-  the two, the run fails as `:step_too_small`.
+  the two, the run fails as `:step_too_small`. So can tiny stages that add up to that within a tick.
 - Times reach 2^122 ticks either side of the start, which is over 10^17 times the shortest delay or
   one unit, whichever is less. It's less if the delays and kinks have a huge common denominator. A
   time beyond that is refused as `:out_of_range`, and never rounded.
@@ -47,3 +48,15 @@
 - A solution that reaches a pole in its rate fails there, even if rounding keeps the rate finite.
 - A relative tolerance below a float's precision is refused.
 - A run that fails returns no partial solution. A failure of the stepping names its time.
+- Changes at one time are made in the order that they were given, those of earlier runs first.
+- A change at a run's very start is made at once. One at its very end is made by that run alone.
+- At a change's time, the solution and the state give the values after it.
+- A change's time is a kink of depth 0, even if nothing moves, and isn't itself an echo. An echo that
+  falls on it is still listed at its own depth.
+- A step ends where a delay meets a change's jump, at any depth.
+- Each side of a switch is solved with its own rate, whether the rate function tests with < or <=.
+- The state keeps the changes to come, and of the others only what delays and echoes still need.
+- A change's time is never rounded. One that's too fine to keep is refused as `:out_of_range`.
+- A change is refused before any solving if its first time is before the run's start, its period isn't
+  positive, its variable doesn't exist or its number isn't finite.
+- A change that makes a value infinite fails as `:not_finite`, even if the next would mend it.
