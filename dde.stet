@@ -5,6 +5,7 @@
 
 pub module
 
+import ./src/change { verify_changes }
 import ./src/fraction { is_less }
 import ./src/history
 import ./src/problem
@@ -14,11 +15,18 @@ import ./src/solution as solutions
 import ./src/state as states { continues, initial_state, run_until }
 import ./src/tolerance
 
+pub type Action = change.Action
+pub type BadChange = change.BadChange
+pub type Change = change.Change
 pub type Echo = runs.Echo
+pub type Event = solutions.Event
+pub type Flaw = change.Flaw
 pub type Fraction = fraction.Fraction
 pub type History = history.History
+pub type Operand = change.Operand
 pub type Options = states.Options
 pub type Problem = problem.Problem
+pub type Repeat = change.Repeat
 pub type Run = runs.Run
 pub type Sizes = problem.Sizes
 pub type Solution = solutions.Solution
@@ -65,7 +73,7 @@ pub fn solve<E>(
   resume(initial_state(delays, history, options), until, rate, step_limit)
 }
 
-// Carries on from an earlier run's state, with that run's delays and options.
+// Carries on from an earlier run's state, with its delays, its options and its changes to come.
 pub fn resume<E>(
   take state: State,
   until: Fraction,
@@ -86,6 +94,37 @@ pub fn resume<E>(
 
   spec first = state
   span = Span { from: state.time(), to: until }
-  (trail, next) = run_until(state, until, rate, step_limit)
+  (trail, next) = run_until(state, [], until, rate, step_limit)
+  run_of(span, trail, next, proof_only(first))
+}
+
+// Solves as `solve` does, and makes these changes on the way. They needn't be in order of time, and
+// those at the same time are made in the order given. The state keeps any that come after `until`.
+pub fn solve_with<E>(
+  delays: [Fraction],
+  history: History,
+  changes: [Change],
+  until: Fraction,
+  rate: fn(F64, [F64], [List<F64>]) -> List<F64> fails E,
+  options: Options = Options {},
+  step_limit: Size = default_step_limit,
+) -> Run fails Problem | BadChange | E {
+  resume_with(initial_state(delays, history, options), changes, until, rate, step_limit)
+}
+
+// Carries on as `resume` does, with more changes at the state's time or later. At a tie, they come
+// after those that were given earlier.
+pub fn resume_with<E>(
+  take state: State,
+  changes: [Change],
+  until: Fraction,
+  rate: fn(F64, [F64], [List<F64>]) -> List<F64> fails E,
+  step_limit: Size = default_step_limit,
+) -> Run fails Problem | BadChange | E {
+  verify_changes(changes, state.time(), state.values.size)
+
+  spec first = state
+  span = Span { from: state.time(), to: until }
+  (trail, next) = run_until(state, changes, until, rate, step_limit)
   run_of(span, trail, next, proof_only(first))
 }

@@ -41,13 +41,17 @@ internal fn Change.rest(self) -> Change? {
   Change { ..self, time: @time.plus(period) }.repeated(period, times.map(count => Size(count - 1)))
 }
 
-internal fn Action.apply(self, edit values: [F64]) {
-  match self {
-    :add(operand) => values[operand.variable] += operand.number
-    :multiply(operand) => values[operand.variable] *= operand.number
-    :set(operand) => values[operand.variable] = operand.number
-    :switch => {}
+// Returns false if the variable's new value isn't finite.
+internal fn Action.apply(self, edit values: [F64]) -> Bool {
+  (variable, value) = match self {
+    :add(operand) => (operand.variable, values[operand.variable] + operand.number)
+    :multiply(operand) => (operand.variable, values[operand.variable] * operand.number)
+    :set(operand) => (operand.variable, operand.number)
+    :switch => return true
   }
+
+  values[variable] = value
+  value.is_finite()
 }
 
 pub table Flaw        | message: Str {

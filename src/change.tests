@@ -7,8 +7,7 @@ test "each action changes just its own variable" {
   )
 
   var values = [4.0, 5.0, 6.0]
-  change.action.apply(edit values)
-  expect values == [4.0, expected, 6.0]
+  expect change.action.apply(edit values) and values == [4.0, expected, 6.0]
 }
 
 test "a repeat counts down, unless it has no end" {

@@ -92,6 +92,12 @@ pub fn Grid.tick_at(self, time: Fraction) -> Tick fails Problem {
   @last_tick_by(time) else fail :out_of_range(time)
 }
 
+// Returns the tick that's at exactly this time, if there is one.
+pub fn Grid.exact_tick(self, time: Fraction) -> Tick? {
+  tick = try @last_tick_by(time)
+  if @time_of(tick) == time { tick } else { none }
+}
+
 // Returns how far this time is after its tick, as a part of a tick.
 pub fn Grid.offset_at(self, time: Fraction) -> F64 {
   length = time.minus(@origin)

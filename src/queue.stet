@@ -40,6 +40,10 @@ pub fn Queue.add(edit self, change: Change) {
 
 pub fn Queue.next_time(self) -> Fraction? { @entries.first()?.change.time }
 
+pub fn Queue.has_variables(self, count: Size) -> Bool {
+  @entries.all(entry => entry.change.action.flaw(count) is none)
+}
+
 // Removes what's due by this time, and returns it in order.
 pub fn Queue.take_due(edit self, time: Fraction) -> List<Action> {
   var actions = List<Action>()

@@ -64,7 +64,7 @@ pub fn run_of(span: Span, take trail: Trail, take next: State, first: ProofOnly<
 
   spec steps = trail
   echoes = trail.echoes.map(echo => Echo { time: trail.grid.time_of(echo.tick), depth: echo.depth })
-  solution = solution_of(span, trail.grid, trail.pieces, trail.echoes, next.values)
+  solution = solution_of(span, trail, next.values)
   run = Run { solution, echoes, state: next }
   prove every setup: Setup {
     if continues(first, setup) { keeps_rules(run, setup) }

@@ -7,7 +7,10 @@ import ./grid { FloatGrid, Grid, Tick, ticks_are_in_order }
 import ./piece { Piece }
 import ./problem { Problem, Span }
 import ./setup { Setup }
-import ./trail { Trail }
+import ./trail { Mark, Trail }
+
+// A time at which changes were made, with the values just before the first and after the last.
+pub data Event { time: Fraction, before: List<F64>, after: List<F64> }
 
 pub type Solution {
   pub readonly start: Fraction,
@@ -20,31 +23,28 @@ pub type Solution {
   lead: F64,
   // One for each step.
   pieces: List<Piece>,
+  marks: List<Mark>,
   end_values: List<F64>,
-  ends_on_echo: Bool,
+  ends_on_kink: Bool,
 }
 
-pub fn solution_of(
-  span: Span,
-  take grid: Grid,
-  take pieces: List<Piece>,
-  echoes: [Kink],
-  take end_values: List<F64>,
-) -> Solution fails Problem {
+pub fn solution_of(span: Span, take trail: Trail, take end_values: List<F64>) -> Solution
+    fails Problem {
   claim if succeeds { result.start == span.from and result.end == span.to }
-  claim if succeeds { result.is_made_of(old grid, old pieces, echoes) }
+  claim if succeeds { result.is_made_of(old trail) }
 
-  floats = grid.in_floats(span.from, span.to)
-  first_tick = pieces.first()?.start else 0
+  floats = trail.grid.in_floats(span.from, span.to)
+  first_tick = trail.pieces.first()?.start else 0
   Solution {
     start: span.from,
     end: span.to,
     floats,
     first_tick,
-    lead: fraction_of(floats.from).minus(grid.time_of(first_tick)).to_float(),
-    ends_on_echo: echoes.last() is some(echo) and echo.tick == pieces.last()?.end,
-    grid,
-    pieces,
+    lead: fraction_of(floats.from).minus(trail.grid.time_of(first_tick)).to_float(),
+    ends_on_kink: trail.ends_on_kink(),
+    grid: trail.grid,
+    pieces: trail.pieces,
+    marks: trail.marks,
     end_values,
   }
 }
@@ -81,9 +81,9 @@ pub fn Solution.step_times(self) -> List<Fraction> {
   }
 
   // An end that falls between two ticks was solved to the one before. That tick stands for it,
-  // unless it's an echo's own time.
+  // unless it's an echo's or a change's own time.
   if times.last() != @end {
-    if not @pieces.is_empty() and not @ends_on_echo { _ = times.pop() }
+    if not @pieces.is_empty() and not @ends_on_kink { _ = times.pop() }
     times.push(@end)
   }
 
@@ -98,6 +98,15 @@ pub fn Solution.step_times(self) -> List<Fraction> {
   times
 }
 
+// Returns each time at which this run made changes, once and in order.
+pub fn Solution.events(self) -> List<Event> {
+  @marks.map(mark => Event {
+    time: @grid.time_of(mark.tick),
+    before: mark.before,
+    after: mark.after,
+  })
+}
+
 pub spec fn Solution.step_count(self) -> Size { @pieces.size }
 
 // A step ends at exactly this time, and none straddles it.
@@ -107,25 +116,26 @@ internal spec fn Solution.lands_on(self, time: Exact) -> Bool {
   }
 }
 
-// The last step only counts if it ends on an echo, since otherwise it stands for the run's end.
+// The last step only counts if it ends on a kink, since otherwise it stands for the run's end.
 spec fn Solution.step_ends_at(self, step: Int, time: Exact) -> Bool {
   0 <= step < @pieces.size
     and @grid.is_at(@pieces[step].end, time)
-    and (step < @pieces.size - 1 or @ends_on_echo)
+    and (step < @pieces.size - 1 or @ends_on_kink)
 }
 
 internal spec fn Solution.has_steps_allowed_by(self, setup: Setup) -> Bool {
   every piece in @pieces { setup.allows_step(@grid.length(piece.end - piece.start)) }
 }
 
-internal spec fn Solution.is_made_of(self, grid: Grid, pieces: [Piece], echoes: [Kink]) -> Bool {
-  @grid == grid
-    and identical(@pieces, pieces)
-    and @ends_on_echo == (echoes.last() is some(echo) and echo.tick == pieces.last()?.end)
+internal spec fn Solution.is_made_of(self, trail: Trail) -> Bool {
+  @grid == trail.grid
+    and identical(@pieces, trail.pieces)
+    and identical(@marks, trail.marks)
+    and @ends_on_kink == trail.ends_on_kink()
 }
 
 pub proof fn lands_on_echo(solution: Solution, trail: Trail, echo: Kink, time: Exact) {
-  require solution.is_made_of(trail.grid, trail.pieces, trail.echoes)
+  require solution.is_made_of(trail)
   require trail.echoes.has(echo),
     trail.grid.is_at(echo.tick, time),
     trail.never_straddles(echo.tick)

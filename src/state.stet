@@ -3,6 +3,7 @@
 import bytes { Bytes }
 import json { Json }
 import ./chains { known_is_reached, reached_is_listed, stay_tracked }
+import ./change { Change }
 import ./echoes { Echoes, Kink }
 import ./equation { Equation }
 import ./exact { Exact, order_chains, same_compares_alike }
@@ -13,10 +14,11 @@ import ./grid {
 import ./history { History }
 import ./past { Past }
 import ./problem { Problem, Span }
+import ./schedule { Schedule }
 import ./setup { Setup, no_kink_between_ticks, starts_tracked, ticks_find_same_kinks }
 import ./stepper { Length, Stepper, first_length }
 import ./tolerance { Tolerance }
-import ./trail { Trail }
+import ./trail { Mark, Trail }
 
 part proofs/state
 
@@ -42,8 +44,9 @@ pub type State {
   tolerance: Tolerance,
   max_length: Length,
   next_length: Length,
-} where tolerance.is_usable()
-  claim @past.has_variables(@values.size)
+  schedule: Schedule = Schedule(),
+} where tolerance.is_usable() and schedule.next_by(position.time) is none
+  claim @past.has_variables(@values.size) and @schedule.has_variables(@values.size)
   claim 0 <= @past.end and @echoes.now == @past.end and @position.tick == @past.end
 
   // Every delay can reach its history, and one of them still needs the oldest piece.
@@ -164,9 +167,11 @@ fn max_length_of(options: Options, grid: Grid) -> Length fails Problem {
   Length.of(ticks) else fail :bad_max_step(max_step)
 }
 
-// Returns the steps that were taken, and the state after them.
+// Adds these changes to the schedule, and returns the steps that were taken and the state after
+// them.
 pub fn run_until<E>(
   take state: State,
+  changes: [Change],
   until: Fraction,
   rate: fn(F64, [F64], [List<F64>]) -> List<F64> fails E,
   step_limit: Size,
@@ -185,6 +190,7 @@ pub fn run_until<E>(
     next_length,
     echoes: first_echoes,
     past: first_past,
+    schedule: first_schedule,
   } = take state
 
   Position { grid, time, .. } = take position
@@ -192,29 +198,46 @@ pub fn run_until<E>(
   if until.is_less_than(time) { fail Problem.not_forward(Span { from: time, to: until }) }
 
   end = grid.tick_at(until)
-  var echoes = first_echoes, past = first_past, trail = Trail { grid }
+  var echoes = first_echoes, past = first_past, schedule = first_schedule, trail = Trail { grid }
   equation = Equation(echoes.delays, grid.in_floats(time, until), values.size)
   var stepper = Stepper { equation, tolerance, max_length, values, next_length }
-  while past.end < end {
-    // The rules about echoes hold after every step, and so they hold at the end.
-    invariant trail.leads(start, echoes)
-
-    // So do the caller's limits on the steps.
-    invariant trail.pieces.size <= step_limit
-    invariant every piece in trail.pieces { piece.end - piece.start <= max_length }
-
-    if trail.pieces.size == step_limit {
-      fail Problem.too_many_steps(stepper.equation.grid.time_of(past.end))
+  schedule.add(changes)
+  loop {
+    due = schedule.next_by(until)
+    stop = if due is some(at) {
+      grid.exact_tick(at) else fail Problem.out_of_range(at)
+    } else {
+      end
     }
 
-    piece = stepper.step(past, echoes.next_stop(end), rate)
-    past.add(piece)
-    past.forget_unreachable(echoes.delays)
-    trail.add(piece, edit echoes, proof_only(start))
+    while past.end < stop {
+      // The rules about echoes hold after every step, and so they hold at the end.
+      invariant trail.leads(start, echoes)
+
+      // So do the caller's limits on the steps.
+      invariant trail.pieces.size <= step_limit
+      invariant every piece in trail.pieces { piece.end - piece.start <= max_length }
+
+      if trail.pieces.size == step_limit {
+        fail Problem.too_many_steps(stepper.equation.grid.time_of(past.end))
+      }
+
+      piece = stepper.step(past, echoes.next_stop(stop), rate)
+      past.add(piece)
+      past.forget_unreachable(echoes.delays)
+      trail.add(piece, edit echoes, proof_only(start))
+    }
+
+    now = due else break
+    before = copy stepper.values
+    schedule.make_due(now, edit stepper.values)
+    trail.marks.push(Mark { tick: stop, before, after: stepper.values })
   }
 
   if until != time {
-    stepper.check_remainder(grid.offset_at(until), past, trail.pieces.last(), rate)
+    // After a change, the last step says nothing about how large the values are.
+    last_step = if trail.marks.last()?.tick == end { none } else { trail.pieces.last() }
+    stepper.check_remainder(grid.offset_at(until), past, last_step, rate)
   }
 
   next = State {
@@ -225,6 +248,7 @@ pub fn run_until<E>(
     tolerance,
     max_length,
     next_length: stepper.next_length,
+    schedule,
   }
 
   (trail, next)

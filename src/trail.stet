@@ -1,11 +1,19 @@
 // The record of one run, and the rules about echoes that it's proved to keep.
 
 import ./echoes { Echoes, Kink, is_echo }
-import ./grid { Grid }
+import ./grid { Grid, Tick }
 import ./piece { Piece }
 
-// The run's steps, and the echoes that they landed on.
-pub data Trail { grid: Grid, pieces: List<Piece> = [], echoes: List<Kink> = [] }
+// The run's steps, and the echoes and changes that they landed on.
+pub data Trail {
+  grid: Grid,
+  pieces: List<Piece> = [],
+  echoes: List<Kink> = [],
+  marks: List<Mark> = [],
+}
+
+// A tick at which changes were made, with the values on each side of it.
+pub data Mark { tick: Tick, before: List<F64>, after: List<F64> }
 
 // Records a step, and moves the echoes on to its end. `start` is what they were as the run began.
 pub fn Trail.add(edit self, take piece: Piece, edit current: Echoes, start: ProofOnly<Echoes>) {
@@ -16,6 +24,11 @@ pub fn Trail.add(edit self, take piece: Piece, edit current: Echoes, start: Proo
 
   if current.advance(piece.end) is some(echo) { @echoes.push(echo) }
   @pieces.push(piece)
+}
+
+pub fn Trail.ends_on_kink(self) -> Bool {
+  end = @pieces.last()?.end else return false
+  @echoes.last()?.tick == end or @marks.last()?.tick == end
 }
 
 // All the rules, for a run that began with the kinks in `start` and has reached `current`.

@@ -4,7 +4,7 @@ part of run
 
 proof fn run_keeps_rules(setup: Setup, first: State, trail: Trail, run: Run) {
   require continues(first, setup), first.leads_to(trail, run.state)
-  require run.solution.is_made_of(trail.grid, trail.pieces, trail.echoes)
+  require run.solution.is_made_of(trail)
   require run.solution.start == first.time(), run.solution.end == run.state.time()
   require run.echoes.size == trail.echoes.size
   require every i, echo in run.echoes {
