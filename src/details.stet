@@ -7,13 +7,18 @@ import ./piece { Piece }
 import ./tolerance { Tolerance }
 
 // Returns the first tick after the past's end, up to `end`, at which a delay meets a jump in the
-// history. No step across one is accurate, so steps stop there even if it isn't a tracked echo.
+// history or one that a change made. No step across one is accurate, so steps stop there even if it
+// isn't a tracked echo.
 pub fn next_jump(past: Past, delays: [Delay], end: Tick) -> Tick? {
   claim if result is some(tick) { past.end < tick <= end }
 
   var found: Tick? = none
   for delay in delays {
     invariant if found is some(tick) { past.end < tick <= end }
+
+    if past.jump_after(past.end - delay) is some(jump) and jump + delay <= (found else end) {
+      found = Tick(jump + delay)
+    }
 
     if delay <= past.end { continue }
     for i in past.count_until(past.end - delay)..past.pieces.size - 1 {

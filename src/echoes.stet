@@ -9,7 +9,7 @@ import bytes { Bytes }
 import json { Json }
 import ./grid { Delay, Tick }
 
-// A kink in the starting history has depth 0.
+// A kink in the starting history has depth 0, and so does a scheduled change.
 pub data Kink { tick: Tick, depth: Size }
 
 pub type Echoes {
@@ -84,6 +84,14 @@ pub fn Echoes.advance(edit self, tick: Tick) -> Kink? {
 
   proof is_ascending(@sources.items())
   found
+}
+
+// Makes a new kink now. The count starts afresh, so it takes the place of any echo here.
+pub fn Echoes.add_kink(edit self) {
+  kink = Kink { tick: @now, depth: 0 }
+  if @max_depth == 0 or not is_pending(kink, @delays, @now) { return }
+  if @sources.last()?.tick == @now { @sources.pop_back() }
+  @sources.push_back(kink)
 }
 
 // If several echoes coincide, the shallowest counts, since it has the most echoes left to make.

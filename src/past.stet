@@ -10,6 +10,8 @@ pub type Past {
   pub readonly start: Tick,
   pub readonly end: Tick,
   pub readonly pieces: Deque<Piece>,
+  // The ticks at which a scheduled change moved the values.
+  pub readonly jumps: Deque<Tick> = Deque(),
 }
   claim if @pieces.is_empty() {
     @start == @end
@@ -18,6 +20,8 @@ pub type Past {
   }
 
   claim every i in 1..@pieces.size { @pieces[i - 1].end == @pieces[i].start }
+  claim every i in 1..@jumps.size { @jumps[i - 1] < @jumps[i] }
+  claim every tick in @jumps { tick <= @end }
 
 pub Past is Json, Bytes
 
@@ -37,6 +41,15 @@ pub fn Past.add(edit self, take piece: Piece) {
   @pieces.push_back(piece)
 }
 
+// Notes that the values jump at the end. A past with no pieces has no delay to carry that.
+pub fn Past.add_jump(edit self) {
+  if @start < @end and @jumps.last() != @end { @jumps.push_back(@end) }
+}
+
+pub fn Past.jump_after(self, tick: i128) -> Tick? {
+  @jumps.get(@jumps.size.partition_point(i => @jumps[i] <= tick))
+}
+
 // Drops the pieces that no delay can reach any more, and only those.
 pub fn Past.forget_unreachable(edit self, delays: [Delay]) {
   claim @end == old @end and @is_needed_by(delays)
@@ -48,6 +61,8 @@ pub fn Past.forget_unreachable(edit self, delays: [Delay]) {
     @start = @pieces[0].end
     @pieces.pop_front()
   }
+
+  while @jumps.first() is some(oldest) and oldest <= @start { @jumps.pop_front() }
 }
 
 // Returns the piece that runs from this tick to the next. Where the history jumps, that's the one

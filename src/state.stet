@@ -231,7 +231,8 @@ pub fn run_until<E>(
     now = due else break
     before = copy stepper.values
     schedule.make_due(now, edit stepper.values)
-    trail.marks.push(Mark { tick: stop, before, after: stepper.values })
+    if before != stepper.values { past.add_jump() }
+    trail.add_mark(Mark { tick: stop, before, after: stepper.values }, edit echoes)
   }
 
   if until != time {

@@ -26,6 +26,12 @@ pub fn Trail.add(edit self, take piece: Piece, edit current: Echoes, start: Proo
   @pieces.push(piece)
 }
 
+// Records the changes that were just made, which are a kink even if nothing moved.
+pub fn Trail.add_mark(edit self, take mark: Mark, edit current: Echoes) {
+  current.add_kink()
+  @marks.push(mark)
+}
+
 pub fn Trail.ends_on_kink(self) -> Bool {
   end = @pieces.last()?.end else return false
   @echoes.last()?.tick == end or @marks.last()?.tick == end
