@@ -12,7 +12,7 @@ import ./src/problem
 import ./src/run as runs { keeps_rules, run_of }
 import ./src/setup as setups { Setup }
 import ./src/solution as solutions
-import ./src/state as states { continues, initial_state, run_until }
+import ./src/state as states { continues, initial_state, prepare, run_until }
 import ./src/tolerance
 
 pub type Action = change.Action
@@ -92,6 +92,7 @@ pub fn resume<E>(
 
   claim if is_less(until, old state.time()) { fails Problem.not_forward(_) }
 
+  prepare(edit state, [], until)
   spec first = state
   span = Span { from: state.time(), to: until }
   (trail, next) = run_until(state, [], until, rate, step_limit)
@@ -122,7 +123,7 @@ pub fn resume_with<E>(
   step_limit: Size = default_step_limit,
 ) -> Run fails Problem | BadChange | E {
   verify_changes(changes, state.time(), state.values.size)
-
+  prepare(edit state, changes, until)
   spec first = state
   span = Span { from: state.time(), to: until }
   (trail, next) = run_until(state, changes, until, rate, step_limit)

@@ -41,6 +41,12 @@ internal fn Change.rest(self) -> Change? {
   Change { ..self, time: @time.plus(period) }.repeated(period, times.map(count => Size(count - 1)))
 }
 
+// Returns up to two. A grid that has ticks for those has one for each later time too.
+internal fn Change.first_times(self) -> List<Fraction> {
+  if not @is_ever_made() { return [] }
+  if @rest() is some(rest) { [@time, rest.time] } else { [@time] }
+}
+
 // Returns false if the variable's new value isn't finite.
 internal fn Action.apply(self, edit values: [F64]) -> Bool {
   (variable, value) = match self {

@@ -31,6 +31,16 @@ pub fn next_jump(past: Past, delays: [Delay], end: Tick) -> Tick? {
   found
 }
 
+// Returns the start, and each other tick at which the past jumps.
+pub fn jump_ticks(past: Past) -> List<Tick> {
+  var ticks: List<Tick> = [0]
+  for i in 1..past.count_until(0) {
+    if jumps(past.pieces[i - 1], past.pieces[i]) { ticks.push(past.pieces[i].start) }
+  }
+
+  ticks + past.jumps.into_list()
+}
+
 // In the history, a curve's rise is the difference of its ends, so with no jump this rounds alike.
 fn jumps(piece: Piece, next: Piece) -> Bool {
   any i, curve in piece.curves { curve.rise != next.curves[i].first - curve.first }

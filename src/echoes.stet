@@ -7,7 +7,8 @@
 
 import bytes { Bytes }
 import json { Json }
-import ./grid { Delay, Tick }
+import ./grid { Delay, Grid, Tick }
+import ./problem { Problem }
 
 // A kink in the starting history has depth 0, and so does a scheduled change.
 pub data Kink { tick: Tick, depth: Size }
@@ -45,6 +46,14 @@ pub fn Echoes.new(take delays: List<Delay>, max_depth: Size, kinks: [Tick]) -> E
   }
 
   Echoes { delays, max_depth, now: 0, sources }
+}
+
+// Returns the same delays and kinks on another grid, which has ticks for them all.
+pub fn Echoes.moved(self, from: Grid, to: Grid, now: Tick) -> Echoes fails Problem {
+  delays = @delays.map(delay => to.ticks_of(from.length_of(delay)))
+  sources =
+    @sources.map(source => Kink { ..source, tick: to.exact_tick_at(from.time_of(source.tick)) })
+  Echoes { delays, max_depth: @max_depth, now, sources: Deque.of(sources) }
 }
 
 // Returns how far a step may go, which is to the next echo or to `end`, whichever comes first.

@@ -6,7 +6,7 @@ import bytes { Bytes }
 import json { Json }
 import ./exact { Exact, minus_keeps_order, order_chains, same_compares_alike }
 import ./fraction { Fraction, ratio }
-import ./problem { Problem }
+import ./problem { Problem, Span }
 
 part proofs/grid
 
@@ -60,6 +60,37 @@ pub fn Grid.new(origin: Fraction, delays: [Fraction], kinks: [Fraction]) -> Grid
   grid
 }
 
+// Returns a grid from the same origin, which covers `reach` and has a tick for each of these times.
+// It fails with the first of the added ones that's too fine for that.
+pub fn Grid.remade(
+  self,
+  delays: [Fraction],
+  kept: [Fraction],
+  added: [Fraction],
+  reach: Span,
+) -> Grid fails Problem {
+  var common = common_denominator(kept.map(time => time.minus(@origin)))
+  var grid = @divided_by(common, delays)
+  ends = delays.map(delay => @origin.minus(delay)) + [reach.from, reach.to]
+  if ends.first_where(end => not grid.reaches(end)) is some(end) { fail :out_of_range(end) }
+
+  for time in added {
+    factor = ticks_in(time.minus(@origin), common).denominator
+    if factor.to_int() == 1 { continue }
+
+    common = common.mul(factor)
+    grid = @divided_by(common, delays)
+    if not ends.all(end => grid.reaches(end)) { fail :out_of_range(time) }
+  }
+
+  grid
+}
+
+// Returns a grid from the same origin, on which a unit of time can be cut into so many parts.
+fn Grid.divided_by(self, parts: Integer, delays: [Fraction]) -> Grid {
+  Grid(@origin, delays, [@origin.plus(ratio(Integer.from_int(1), parts))])
+}
+
 fn common_denominator(lengths: [Fraction]) -> Integer {
   claim every length in lengths { is_whole(length.exact(), result.value()) }
 
@@ -97,6 +128,12 @@ pub fn Grid.exact_tick(self, time: Fraction) -> Tick? {
   tick = try @last_tick_by(time)
   if @time_of(tick) == time { tick } else { none }
 }
+
+pub fn Grid.exact_tick_at(self, time: Fraction) -> Tick fails Problem {
+  @exact_tick(time) else fail :out_of_range(time)
+}
+
+pub fn Grid.reaches(self, time: Fraction) -> Bool { @last_tick_by(time) is not none }
 
 // Returns how far this time is after its tick, as a part of a tick.
 pub fn Grid.offset_at(self, time: Fraction) -> F64 {
@@ -155,10 +192,14 @@ fn Grid.whole_ticks(self, length: Fraction) -> Tick? {
   Tick.of(try ticks.to_i128())
 }
 
+pub fn Grid.length_of(self, ticks: Tick) -> Fraction {
+  ratio(Integer.from_i128(ticks), @ticks_per_unit)
+}
+
 pub fn Grid.time_of(self, tick: Tick) -> Fraction {
   claim @is_at(tick, result.exact())
 
-  length = ratio(Integer.from_i128(tick), @ticks_per_unit)
+  length = @length_of(tick)
   time = @origin.plus(length)
   proof compares_from_origin(self, tick, time.exact(), length.exact())
   time

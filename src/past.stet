@@ -2,8 +2,9 @@
 
 import bytes { Bytes }
 import json { Json }
-import ./grid { Delay, Tick }
+import ./grid { Delay, Grid, Tick }
 import ./piece { Piece }
+import ./problem { Problem }
 
 // The pieces cover the ticks from `start` to `end`, with no gap.
 pub type Past {
@@ -39,6 +40,24 @@ pub fn Past.add(edit self, take piece: Piece) {
 
   @end = piece.end
   @pieces.push_back(piece)
+}
+
+// Returns this past on another grid, with each tick rounded down. If there's a `new_end`, the last
+// piece is stretched to that.
+pub fn Past.moved(self, from: Grid, to: Grid, new_end: Tick?) -> Past fails Problem {
+  var past = Past(to.tick_at(from.time_of(@start)))
+  for piece in @pieces {
+    end = if piece.end == @end and new_end is some(tick) {
+      tick
+    } else {
+      to.tick_at(from.time_of(piece.end))
+    }
+
+    past.add(Piece { start: past.end, end, curves: piece.curves })
+    if @jump_after(piece.start) == piece.end { past.add_jump() }
+  }
+
+  past
 }
 
 // Notes that the values jump at the end. A past with no pieces has no delay to carry that.

@@ -40,6 +40,11 @@ pub fn Queue.add(edit self, change: Change) {
 
 pub fn Queue.next_time(self) -> Fraction? { @entries.first()?.change.time }
 
+pub fn Queue.was_used(self) -> Bool { @next_rank > 0 }
+
+// These are in no particular order.
+pub fn Queue.changes(self) -> List<Change> { @entries.map(entry => entry.change) }
+
 pub fn Queue.has_variables(self, count: Size) -> Bool {
   @entries.all(entry => entry.change.action.flaw(count) is none)
 }

@@ -32,4 +32,9 @@ pub fn Schedule.make_due(edit self, time: Fraction, edit values: [F64]) fails Pr
   }
 }
 
+pub fn Schedule.was_used(self) -> Bool { @queue.was_used() }
+
+// These are in no particular order.
+pub fn Schedule.changes(self) -> List<Change> { @queue.changes() }
+
 pub fn Schedule.has_variables(self, count: Size) -> Bool { @queue.has_variables(count) }

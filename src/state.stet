@@ -4,23 +4,25 @@ import bytes { Bytes }
 import json { Json }
 import ./chains { known_is_reached, reached_is_listed, stay_tracked }
 import ./change { Change }
+import ./details { jump_ticks }
 import ./echoes { Echoes, Kink }
 import ./equation { Equation }
 import ./exact { Exact, order_chains, same_compares_alike }
 import ./fraction { Fraction, is_less }
 import ./grid {
-  Delay, Grid, Tick, compares_by_ticks, goes_back_alike, max_tick, ticks_are_in_order,
+  Delay, Grid, Tick, compares_by_ticks, goes_back_alike, max_tick, resolution, ticks_are_in_order,
 }
 import ./history { History }
 import ./past { Past }
+import ./piece { Piece, Quartic }
 import ./problem { Problem, Span }
 import ./schedule { Schedule }
 import ./setup { Setup, no_kink_between_ticks, starts_tracked, ticks_find_same_kinks }
-import ./stepper { Length, Stepper, first_length }
+import ./stepper { Length, Stepper, first_length, length_near, time_scale }
 import ./tolerance { Tolerance }
 import ./trail { Mark, Trail }
 
-part proofs/state
+part regrid, proofs/state
 
 pub data Options {
   // The error that's allowed in each step.
@@ -42,6 +44,7 @@ pub type State {
   echoes: Echoes,
   past: Past,
   tolerance: Tolerance,
+  max_step: Fraction? = none,
   max_length: Length,
   next_length: Length,
   schedule: Schedule = Schedule(),
@@ -151,15 +154,16 @@ pub fn initial_state(delays: [Fraction], history: History, options: Options) -> 
     echoes,
     past,
     tolerance: options.tolerance,
-    max_length: max_length_of(options, grid),
+    max_step: options.max_step,
+    max_length: max_length_of(options.max_step, grid),
     next_length: first_length(delay_ticks, grid.in_floats(history.end, history.end)),
   }
 }
 
-fn max_length_of(options: Options, grid: Grid) -> Length fails Problem {
-  claim if succeeds { is_limit(result, options.max_step, grid) }
+fn max_length_of(limit: Fraction?, grid: Grid) -> Length fails Problem {
+  claim if succeeds { is_limit(result, limit, grid) }
 
-  max_step = options.max_step else return max_tick
+  max_step = limit else return max_tick
   if max_step.sign() <= 0 { fail :bad_max_step(max_step) }
 
   // No run is long enough to meet a limit that's too large to count.
@@ -176,16 +180,18 @@ pub fn run_until<E>(
   rate: fn(F64, [F64], [List<F64>]) -> List<F64> fails E,
   step_limit: Size,
 ) -> (Trail, State) fails Problem | E {
+  proved require not is_less(until, state.time())
+
   claim if succeeds { (old state).leads_to(result.0, result.1) }
   claim if succeeds { result.0.pieces.size <= step_limit }
   claim if succeeds { result.1.time() == until }
-  claim if is_less(until, old state.time()) { fails Problem.not_forward(_) }
 
   spec start = state.echoes
   State {
     position,
     values,
     tolerance,
+    max_step,
     max_length,
     next_length,
     echoes: first_echoes,
@@ -195,8 +201,6 @@ pub fn run_until<E>(
 
   Position { grid, time, .. } = take position
 
-  if until.is_less_than(time) { fail Problem.not_forward(Span { from: time, to: until }) }
-
   end = grid.tick_at(until)
   var echoes = first_echoes, past = first_past, schedule = first_schedule, trail = Trail { grid }
   equation = Equation(echoes.delays, grid.in_floats(time, until), values.size)
@@ -204,11 +208,7 @@ pub fn run_until<E>(
   schedule.add(changes)
   loop {
     due = schedule.next_by(until)
-    stop = if due is some(at) {
-      grid.exact_tick(at) else fail Problem.out_of_range(at)
-    } else {
-      end
-    }
+    stop = if due is some(at) { grid.exact_tick_at(at) } else { end }
 
     while past.end < stop {
       // The rules about echoes hold after every step, and so they hold at the end.
@@ -247,6 +247,7 @@ pub fn run_until<E>(
     echoes,
     past,
     tolerance,
+    max_step,
     max_length,
     next_length: stepper.next_length,
     schedule,

@@ -14,12 +14,17 @@ pub type Length = i128 where 1 <= it <= max_tick
 // The first step is a thousandth of a unit of time or of the shortest delay, since a long one could
 // pass its error test by luck. Starting too short only costs a few steps.
 pub fn first_length(delays: [Delay], grid: FloatGrid) -> Length {
+  length_near(time_scale(delays, grid) / 1000.0)
+}
+
+// Returns the ticks in a unit of time or in the shortest delay, whichever is less.
+pub fn time_scale(delays: [Delay], grid: FloatGrid) -> F64 {
   var scale = grid.ticks_per_unit
   for delay in delays {
     if delay > 0 { scale = min(scale, F64(delay)) }
   }
 
-  length_near(scale / 1000.0)
+  scale
 }
 
 // The limits on how fast a step's length changes, and the margin that it leaves. The two
@@ -380,4 +385,4 @@ fn Stepper.adapt(edit self, tried: Length, error: F64) {
   @next_length = if growth == max_growth { max(proposed, @next_length) } else { proposed }
 }
 
-fn length_near(ticks: F64) -> Length { Length(i128(ticks.clamp(1.0, F64(max_tick)))) }
+pub fn length_near(ticks: F64) -> Length { Length(i128(ticks.clamp(1.0, F64(max_tick)))) }

@@ -21,10 +21,12 @@ test "an echo that falls on a change keeps its depth, and the count starts afres
   expect first.echoes + resume_with(first.state, changes, Fraction(9), still).echoes == whole.echoes
 }
 
-fn deliver(_time: F64, _values: [F64], delayed: [List<F64>]) -> List<F64> { [0.0, delayed[0][0]] }
+pub fn deliver(_time: F64, _values: [F64], delayed: [List<F64>]) -> List<F64> {
+  [0.0, delayed[0][0]]
+}
 
 test "a short pulse between two changes arrives sharply at a depth of 0" {
-  (start, width) = (Fraction(200), Fraction(1, 1024))
+  (start, width) = (Fraction(200), Fraction(1, each(1000, 1024)))
   changes = [Change.set(start, 0, 100.0), Change.set(start.plus(width), 0, 0.0)]
   (history, pause) = (held(90, [0.0, 0.0]), Fraction(each(200, 250, 400)))
   first = solve_with([Fraction(90)], history, changes, pause, deliver, Options { depth: 0 })

@@ -1,0 +1,86 @@
+// Moves a state to a new grid, when its own has no tick for a change.
+//
+// The new grid is made for the times that still have to be exact, and not by dividing the old
+// ticks. Those would get finer with each new denominator, and soon be too many to count. So the
+// other ends of the past's pieces are rounded, which moves them by less than a tick.
+
+part of state
+
+// Readies the state for a run until this time, with these changes added.
+pub fn prepare(edit state: State, changes: [Change], until: Fraction) fails Problem {
+  claim if is_less(until, old state.time()) { fails Problem.not_forward(_) }
+
+  if until.is_less_than(state.time()) { fail :not_forward(Span { from: state.time(), to: until }) }
+
+  // A change that's long past may have left ticks that are too fine to count this far.
+  is_too_fine = state.schedule.was_used() and not state.position.grid.reaches(until)
+  added = changes.flat_map(change => change.first_times())
+  if not is_too_fine and added.all(time => state.position.grid.exact_tick(time) is not none) {
+    return
+  }
+
+  (old_grid, fixed, pending) = (state.position.grid, state.fixed_ticks(), state.schedule.changes())
+  delays = state.echoes.delays.map(delay => old_grid.length_of(delay))
+  kept =
+    fixed.map(tick => old_grid.time_of(tick)) + pending.flat_map(change => change.first_times())
+  reach = Span { from: state.kept_from(), to: latest_of(changes, latest_of(pending, until)) }
+  state.move_to(old_grid.remade(delays, kept, added, reach), fixed.has(state.past.end))
+}
+
+fn latest_of(changes: [Change], time: Fraction) -> Fraction {
+  var latest = time
+  for change in changes {
+    if change.is_ever_made() and latest.is_less_than(change.time) { latest = change.time }
+  }
+
+  latest
+}
+
+// Returns the ticks that mustn't be rounded. They're the kinks, the jumps, and the ends of any
+// piece that's so short that one tick would change its length by more than the tolerance.
+fn State.fixed_ticks(self) -> List<Tick> fails Problem {
+  grid = @position.grid
+  var ticks = jump_ticks(@past) + @echoes.sources.map(source => source.tick)
+  if grid.exact_tick(@time()) is some(now) { ticks.push(now) }
+
+  coarsest_tick = time_scale(@echoes.delays, grid.in_floats(@time(), @time())) / F64(resolution)
+  shortest = coarsest_tick * (2.0 + 1.0 / @tolerance.relative)
+  for piece in @past.pieces {
+    if piece.length() < shortest { ticks.extend([piece.start, piece.end]) }
+  }
+
+  ticks
+}
+
+fn State.move_to(edit self, grid: Grid, is_end_fixed: Bool) fails Problem {
+  (old_grid, time) = (@position.grid, @time())
+  tick = grid.tick_at(time)
+  echoes = @echoes.moved(old_grid, grid, tick)
+
+  // A time that was between two ticks can have a later one now. The last piece is stretched to
+  // that, or if its end is fixed, the values are held until then.
+  var past = @past.moved(old_grid, grid, if is_end_fixed { none } else { tick })
+  if past.end < tick {
+    past.add(Piece { start: past.end, end: tick, curves: @values.map(first => Quartic { first }) })
+  }
+
+  past.forget_unreachable(echoes.delays)
+  if past.end != tick or not past.serves(echoes.delays) {
+    panic("the grid keeps every delay exact")
+  }
+
+  // A state from an earlier version has only counted its limit in ticks.
+  max_step = @max_step
+    else if @max_length < max_tick { old_grid.length_of(@max_length) } else { none }
+  next_length =
+    old_grid.length_of(@next_length).to_float() * grid.in_floats(time, time).ticks_per_unit
+  self = State {
+    ..self,
+    position: Position { grid, time, tick },
+    echoes,
+    past,
+    max_step,
+    max_length: max_length_of(max_step, grid),
+    next_length: length_near(next_length),
+  }
+}

@@ -1,0 +1,137 @@
+// A change can be at any fraction, whatever the earlier runs were given.
+
+import bytes
+import dde { Change, Fraction, History, Options, State, resume, resume_with, solve, solve_with }
+import json
+import ./schedule { reloaded, starting_at, still, tenth_to_the }
+import ./schedule_echoes { deliver, held, listed }
+
+fn feedback(_time: F64, _values: [F64], delayed: [List<F64>]) -> List<F64> { [-delayed[0][0]] }
+
+fn dose(time: Fraction) -> Change { Change.add(time, 0, 1.0) }
+
+test "a change at a third is exact, whether it's given at the start or later" {
+  (delays, history, changes) = ([Fraction(1)], held(1, [1.0]), [dose(Fraction(1, 3))])
+  state = solve(delays, history, Fraction(1, each(3, 4)), feedback).state
+  run = each(
+    resume_with(state, changes, Fraction(3), feedback),
+    solve_with(delays, history, changes, Fraction(3), feedback),
+  )
+
+  times = run.solution.step_times()
+  expect run.state.values[0].is_near(-11.0 / 18.0, 1e-14)
+  expect listed(run.echoes) == "1@1 4/3@1 2@2 7/3@2 3@3"
+  expect times.has(Fraction(1, 3)) and run.echoes.all(echo => times.has(echo.time))
+}
+
+// The version before schedules saved these, so they mustn't be written again. The first two are of
+// `feedback` at time 3/2, and the last is of `still` at time 1, with a max_step of 1/10.
+const feedback_json: [u8] = embed "golden/feedback.json"
+const feedback_bytes: [u8] = embed "golden/feedback.bin"
+const limited_json: [u8] = embed "golden/limited.json"
+
+test "a state that an earlier version saved takes changes" {
+  saved = each(
+    json.try_decode<State>(feedback_json.utf8_lossy()),
+    bytes.try_decode<State>(feedback_bytes),
+  )
+  state = saved else panic("an old state still reads")
+  run = resume_with(state, [dose(Fraction(12, 7))], Fraction(3), feedback)
+  expect run.state.values[0].is_near(23.0 / 42.0, 1e-14) and listed(run.echoes) == "2@2 19/7@1 3@3"
+}
+
+test "the limit on a step still holds, in a state of either version" {
+  max_step = Fraction(1, 10)
+  fresh = solve([], starting_at(1.0), Fraction(1), still, Options { max_step }).state
+  state = each(reloaded(fresh), json.decode<State>(limited_json))
+  times = resume_with(state, [dose(Fraction(12, 7))], Fraction(3), still).solution.step_times()
+  expect times.size == 22
+  expect every i in 1..times.size { not max_step.is_less_than(times[i].minus(times[i - 1])) }
+}
+
+test "each of many runs can bring a new denominator" {
+  var state = solve([Fraction(1)], held(1, [0.0, 0.0]), Fraction(0), still, Options {
+    depth: each(0, 5),
+  }).state
+
+  var delivered = 0.0
+  wait = Fraction(each(0, 1), 2)
+  for day in 1..=500 {
+    time = Fraction(day).plus(Fraction(1, 1000 + day))
+    state = resume(state, time.minus(wait), deliver).state
+    run = resume_with(state, [dose(time)], time, deliver)
+    expect run.solution.events().map(event => event.time) == [time]
+    state = run.state
+    delivered += 599.0 - time.to_float()
+  }
+
+  values = resume(state, Fraction(600), deliver).state.values
+  expect values[0] == 500.0 and values[1].is_near(delivered, 1e-8)
+}
+
+test "a fine time or period is kept exactly, or refused as out of range" {
+  digits = each(1..=60)
+  time = Fraction(1).plus(tenth_to_the(digits))
+  change = each(dose(time), dose(Fraction(0)).repeated(time, 2))
+  state = solve([Fraction(1)], held(1, [1.0]), Fraction(0), feedback).state
+  if digits > 36 {
+    expect resume_with(
+      state,
+      [dose(Fraction(1, 5)), change],
+      Fraction(each(0, 3)),
+      feedback,
+    ) fails :out_of_range(named) and named == time
+  } else {
+    run = resume_with(state, [change], Fraction(3), feedback)
+    expect run.solution.events().last()?.time == time
+    expect run.echoes.any(echo => echo.time == time.plus(Fraction(1)))
+  }
+}
+
+test "a fine time that's long past doesn't limit how far a run can go" {
+  changes = [dose(tenth_to_the(35))]
+  state = solve_with([Fraction(1)], held(1, [0.0]), changes, Fraction(9), still).state
+  expect resume(state, Fraction(1_000_000_000), still).state.values == [1.0]
+}
+
+test "a first time that's out of reach is refused, but a time that never comes does no harm" {
+  (far, fine) = (Fraction(Int.max_value()), tenth_to_the(60))
+  expect solve_with([], starting_at(0.0), [dose(far)], Fraction(2), still) fails :out_of_range(time)
+    and time == far
+
+  once = dose(Fraction(1))
+  changes = [once.repeated(far), once.repeated(fine, 1), dose(far.plus(fine)).repeated(fine, 0)]
+  expect solve_with([], starting_at(0.0), changes, Fraction(2), still).state.values == [2.0]
+}
+
+test "a pulse of any width still arrives whole after a change with another denominator" {
+  (width, has_jumps) = (tenth_to_the(each(1..=30)), each(false, true))
+  (start, height) = (Fraction(-1, 2), 1.0 / width.to_float())
+  var history = History.constant(Fraction(-1), start, [0.0, 0.0])
+  if has_jumps { history.jump_to([height, 0.0]) }
+  history.line_to(start.plus(width), [height, 0.0])
+  if has_jumps { history.jump_to([0.0, 0.0]) }
+  history.line_to(start.plus(width).plus(width), [0.0, 0.0])
+  history.hold_until(Fraction(0))
+
+  changes = [Change.switch(Fraction(1, 7))]
+  run = solve_with([Fraction(1)], history, changes, Fraction(1), deliver, Options { depth: 0 })
+
+  // A peak's three corners aren't tracked, and each can add an error of about the tolerance.
+  expect run.state.values[1].is_near(1.0, if has_jumps { 1e-14 } else { 1e-5 })
+}
+
+test "a jump stays in its place when a run stops a hair later and takes a change there" {
+  (start, width) = (Fraction(each(0, 1)), tenth_to_the(25))
+  end = start.plus(width)
+  first = solve_with(
+    [Fraction(1)],
+    held(1, [0.0, 0.0]),
+    [Change.set(start, 0, 1e25)],
+    end,
+    still,
+    Options { depth: each(0, 5) },
+  )
+  second = resume_with(first.state, [Change.set(end, 0, 0.0)], Fraction(3), deliver)
+  expect second.state.values[1].is_near(1.0, 1e-14)
+}
