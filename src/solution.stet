@@ -54,12 +54,21 @@ pub fn Solution.at(self, time: F64) -> List<F64>? {
   if not (@floats.from <= time <= @floats.to) { return none }
 
   // The floats that are nearest to the run's ends stand for those ends.
+  if time == @floats.to { return @end_values }
   elapsed = if time == @floats.from { 0.0 } else { time - @floats.from + @lead }
   ticks = elapsed * @floats.ticks_per_unit
-  step = @pieces.partition_point(piece => F64(piece.end - @first_tick) <= ticks)
-  if step == @pieces.size or time == @floats.to { return @end_values }
 
-  piece = @pieces[step]
+  // So does the one that's nearest to a change, and rounding mustn't take any other across it.
+  made = @marks.partition_point(mark => mark.time <= time)
+  if @marks.get(made - 1) is some(last)
+      and (time == last.time or ticks < F64(last.tick - @first_tick)) {
+    return last.after
+  }
+
+  if @marks.get(made) is some(next) and ticks >= F64(next.tick - @first_tick) { return next.before }
+
+  step = @pieces.partition_point(piece => F64(piece.end - @first_tick) <= ticks)
+  piece = @pieces.get(step) else return @end_values
   share = (ticks - F64(piece.start - @first_tick)) / F64(piece.end - piece.start)
   piece.curves.map(curve => curve.at(share))
 }

@@ -232,7 +232,8 @@ pub fn run_until<E>(
     before = copy stepper.values
     schedule.make_due(now, edit stepper.values)
     if before != stepper.values { past.add_jump() }
-    trail.add_mark(Mark { tick: stop, before, after: stepper.values }, edit echoes)
+    mark = Mark { tick: stop, time: now.to_float(), before, after: stepper.values }
+    trail.add_mark(mark, edit echoes)
   }
 
   if until != time {

@@ -12,8 +12,9 @@ pub data Trail {
   marks: List<Mark> = [],
 }
 
-// A tick at which changes were made, with the values on each side of it.
-pub data Mark { tick: Tick, before: List<F64>, after: List<F64> }
+// A tick at which changes were made, with the values on each side of it. `time` is the float
+// that's nearest to it.
+pub data Mark { tick: Tick, time: F64, before: List<F64>, after: List<F64> }
 
 // Records a step, and moves the echoes on to its end. `start` is what they were as the run began.
 pub fn Trail.add(edit self, take piece: Piece, edit current: Echoes, start: ProofOnly<Echoes>) {

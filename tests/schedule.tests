@@ -60,6 +60,23 @@ test "changes at one time are made in the order given, with an earlier run's fir
   expect listed(second) == "1: 30 to 31, 2: 31 to 21" and second.state.values == [21.0]
 }
 
+type Denominator = u16 where it > 0
+
+test "the solution has the new values from a change's own float, and the old ones until then" (
+  start: i16,
+  denominator: Denominator,
+  legs: [u16; 2],
+) {
+  from = Fraction(start, 7)
+  time = from.plus(Fraction(Int(legs[0]) + 1, denominator))
+  until = time.plus(Fraction(legs[1], 3))
+  run = solve_with([], History(from, [1.0]), [Change.set(time, 0, 2.0)], until, still)
+  nearest = time.to_float()
+  expect run.solution.at(nearest) == [2.0]
+  expect run.solution.at(nearest.nextafter(-F64.infinity())) == [1.0]
+  expect until == time or run.solution.at(nearest.nextafter(F64.infinity())) == [2.0]
+}
+
 test "a run of no length makes what's due, and a repeat of zero times does nothing" {
   dose = Change.add(Fraction(0), 0, 1.0)
   run = solve_with([], starting_at(0.0), [dose, dose.repeated(Fraction(1), 0)], Fraction(0), still)
