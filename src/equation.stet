@@ -7,7 +7,7 @@ import ./problem { Problem, Sizes }
 
 pub type Equation {
   pub readonly delays: List<Delay>,
-  pub readonly grid: FloatGrid,
+  pub grid: FloatGrid,
   // Room for the values at each delay, which every call reuses.
   delayed: List<List<F64>>,
 }

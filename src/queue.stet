@@ -40,6 +40,12 @@ pub fn Queue.add(edit self, change: Change) {
 
 pub fn Queue.next_time(self) -> Fraction? { @entries.first()?.change.time }
 
+// Returns the next time, unless that's after `until`.
+pub fn Queue.next_by(self, until: Fraction) -> Fraction? {
+  next = try @next_time()
+  if until.is_less_than(next) { none } else { next }
+}
+
 pub fn Queue.was_used(self) -> Bool { @next_rank > 0 }
 
 // These are in no particular order.
@@ -52,7 +58,7 @@ pub fn Queue.has_variables(self, count: Size) -> Bool {
 // Removes what's due by this time, and returns it in order.
 pub fn Queue.take_due(edit self, time: Fraction) -> List<Action> {
   var actions = List<Action>()
-  while @next_time() is some(next) and not time.is_less_than(next) {
+  while @next_by(time) is not none {
     Entry { change, rank } = pop(edit @entries)
     actions.push(change.action)
     if change.rest() is some(rest) { push(edit @entries, Entry { change: rest, rank }) }

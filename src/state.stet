@@ -203,10 +203,12 @@ pub fn run_until<E>(
 
   end = grid.tick_at(until)
   var echoes = first_echoes, past = first_past, schedule = first_schedule, trail = Trail { grid }
-  equation = Equation(echoes.delays, grid.in_floats(time, until), values.size)
+  floats = grid.in_floats(time, until)
+  equation = Equation(echoes.delays, floats, values.size)
   var stepper = Stepper { equation, tolerance, max_length, values, next_length }
   schedule.add(changes)
   loop {
+    stepper.equation.grid = schedule.between_switches(floats)
     due = schedule.next_by(until)
     stop = if due is some(at) { grid.exact_tick_at(at) } else { end }
 
@@ -242,6 +244,7 @@ pub fn run_until<E>(
     stepper.check_remainder(grid.offset_at(until), past, last_step, rate)
   }
 
+  schedule.forget_old_switch(floats.to)
   next = State {
     position: Position { grid, time: until, tick: past.end },
     values: stepper.values,
