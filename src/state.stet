@@ -233,6 +233,7 @@ pub fn run_until<E>(
     now = due else break
     before = copy stepper.values
     schedule.make_due(now, edit stepper.values)
+    stepper.restart()
     if before != stepper.values { past.add_jump() }
     mark = Mark { tick: stop, time: now.to_float(), before, after: stepper.values }
     trail.add_mark(mark, edit echoes)

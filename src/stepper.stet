@@ -121,6 +121,12 @@ pub fn Stepper.step<E>(
   }
 }
 
+// Earlier steps say nothing about new values or a new rate, so a change starts with a short one.
+pub fn Stepper.restart(edit self) {
+  @slope = none
+  @next_length = min(@next_length, first_length(@equation.delays, @equation.grid))
+}
+
 // Lobatto's places and weights for a mean over a span. One place will do if all have the same time.
 const mean_weights: List<(F64, F64)> = [
   (0.0, 1.0 / 12.0),

@@ -45,7 +45,9 @@ test "the limit on a step still holds, in a state of either version" {
   fresh = solve([], starting_at(1.0), Fraction(1), still, Options { max_step }).state
   state = each(reloaded(fresh), json.decode<State>(limited_json))
   times = resume_with(state, [dose(Fraction(12, 7))], Fraction(3), still).solution.step_times()
-  expect times.size == 22
+
+  // The steps are no shorter than they need be, apart from the three that follow the change.
+  expect times.size == 22 + 3
   expect every i in 1..times.size { not max_step.is_less_than(times[i].minus(times[i - 1])) }
 }
 

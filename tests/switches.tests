@@ -107,3 +107,21 @@ test "so does one that a switch begins on" {
     [if now > time.to_float() { (now - time.to_float()).powi(-order) } else { 0.0 }]
   }, options) fails :step_too_small(end) | :not_finite(end) and end.is_near(time.to_float(), 1e-9)
 }
+
+// A dose is absorbed at this rate, which starts from 0 and adds up to 1.
+fn absorption(since: F64) -> F64 {
+  if since > 0.0 { since * (-since).exp() } else { 0.0 }
+}
+
+test "what a change sets off isn't stepped over, however calm it was before" {
+  (time, until) = (Fraction(5000), Fraction(10_000))
+  switched = solve_with([], held(0, [0.0]), [Change.switch(time)], until, (now, _, _) => {
+    [absorption(now - 5000.0)]
+  })
+
+  timed = solve_with([], held(0, [0.0, 999.0]), [Change.set(time, 1, 0.0)], until, (_, y, _) => {
+    [absorption(y[1]), 1.0]
+  })
+
+  expect switched.state.values[0].is_near(1.0, 1e-5) and timed.state.values[0].is_near(1.0, 1e-5)
+}
