@@ -1,7 +1,9 @@
 // Compares the package with a plain version, on random linear systems. Their delays and their
 // histories' kinks are whole numbers of cells, so within a cell the solution is a power series.
+// So are the times and periods of their changes.
 
-import dde { Echo, Fraction, History, Options, Run, Tolerance }
+import dde { Change, Echo, Fraction, History, Options, Run, Tolerance }
+import ./schedule { reloaded }
 
 type Small = i8 where -4 <= it <= 4
 pub type Cells = u8 where it <= 7
@@ -24,6 +26,25 @@ data Term { delay: Cells, gains: Row, shift: Cells = 0 }
 data Stroke { from: Row, extra: Cells, to: Row }
 
 pub data Case { variables: Variables, start: Small, terms: Terms, strokes: Strokes, initial: Row }
+
+type Verb = add | multiply | set | switch
+
+// A change that's given to the run with this number, for `wait` cells after the first that it could
+// have. A repeat's period is one cell longer than `gap`.
+data Push {
+  run: Cells,
+  wait: Cells,
+  verb: Verb,
+  variable: u8,
+  number: Small,
+  gap: Cells?,
+  times: Cells?,
+}
+
+type Pushes = List<Push> where it.size <= 8
+
+// One time at which a push is made.
+data Made { cell: Int, push: Push }
 
 // Each variable's power series, in the share of one cell that has gone by.
 type Cell = List<List<F64>>
@@ -84,7 +105,7 @@ fn Case.holding(self, value: F64) -> List<Cell> {
 }
 
 // Returns the solved cells.
-fn Case.series(self) -> List<Cell> {
+fn Case.series(self, plan: [Made]) -> List<Cell> {
   var cells = @holding(1.0)
   for stroke in @strokes {
     for i in 0..=Int(stroke.extra) {
@@ -95,13 +116,14 @@ fn Case.series(self) -> List<Cell> {
     }
   }
 
-  @series_after(cells, @values(@initial))
+  @series_after(cells, @values(@initial), plan)
 }
 
-fn Case.series_after(self, take cells: List<Cell>, initial: [F64]) -> List<Cell> {
+fn Case.series_after(self, take cells: List<Cell>, initial: [F64], plan: [Made]) -> List<Cell> {
   first = cells.size
   var values = copy initial
   for cell in first..first + cells_solved {
+    make(plan, cell - first, edit values)
     cells.push(values.map(value => List.filled(1, value)))
     for power in 1..series_size {
       delayed = @terms.map(term => cells[cell - term.delay].map(series => series[power - 1]))
@@ -114,42 +136,57 @@ fn Case.series_after(self, take cells: List<Cell>, initial: [F64]) -> List<Cell>
   cells.split_off(first)
 }
 
+fn make(plan: [Made], cell: Int, edit values: [F64]) {
+  for made in plan.filter(made => made.cell == cell) {
+    (v, number) = (made.push.variable % values.size, F64(made.push.number) / 4.0)
+    match made.push.verb {
+      :add => values[v] += number
+      :multiply => values[v] *= number
+      :set => values[v] = number
+      :switch => {}
+    }
+  }
+}
+
 // The fewest delays that lead from a kink to this cell, if `limit` are enough.
-fn Case.depth_at(self, cell: Int, limit: Int) -> Int? {
+fn Case.depth_at(self, cell: Int, limit: Int, plan: [Made]) -> Int? {
   if cell <= 0 {
     return if @kinks().has(cell) { 0 } else { none }
   }
 
   if limit == 0 { return none }
-  depths = @terms
-    .filter(term => term.delay > 0)
-    .filter_map(term => @depth_at(cell - term.delay, limit - 1))
+  depths = @terms.filter(term => term.delay > 0).filter_map(term => {
+    cause = cell - term.delay
+    if plan.any(made => made.cell == cause) { some(0) } else { @depth_at(cause, limit - 1, plan) }
+  })
+
   depths.min().map(depth => depth + 1)
 }
 
-fn Case.echoes(self, limit: Int) -> List<Echo> {
+fn Case.echoes(self, limit: Int, plan: [Made] = []) -> List<Echo> {
   List
     .filled_by(cells_solved, i => i + 1)
-    .filter_map(cell => @depth_at(cell, limit).map(depth => Echo { time: @time(cell), depth }))
+    .filter_map(cell => @depth_at(cell, limit, plan)
+      .map(depth => Echo { time: @time(cell), depth }))
 }
 
 // The worst error at a few points in each cell, as a share of the solution's size so far. An
 // unstable equation magnifies an error even where its solution happens to stay small, so the size
 // is at least what a nudge of 1 to a variable at the start has grown to.
-fn Case.worst_error(self, runs: [Run]) -> F64 {
+fn Case.worst_error(self, runs: [Run], plan: [Made] = []) -> F64 {
   nudges = List.filled_by(@variables, nudged => {
-    @series_after(@holding(0.0), List.filled_by(@variables, v => F64(Int(v == nudged))))
+    @series_after(@holding(0.0), List.filled_by(@variables, v => F64(Int(v == nudged))), [])
   })
 
   var worst = 0.0, size = 1.0
-  for at, cell in @series() {
+  for at, cell in @series(plan) {
     for series in nudges.flat_map(nudge => nudge[at]) { size = max(size, series[0].abs()) }
     for share in [0.0, 0.3, 0.75] {
       exact = cell.map(series => value_of(series, share))
       for value in exact { size = max(size, value.abs()) }
 
       time = @time(at).to_float() + share / F64(cells_per_unit)
-      found = runs.filter_map(run => run.solution.at(time)).first() else panic("a run covers it")
+      found = runs.filter_map(run => run.solution.at(time)).last() else panic("a run covers it")
       expect found.size == exact.size
       for v, value in exact { worst = max(worst, (found[v] - value).abs() / size) }
     }
@@ -174,6 +211,54 @@ pub fn Case.solve_in_legs(self, legs: [u8], options: Options) -> List<Run> {
   }
 
   runs
+}
+
+// Solves in legs too, saving the state after each. The plan has each time at which a change should
+// be made, with those that were given earlier first.
+fn Case.solve_pushed(
+  self,
+  legs: [u8],
+  pushes: [Push],
+  options: Options,
+) -> (List<Run>, List<Made>) {
+  var runs: List<Run> = [@solve(@time(0), options)], plan = List<Made>(), gone = 0
+  for number, leg in legs.map(leg => Int(leg) / 2) + [cells_solved * 11] {
+    // This one is never reached, but its denominator calls for a new grid.
+    var changes: List<Change> = [Change.switch(@time(99).plus(Fraction(1, leg + 1)))]
+    for push in pushes.filter(push => push.run % (legs.size + 1) == number) {
+      first = gone.ceil_div(11) + push.wait
+      changes.push(@change(push, first))
+      for cell in first..=cells_solved {
+        if push.is_due(cell - first) { plan.push(Made { cell, push }) }
+      }
+    }
+
+    gone = min(gone + leg, cells_solved * 11)
+    until = @time(0).plus(Fraction(gone, cells_per_unit * 11))
+    state = reloaded(runs[runs.size - 1].state)
+    runs.push(dde.resume_with(state, changes, until, (_, _, delayed) => @rate(delayed)))
+  }
+
+  (runs, plan)
+}
+
+fn Push.is_due(self, cells_since_first: Int) -> Bool {
+  period = Int(@gap else return cells_since_first == 0) + 1
+  is_over = @times is some(times) and cells_since_first / period >= times
+  cells_since_first % period == 0 and not is_over
+}
+
+fn Case.change(self, push: Push, first: Int) -> Change {
+  (time, v, number) = (@time(first), push.variable % @variables, F64(push.number) / 4.0)
+  once = match push.verb {
+    :add => Change.add(time, v, number)
+    :multiply => Change.multiply(time, v, number)
+    :set => Change.set(time, v, number)
+    :switch => Change.switch(time)
+  }
+
+  gap = push.gap else return once
+  once.repeated(Fraction(gap + 1, cells_per_unit), push.times.map(times => Size(times)))
 }
 
 test "the solution is close to the exact one, wherever it's stopped" (case: Case, legs: Legs) {
@@ -221,4 +306,58 @@ test "the curve is accurate where the estimate for a step's end is too hopeful" 
 
   options = Options { tolerance: Tolerance { relative: 1e-10, absolute: 1e-10 } }
   expect case.worst_error(case.solve_in_legs([], options)) < 2e-10
+}
+
+test "with a schedule, the solution is close to the exact one" (
+  case: Case,
+  legs: Legs,
+  pushes: Pushes,
+) {
+  for limit in [1e-4, 1e-7, 1e-10] {
+    options = Options { tolerance: Tolerance { relative: limit, absolute: limit } }
+    (runs, plan) = case.solve_pushed(legs, pushes, options)
+    expect case.worst_error(runs, plan) < 10.0 * limit
+  }
+}
+
+test "each change is made once, in its order and at its time" (
+  case: Case,
+  legs: Legs,
+  pushes: Pushes,
+) {
+  idle = Case { ..case, terms: case.terms.map(term => Term { ..term, gains: [0; max_variables] }) }
+  (runs, plan) = idle.solve_pushed(legs, pushes, Options {})
+  events = runs.flat_map(run => run.solution.events())
+  expect events.all(event => plan.any(made => case.time(made.cell) == event.time))
+
+  var values = case.values(case.initial)
+  for cell in 0..=cells_solved {
+    if not plan.any(made => made.cell == cell) { continue }
+
+    // A run that starts here can add to what the last one did.
+    here = events.filter(event => event.time == case.time(cell))
+    expect here.first()?.before == values
+    make(plan, cell, edit values)
+    expect here.last()?.after == values
+  }
+
+  expect runs.last()?.state.values == values
+}
+
+test "changes and their echoes are listed once and stepped onto" (
+  case: Case,
+  legs: Legs,
+  pushes: Pushes,
+  depth: Cells,
+) {
+  (runs, plan) = case.solve_pushed(legs, pushes, Options { depth })
+  expect runs.flat_map(run => run.echoes) == case.echoes(depth, plan)
+
+  for run in runs {
+    (times, events) = (run.solution.step_times(), run.solution.events())
+    expect every i in 1..times.size { times[i - 1].is_less_than(times[i]) }
+    expect every i in 1..events.size { events[i - 1].time.is_less_than(events[i].time) }
+    expect events.all(event => times.has(event.time))
+      and run.echoes.all(echo => times.has(echo.time))
+  }
 }

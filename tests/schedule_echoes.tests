@@ -58,3 +58,22 @@ test "a yearly harvest echoes each year, and the state doesn't grow" {
   expect json.encode(late).size < 2 * json.encode(early).size
   expect bytes.encode(late).size < 2 * bytes.encode(early).size
 }
+
+test "100,000 separate changes can be given latest first" {
+  changes = List.filled_by(100_000, i => Change.add(Fraction(100_000 - i, 10), 0, 1.0))
+  run = solve_with([Fraction(1)], held(1, [0.0]), changes, Fraction(10_000), still)
+  expect run.state.values == [100_000.0]
+}
+
+test "a repeat with a tiny period runs into the step limit" {
+  changes = [Change.add(Fraction(0), 0, 1.0).repeated(Fraction(1, 1_000_000_000))]
+  (delays, until) = ([Fraction(1)], Fraction(10_000))
+  expect solve_with(
+    delays,
+    held(1, [0.0]),
+    changes,
+    until,
+    still,
+    step_limit: 1000,
+  ) fails :too_many_steps(time) and time.is_near(1e-6, 1e-15)
+}
