@@ -1,6 +1,9 @@
 // One entry of a schedule, as the caller describes it.
 
+import ./exact { Exact, minus_keeps_order, order_chains, same_compares_alike }
 import ./fraction { Fraction }
+
+part proofs/change
 
 // A variable is named by its place among the values, counting from 0.
 pub data Operand { variable: Int, number: F64 }
@@ -32,13 +35,49 @@ pub fn Change.repeated(self, period: Fraction, times: Size? = none) -> Change {
   Change { ..self, repeat: Repeat { period, times } }
 }
 
+// How many periods have gone by since a change was first made.
+spec data Turn { number: Int }
+
+// The change is to be made at this time.
+internal spec fn Change.falls_at(self, time: Exact) -> Bool {
+  opaque
+  any turn: Turn { @has_turn_at(turn, time) }
+}
+
+spec fn Change.has_turn_at(self, turn: Turn, time: Exact) -> Bool {
+  repeat = @repeat else return turn.number == 0 and time.is_same(@time.exact())
+  turn.number >= 0
+    and (if repeat.times is some(times) { turn.number < times })
+    and time.minus(repeat.period.exact().times(turn.number)).is_same(@time.exact())
+}
+
+pub spec fn is_scheduled(changes: [Change], time: Exact) -> Bool {
+  any change in changes { change.falls_at(time) }
+}
+
 internal fn Change.is_ever_made(self) -> Bool { @repeat?.times != 0 }
 
 // Returns what's left of a repeat once it has been made for the first time.
 internal fn Change.rest(self) -> Change? {
+  claim @leaves(result)
+
   Repeat { period, times } = try @repeat
   if times is some(0 | 1) { return none }
   Change { ..self, time: @time.plus(period) }.repeated(period, times.map(count => Size(count - 1)))
+}
+
+internal spec fn Change.leaves(self, left: Change?) -> Bool {
+  repeat = @repeat else return left is none
+  rest = left else return repeat.times is some(0 | 1)
+  later = rest.repeat else return false
+  identical(rest.action, @action)
+    and rest.time.exact().minus(@time.exact()).is_same(repeat.period.exact())
+    and later.period == repeat.period
+    and if repeat.times is some(times) {
+      times > 1 and later.times is some(fewer) and fewer == times - 1
+    } else {
+      later.times is none
+    }
 }
 
 // Returns up to two. A grid that has ticks for those has one for each later time too.
@@ -77,12 +116,22 @@ pub BadChange is Shown {
 
 // Refuses the first change that has a flaw, for a run from `start` with so many variables.
 pub fn verify_changes(changes: [Change], start: Fraction, variables: Size) fails BadChange {
+  claim succeeds == are_sound(changes, start, variables)
+
   for index, change in changes {
     if change.flaw(start, variables) is some(flaw) { fail BadChange { index, flaw } }
   }
 }
 
-internal fn Change.flaw(self, start: Fraction, variables: Size) -> Flaw? {
+pub spec fn are_sound(changes: [Change], start: Fraction, variables: Size) -> Bool {
+  every change in changes {
+    start.exact().is_at_most(change.time.exact())
+      and change.moves_forward()
+      and change.action.flaw(variables) is none
+  }
+}
+
+fn Change.flaw(self, start: Fraction, variables: Size) -> Flaw? {
   if @time.is_less_than(start) { return :before_start }
   if not @moves_forward() { return :period_not_positive }
   @action.flaw(variables)

@@ -11,6 +11,11 @@ pub spec fn Exact.minus(self, other: Exact) -> Exact {
   }
 }
 
+pub spec fn Exact.times(self, count: Int) -> Exact {
+  opaque
+  Exact { numerator: @numerator * count, denominator: @denominator }
+}
+
 pub spec fn Exact.is_below(self, other: Exact) -> Bool {
   opaque
   @numerator * other.denominator < other.numerator * @denominator

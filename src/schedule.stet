@@ -2,7 +2,8 @@
 
 import bytes { Bytes }
 import json { Json }
-import ./change { Change }
+import ./change { Change, falls_no_earlier, is_scheduled }
+import ./exact { Exact, order_chains }
 import ./fraction { Fraction }
 import ./grid { FloatGrid }
 import ./problem { Problem }
@@ -18,12 +19,42 @@ pub type Schedule {
 
 pub Schedule is Json, Bytes
 
+// A change is still to be made at this time.
+pub spec fn Schedule.has_time(self, time: Exact) -> Bool {
+  opaque
+  @edits.has_time(time) or @switches.has_time(time)
+}
+
 pub fn Schedule.new() -> Schedule {
+  claim every time: Exact { not result.has_time(time) }
+
   Schedule { edits: Queue(), switches: Queue(), last_switch: none }
 }
 
 pub fn Schedule.add(edit self, changes: [Change]) {
-  for change in changes {
+  claim every time: Exact {
+    @has_time(time) == ((old self).has_time(time) or is_scheduled(changes, time))
+  }
+
+  claim every count: Size {
+    if (old self).has_variables(count)
+        and every change in changes { change.action.flaw(count) is none } {
+      @has_variables(count)
+    }
+  }
+
+  for at, change in changes {
+    invariant every time: Exact {
+      @has_time(time) == ((old self).has_time(time) or is_scheduled(changes[..at], time))
+    }
+
+    invariant every count: Size {
+      if (old self).has_variables(count)
+          and every other in changes { other.action.flaw(count) is none } {
+        @has_variables(count)
+      }
+    }
+
     if not change.is_ever_made() { continue }
     if change.action is :switch { @switches.add(change) } else { @edits.add(change) }
   }
@@ -31,15 +62,45 @@ pub fn Schedule.add(edit self, changes: [Change]) {
 
 // Returns the time of the next change, unless that's after `until`.
 pub fn Schedule.next_by(self, until: Fraction) -> Fraction? {
+  claim if result is some(next) { next.exact().is_at_most(until.exact()) }
+  claim every time: Exact {
+    if result is some(next) and time.is_same(next.exact()) { @has_time(time) }
+  }
+
+  claim every time: Exact {
+    if @has_time(time) {
+      if result is some(next) {
+        next.exact().is_at_most(time)
+      } else {
+        until.exact().is_below(time)
+      }
+    }
+  }
+
   next_edit = @edits.next_by(until) else return @switches.next_by(until)
-  @switches.next_by(next_edit) else next_edit
+  next = @switches.next_by(next_edit) else return next_edit
+  prove every time: Exact {
+    if next_edit.exact().is_at_most(time) { next.exact().is_at_most(time) }
+  } by {
+    order_chains(next.exact(), next_edit.exact(), time)
+  }
+
+  next
 }
 
 // Makes the changes that are due by this time.
-pub fn Schedule.make_due(edit self, time: Fraction, edit values: [F64]) fails Problem {
-  if not @switches.take_due(time).is_empty() { @last_switch = time.to_float() }
-  for action in @edits.take_due(time) {
-    if not action.apply(edit values) { fail :not_finite(time.to_float()) }
+pub fn Schedule.make_due(edit self, now: Fraction, edit values: [F64]) fails Problem {
+  claim every time: Exact {
+    @has_time(time) == ((old self).has_time(time) and now.exact().is_below(time))
+  }
+
+  claim every count: Size {
+    if (old self).has_variables(count) { @has_variables(count) }
+  }
+
+  if not @switches.take_due(now).is_empty() { @last_switch = now.to_float() }
+  for action in @edits.take_due(now) {
+    if not action.apply(edit values) { fail :not_finite(now.to_float()) }
   }
 }
 
