@@ -5,11 +5,11 @@
 
 pub module
 
-import ./src/change { verify_changes }
+import ./src/change { are_sound, verify_changes }
 import ./src/fraction { is_less }
 import ./src/history
 import ./src/problem
-import ./src/run as runs { keeps_rules, run_of }
+import ./src/run as runs { keeps_rules, run_of, starts_with }
 import ./src/setup as setups { Setup }
 import ./src/solution as solutions
 import ./src/state as states { continues, initial_state, prepare, run_until }
@@ -81,7 +81,9 @@ pub fn resume<E>(
   step_limit: Size = default_step_limit,
 ) -> Run fails Problem | E {
   claim every setup: Setup {
-    if succeeds and continues(old state, setup) { keeps_rules(result, setup) }
+    if succeeds and continues(old state, setup) {
+      keeps_rules(result, setup) and starts_with(result, [])
+    }
   }
 
   claim if succeeds { result.solution.step_count() <= step_limit }
@@ -96,7 +98,8 @@ pub fn resume<E>(
   spec first = state
   span = Span { from: state.time(), to: until }
   (trail, next) = run_until(state, [], until, rate, step_limit)
-  run_of(span, trail, next, proof_only(first))
+  prove every setup: Setup { identical(setup.adding([]), setup) }
+  run_of(span, trail, next, [], proof_only(first))
 }
 
 // Solves as `solve` does, and makes these changes on the way. They needn't be in order of time, and
@@ -110,6 +113,36 @@ pub fn solve_with<E>(
   options: Options = Options {},
   step_limit: Size = default_step_limit,
 ) -> Run fails Problem | BadChange | E {
+  claim if succeeds {
+    keeps_rules(result, Setup { delays, history, options, changes })
+      and starts_with(result, changes)
+  }
+
+  claim if succeeds { result.solution.step_count() <= step_limit }
+  claim if succeeds { result.solution.start == history.end }
+  claim if succeeds {
+    result.solution.end == until and result.state.time() == until
+  }
+
+  claim if is_less(until, history.end) or not are_sound(changes, history.end, history.values.size) {
+    fails
+  }
+
+  claim if history.missing_span(delays) is some(missing) {
+    fails Problem.short_history(span) and span == missing
+  }
+
+  claim if fails Problem.short_history(_) and resume_with never called {
+    history.missing_span(delays) is not none
+  }
+
+  prove identical(Setup { delays, history, options }.adding(changes), Setup {
+    delays,
+    history,
+    options,
+    changes,
+  })
+
   resume_with(initial_state(delays, history, options), changes, until, rate, step_limit)
 }
 
@@ -122,10 +155,27 @@ pub fn resume_with<E>(
   rate: fn(F64, [F64], [List<F64>]) -> List<F64> fails E,
   step_limit: Size = default_step_limit,
 ) -> Run fails Problem | BadChange | E {
+  claim every setup: Setup {
+    if succeeds and continues(old state, setup) {
+      keeps_rules(result, setup.adding(changes)) and starts_with(result, changes)
+    }
+  }
+
+  claim if succeeds { result.solution.step_count() <= step_limit }
+  claim if succeeds { result.solution.start == old state.time() }
+  claim if succeeds {
+    result.solution.end == until and result.state.time() == until
+  }
+
+  claim if is_less(until, old state.time()) { fails }
+  claim if not are_sound(changes, old state.time(), old state.values.size) {
+    fails BadChange(_) and run_until never called
+  }
+
   verify_changes(changes, state.time(), state.values.size)
   prepare(edit state, changes, until)
   spec first = state
   span = Span { from: state.time(), to: until }
   (trail, next) = run_until(state, changes, until, rate, step_limit)
-  run_of(span, trail, next, proof_only(first))
+  run_of(span, trail, next, changes, proof_only(first))
 }

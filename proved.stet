@@ -1,8 +1,9 @@
 // Laws about the package as a caller uses it. Nothing runs these functions.
 
-import ./dde { Fraction, History, Options, Tolerance }
+import ./dde { Change, Fraction, History, Options, Tolerance }
 import ./src/proofs/laws {
-  first_echoes_are_met, has_first_echoes, same_echoes, stopping_changes_no_echo,
+  first_echoes_are_met, has_first_echoes, is_by, is_made_once, same_echoes,
+  stopping_changes_no_echo, stopping_loses_no_change,
 }
 import ./src/setup { Setup }
 
@@ -37,8 +38,58 @@ pub fn stopping_gives_the_same_echoes(
   whole = dde.solve(delays, history, until, any_rate, options)
   first = dde.solve(delays, history, pause, any_rate, options)
   second = dde.resume(copy first.state, until, any_rate)
-  proof stopping_changes_no_echo(Setup { delays, history, options }, whole, first, second)
+  proof stopping_changes_no_echo(Setup { delays, history, options }, [], whole, first, second)
   proof_only(same_echoes(whole.echoes, first.echoes + second.echoes))
+}
+
+// The same holds with a schedule, of which any part may be held back until the pause.
+pub fn adding_changes_later_gives_the_same_echoes(
+  delays: [Fraction],
+  history: History,
+  early: [Change],
+  late: [Change],
+  pause: Fraction,
+  until: Fraction,
+  options: Options,
+) -> ProofOnly<Bool> {
+  claim if succeeds { result }
+
+  whole = dde.solve_with(delays, history, early + late, until, any_rate, options)
+  first = dde.solve_with(delays, history, early, pause, any_rate, options)
+  second = dde.resume_with(copy first.state, late, until, any_rate)
+  proof stopping_changes_no_echo(
+    Setup { delays, history, options, changes: early },
+    late,
+    whole,
+    first,
+    second,
+  )
+  proof_only(same_echoes(whole.echoes, first.echoes + second.echoes))
+}
+
+// A dose that's missed or given twice would do the most harm. This doesn't rest on how `falls_at`
+// is defined, and it reads the lists that a caller gets.
+pub fn no_dose_is_missed_or_repeated(
+  delays: [Fraction],
+  history: History,
+  time: Fraction,
+  pause: Fraction,
+  until: Fraction,
+) -> ProofOnly<Bool> {
+  claim if succeeds and is_by(time, until) { result }
+
+  changes: List<Change> = [Change.add(time, 0, 1.0)]
+  first = dde.solve_with(delays, history, changes, pause, any_rate)
+  second = dde.resume(copy first.state, until, any_rate)
+  (before, after) = (first.solution.events(), second.solution.events())
+  proof stopping_loses_no_change(
+    Setup { delays, history, options: Options {}, changes },
+    first,
+    second,
+    before,
+    after,
+  )
+  proof_only(is_made_once(time, before + after))
 }
 
 // The sharpest kinks are one delay after a joint, and stepping over one would do the most harm.

@@ -55,6 +55,13 @@ pub spec fn is_scheduled(changes: [Change], time: Exact) -> Bool {
   any change in changes { change.falls_at(time) }
 }
 
+// None of the changes falls before this time.
+pub spec fn are_ahead(changes: [Change], now: Exact) -> Bool {
+  every time: Exact {
+    if is_scheduled(changes, time) { now.is_at_most(time) }
+  }
+}
+
 internal fn Change.is_ever_made(self) -> Bool { @repeat?.times != 0 }
 
 // Returns what's left of a repeat once it has been made for the first time.

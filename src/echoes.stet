@@ -7,7 +7,9 @@
 
 import bytes { Bytes }
 import json { Json }
-import ./grid { Delay, Grid, Tick }
+import ./exact { same_compares_alike }
+import ./fraction { Fraction }
+import ./grid { Delay, Grid, Tick, carries_alike, compare_alike, compares_with_end }
 import ./problem { Problem }
 
 // A kink in the starting history has depth 0, and so does a scheduled change.
@@ -48,12 +50,28 @@ pub fn Echoes.new(take delays: List<Delay>, max_depth: Size, kinks: [Tick]) -> E
   Echoes { delays, max_depth, now: 0, sources }
 }
 
-// Returns the same delays and kinks on another grid, which has ticks for them all.
-pub fn Echoes.moved(self, from: Grid, to: Grid, now: Tick) -> Echoes fails Problem {
-  delays = @delays.map(delay => to.ticks_of(from.length_of(delay)))
-  sources =
-    @sources.map(source => Kink { ..source, tick: to.exact_tick_at(from.time_of(source.tick)) })
-  Echoes { delays, max_depth: @max_depth, now, sources: Deque.of(sources) }
+// Returns the same delays and kinks on another grid. `time` is what `now` stands for.
+pub fn Echoes.moved(self, from: Grid, to: Grid, time: Fraction) -> Echoes fails Problem {
+  proved require from.rounds_to(@now, time.exact())
+
+  claim if succeeds {
+    result.max_depth == @max_depth and to.rounds_to(result.now, time.exact())
+  }
+
+  claim if succeeds { @moves_to(result.delays, result.sources.items(), from, to) }
+
+  now = to.tick_at(time)
+  delays = @delays.map(delay => from.move_delay(delay, to))
+  var sources = Deque<Kink>()
+  for at, source in @sources {
+    invariant sources.size == at
+    invariant every i in 0..at { is_moved(@sources[i], sources[i], from, to) }
+
+    sources.push_back(Kink { ..source, tick: from.move_tick(source.tick, to) })
+  }
+
+  proof stay_in_order(self, delays, sources.items(), from, to, now, time)
+  Echoes { delays, max_depth: @max_depth, now, sources }
 }
 
 // Returns how far a step may go, which is to the next echo or to `end`, whichever comes first.
@@ -97,6 +115,12 @@ pub fn Echoes.advance(edit self, tick: Tick) -> Kink? {
 
 // Makes a new kink now. The count starts afresh, so it takes the place of any echo here.
 pub fn Echoes.add_kink(edit self) {
+  spec added = Kink { tick: old @now, depth: 0 }
+
+  claim @now == old @now and @delays == old @delays and @max_depth == old @max_depth
+  claim @follows(added) and every source in old @sources { @follows(source) }
+  claim every source in @sources { source == added or (old @sources).has(source) }
+
   kink = Kink { tick: @now, depth: 0 }
   if @max_depth == 0 or not is_pending(kink, @delays, @now) { return }
   if @sources.last()?.tick == @now { @sources.pop_back() }
@@ -105,6 +129,8 @@ pub fn Echoes.add_kink(edit self) {
 
 // If several echoes coincide, the shallowest counts, since it has the most echoes left to make.
 fn Echoes.echo_at(self, tick: Tick) -> Kink? {
+  proved require @now < tick
+
   claim if result is some(echo) {
     echo.tick == tick and any source in @sources { is_echo(echo, source, @delays) }
   }
@@ -136,7 +162,9 @@ fn Echoes.count_until(self, tick: i128) -> Size {
 }
 
 pub spec fn is_echo(echo: Kink, source: Kink, delays: [Delay]) -> Bool {
-  echo.depth == source.depth + 1 and any delay in delays { source.tick + delay == echo.tick }
+  echo.depth == source.depth + 1
+    and source.tick < echo.tick
+    and any delay in delays { source.tick + delay == echo.tick }
 }
 
 // No echo falls strictly between now and this tick.
@@ -146,11 +174,56 @@ pub spec fn Echoes.is_clear_until(self, tick: Tick) -> Bool {
   }
 }
 
-// The kink is remembered, unless it's too deep to track or all of its echoes have passed.
+// The kink is remembered with at least as many echoes left to make, unless it's too deep to track
+// or all of its echoes have passed.
 pub spec fn Echoes.follows(self, kink: Kink) -> Bool {
   kink.depth >= @max_depth
     or (every delay in @delays { kink.tick + delay <= @now })
-    or any source in @sources { source == kink }
+    or any source in @sources { source.tick == kink.tick and source.depth <= kink.depth }
+}
+
+// These delays and sources on one grid are the same as its own on another.
+pub spec fn Echoes.moves_to(self, delays: [Delay], sources: [Kink], from: Grid, to: Grid) -> Bool {
+  delays.size == @delays.size
+    and sources.size == @sources.size
+    and (every i in 0..delays.size { to.length(delays[i]).is_same(from.length(@delays[i])) })
+    and every i in 0..sources.size { is_moved(@sources[i], sources[i], from, to) }
+}
+
+spec fn is_moved(before: Kink, after: Kink, from: Grid, to: Grid) -> Bool {
+  after.depth == before.depth and to.is_at(after.tick, from.time(before.tick))
+}
+
+proof fn stay_in_order(
+  echoes: Echoes,
+  delays: [Delay],
+  sources: [Kink],
+  from: Grid,
+  to: Grid,
+  now: Tick,
+  time: Fraction,
+) {
+  require echoes.moves_to(delays, sources, from, to)
+  require from.rounds_to(echoes.now, time.exact()), to.rounds_to(now, time.exact())
+
+  claim every i in 1..sources.size { sources[i - 1].tick < sources[i].tick } by {
+    (a, b) = (echoes.sources[i - 1].tick, echoes.sources[i].tick)
+    compare_alike(from, a, from.time(a), b, from.time(b))
+    compare_alike(to, sources[i - 1].tick, from.time(a), sources[i].tick, from.time(b))
+  }
+
+  claim every i, source in sources {
+    source.tick <= now and any delay in delays { source.tick + delay > now }
+  } by {
+    tick = echoes.sources[i].tick
+    compares_with_end(from, echoes.now, time.exact(), tick, from.time(tick))
+    compares_with_end(to, now, time.exact(), source.tick, from.time(tick))
+    if echoes.delays.find_where(delay => tick + delay > echoes.now) is some(k) {
+      length = from.length(echoes.delays[k])
+      carries_alike(from, echoes.now, time.exact(), tick, from.time(tick), echoes.delays[k], length)
+      carries_alike(to, now, time.exact(), source.tick, from.time(tick), delays[k], length)
+    }
+  }
 }
 
 proof fn is_ascending(kinks: [Kink]) {

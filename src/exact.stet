@@ -21,6 +21,8 @@ pub spec fn Exact.is_below(self, other: Exact) -> Bool {
   @numerator * other.denominator < other.numerator * @denominator
 }
 
+pub spec fn Exact.is_positive(self) -> Bool { @numerator > 0 }
+
 pub spec fn Exact.is_at_most(self, other: Exact) -> Bool { not other.is_below(self) }
 
 pub spec fn Exact.is_same(self, other: Exact) -> Bool {
@@ -50,4 +52,9 @@ pub proof fn same_compares_alike(a: Exact, b: Exact) {
 pub proof fn minus_keeps_order(a: Exact, b: Exact, c: Exact) {
   claim a.minus(c).is_below(b.minus(c)) == a.is_below(b)
   claim c.minus(b).is_below(c.minus(a)) == a.is_below(b)
+}
+
+pub proof fn minus_goes_back(a: Exact, b: Exact) {
+  claim a.minus(b).is_below(a) == b.is_positive()
+  claim if b.is_positive() { a.minus(b).is_at_most(a) }
 }

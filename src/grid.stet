@@ -125,11 +125,15 @@ pub fn Grid.tick_at(self, time: Fraction) -> Tick fails Problem {
 
 // Returns the tick that's at exactly this time, if there is one.
 pub fn Grid.exact_tick(self, time: Fraction) -> Tick? {
+  claim if result is some(tick) { @is_at(tick, time.exact()) }
+
   tick = try @last_tick_by(time)
   if @time_of(tick) == time { tick } else { none }
 }
 
 pub fn Grid.exact_tick_at(self, time: Fraction) -> Tick fails Problem {
+  claim if succeeds { @is_at(result, time.exact()) }
+
   @exact_tick(time) else fail :out_of_range(time)
 }
 
@@ -193,6 +197,8 @@ fn Grid.whole_ticks(self, length: Fraction) -> Tick? {
 }
 
 pub fn Grid.length_of(self, ticks: Tick) -> Fraction {
+  claim @length(ticks).is_same(result.exact())
+
   ratio(Integer.from_i128(ticks), @ticks_per_unit)
 }
 
@@ -203,6 +209,26 @@ pub fn Grid.time_of(self, tick: Tick) -> Fraction {
   time = @origin.plus(length)
   proof compares_from_origin(self, tick, time.exact(), length.exact())
   time
+}
+
+// Returns the other grid's tick for exactly the same time.
+pub fn Grid.move_tick(self, tick: Tick, other: Grid) -> Tick fails Problem {
+  claim if succeeds { other.is_at(result, @time(tick)) }
+
+  time = @time_of(tick)
+  proof same_compares_alike(@time(tick), time.exact())
+  other.exact_tick_at(time)
+}
+
+// Returns exactly the same delay in the other grid's ticks.
+pub fn Grid.move_delay(self, delay: Delay, other: Grid) -> Delay fails Problem {
+  claim if succeeds { other.length(result).is_same(@length(delay)) }
+
+  length = @length_of(delay)
+  proof same_compares_alike(@length(delay), length.exact())
+  ticks = other.ticks_of(length)
+  if other.length_of(ticks) != length { fail :out_of_range(length) }
+  ticks
 }
 
 // A quick conversion between ticks and floats, for one run.

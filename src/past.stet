@@ -45,8 +45,16 @@ pub fn Past.add(edit self, take piece: Piece) {
 // Returns this past on another grid, with each tick rounded down. If there's a `new_end`, the last
 // piece is stretched to that.
 pub fn Past.moved(self, from: Grid, to: Grid, new_end: Tick?) -> Past fails Problem {
+  claim every count: Size {
+    if succeeds and @has_variables(count) { result.has_variables(count) }
+  }
+
   var past = Past(to.tick_at(from.time_of(@start)))
   for piece in @pieces {
+    invariant every count: Size {
+      if @has_variables(count) { past.has_variables(count) }
+    }
+
     end = if piece.end == @end and new_end is some(tick) {
       tick
     } else {
@@ -66,6 +74,8 @@ pub fn Past.add_jump(edit self) {
 }
 
 pub fn Past.jump_after(self, tick: i128) -> Tick? {
+  claim if result is some(jump) { tick < jump }
+
   @jumps.get(@jumps.size.partition_point(i => @jumps[i] <= tick))
 }
 

@@ -9,17 +9,22 @@ part of state
 // Readies the state for a run until this time, with these changes added.
 pub fn prepare(edit state: State, changes: [Change], until: Fraction) fails Problem {
   claim if is_less(until, old state.time()) { fails Problem.not_forward(_) }
+  claim state.time() == old state.time() and identical(state.values, old state.values)
+  claim every setup: Setup {
+    if continues(old state, setup) { continues(state, setup) }
+  }
 
   if until.is_less_than(state.time()) { fail :not_forward(Span { from: state.time(), to: until }) }
 
   // A change that's long past may have left ticks that are too fine to count this far.
-  is_too_fine = state.schedule.was_used() and not state.position.grid.reaches(until)
+  is_too_fine = state.position.schedule.was_used() and not state.position.grid.reaches(until)
   added = changes.flat_map(change => change.first_times())
   if not is_too_fine and added.all(time => state.position.grid.exact_tick(time) is not none) {
     return
   }
 
-  (old_grid, fixed, pending) = (state.position.grid, state.fixed_ticks(), state.schedule.changes())
+  (old_grid, fixed, pending) =
+    (state.position.grid, state.fixed_ticks(), state.position.schedule.changes())
   delays = state.echoes.delays.map(delay => old_grid.length_of(delay))
   kept =
     fixed.map(tick => old_grid.time_of(tick)) + pending.flat_map(change => change.first_times())
@@ -53,9 +58,19 @@ fn State.fixed_ticks(self) -> List<Tick> fails Problem {
 }
 
 fn State.move_to(edit self, grid: Grid, is_end_fixed: Bool) fails Problem {
+  claim @time() == old @time() and identical(@values, old @values)
+  claim every setup: Setup {
+    if continues(old self, setup) { continues(self, setup) }
+  }
+
   (old_grid, time) = (@position.grid, @time())
-  tick = grid.tick_at(time)
-  echoes = @echoes.moved(old_grid, grid, tick)
+  echoes = @echoes.moved(old_grid, grid, time)
+  tick = echoes.now
+  prove every setup: Setup {
+    if continues(self, setup) { tracks(echoes, grid, time.exact(), setup) }
+  } by {
+    moving_keeps_track(setup, time.exact(), @echoes, old_grid, echoes, grid)
+  }
 
   // A time that was between two ticks can have a later one now. The last piece is stretched to
   // that, or if its end is fixed, the values are held until then.
@@ -65,22 +80,25 @@ fn State.move_to(edit self, grid: Grid, is_end_fixed: Bool) fails Problem {
   }
 
   past.forget_unreachable(echoes.delays)
-  if past.end != tick or not past.serves(echoes.delays) {
-    panic("the grid keeps every delay exact")
+  if tick < 0 or past.end != tick or not past.serves(echoes.delays) {
+    panic("the grid keeps the start and every delay exact")
   }
 
   // A state from an earlier version has only counted its limit in ticks.
   max_step = @max_step
     else if @max_length < max_tick { old_grid.length_of(@max_length) } else { none }
+  max_length = max_length_of(max_step, grid)
   next_length =
     old_grid.length_of(@next_length).to_float() * grid.in_floats(time, time).ticks_per_unit
+
+  // allow(slow-guard): The state and its position are checked once for each move.
   self = State {
     ..self,
-    position: Position { grid, time, tick },
+    position: Position { ..@position, grid, tick },
     echoes,
     past,
     max_step,
-    max_length: max_length_of(max_step, grid),
+    max_length,
     next_length: length_near(next_length),
   }
 }

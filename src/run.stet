@@ -1,17 +1,19 @@
 // What the caller gets from a run, and the rules that it's proved to keep.
 
+import ./chains { echo_is_listed, known_is_kink }
+import ./change { Change, are_ahead, is_scheduled }
 import ./exact { Exact, same_compares_alike }
 import ./fraction { Fraction, is_less }
-import ./grid { ticks_are_in_order }
+import ./grid { compare_alike, compares_with_end }
 import ./problem { Problem, Span }
 import ./setup as setups { Setup }
-import ./solution as solutions { Solution, lands_on_echo, solution_of }
+import ./solution as solutions { Solution, lands_on_kink, solution_of }
 import ./state as states { State, continues }
 import ./trail as trails { Trail }
 
 part proofs/run
 
-// `depth` is the fewest delays that lead here from a kink in the history.
+// `depth` is the fewest delays that lead here from a change or a kink in the history.
 pub data Echo { time: Fraction, depth: Size }
 
 pub data Run {
@@ -21,13 +23,25 @@ pub data Run {
   state: State,
 }
 
-// What each run promises, given the delays, history and options that were passed to `solve`. Only
-// its two ends say which echoes it has, so it makes no difference where earlier runs stopped.
+// What each run promises, given the delays, history and options that were passed to `solve`, and
+// all the changes so far. Only its two ends say which echoes and changes it has after its start, so
+// it makes no difference where earlier runs stopped.
 pub spec fn keeps_rules(run: Run, setup: Setup) -> Bool {
   (from, to) = (run.solution.start.exact(), run.solution.end.exact())
   continues(run.state, setup)
     and run.solution.has_steps_allowed_by(setup)
-    and (every i in 1..run.echoes.size { is_less(run.echoes[i - 1].time, run.echoes[i].time) })
+    and lists_echoes(run, setup)
+    and every time: Exact {
+      if from.is_below(time) {
+        run.solution.has_event_at(time) == (setup.has_change(time) and time.is_at_most(to))
+          and if run.solution.has_event_at(time) { run.solution.lands_on(time) }
+      }
+    }
+}
+
+pub spec fn lists_echoes(run: Run, setup: Setup) -> Bool {
+  (from, to) = (run.solution.start.exact(), run.solution.end.exact())
+  (every i in 1..run.echoes.size { is_less(run.echoes[i - 1].time, run.echoes[i].time) })
     and (every echo in run.echoes {
       setup.has_echo(echo.time.exact(), echo.depth) and echo.time.exact().is_within(from, to)
     })
@@ -38,6 +52,17 @@ pub spec fn keeps_rules(run: Run, setup: Setup) -> Bool {
     }
 }
 
+// The run has an event at its very start just if one of these new changes falls there. None of them
+// falls earlier, and nor does an event.
+pub spec fn starts_with(run: Run, changes: [Change]) -> Bool {
+  from = run.solution.start.exact()
+  are_ahead(changes, from) and every time: Exact {
+    if time.is_at_most(from) {
+      run.solution.has_event_at(time) == is_scheduled(changes, time)
+    }
+  }
+}
+
 // The run steps onto this time, and lists it at this depth or a shallower one.
 spec fn Run.meets(self, time: Exact, depth: Size) -> Bool {
   @solution.lands_on(time)
@@ -45,14 +70,21 @@ spec fn Run.meets(self, time: Exact, depth: Size) -> Bool {
 }
 
 // `first` and `next` are the states at the two ends of the trail.
-pub fn run_of(span: Span, take trail: Trail, take next: State, first: ProofOnly<State>) -> Run
-    fails Problem {
-  proved require first.leads_to(trail, next)
+pub fn run_of(
+  span: Span,
+  take trail: Trail,
+  take next: State,
+  changes: [Change],
+  first: ProofOnly<State>,
+) -> Run fails Problem {
+  proved require first.leads_to(changes, trail, next)
     and span.from == first.time()
     and span.to == next.time()
 
   claim every setup: Setup {
-    if succeeds and continues(first, setup) { keeps_rules(result, setup) }
+    if succeeds and continues(first, setup) {
+      keeps_rules(result, setup.adding(changes)) and starts_with(result, changes)
+    }
   }
 
   claim if succeeds {
@@ -67,9 +99,11 @@ pub fn run_of(span: Span, take trail: Trail, take next: State, first: ProofOnly<
   solution = solution_of(span, trail, next.values)
   run = Run { solution, echoes, state: next }
   prove every setup: Setup {
-    if continues(first, setup) { keeps_rules(run, setup) }
+    if continues(first, setup) {
+      keeps_rules(run, setup.adding(changes)) and starts_with(run, changes)
+    }
   } by {
-    run_keeps_rules(setup, first, steps, run)
+    run_keeps_rules(setup, first, changes, steps, run)
   }
 
   run

@@ -1,198 +1,155 @@
-// Only for claims: what the caller passed to `solve`, and what an echo is in those terms.
+// Only for claims: what the caller has passed so far, and what an echo is in those terms.
 
-import ./chains { Chains, stands_for }
-import ./echoes { Echoes, Kink }
-import ./exact { Exact, order_chains, same_compares_alike }
+import ./change { Change, are_ahead, falls_alike, is_scheduled }
+import ./exact { Exact, minus_goes_back, minus_keeps_order, order_chains, same_compares_alike }
 import ./fraction { Fraction }
-import ./grid { Delay, Grid, Tick, compares_by_ticks, goes_back_alike, ticks_are_in_order }
+import ./grid { Delay, Grid }
 import ./history { History }
 import ./state { Options }
 
-pub spec data Setup { delays: List<Fraction>, history: History, options: Options }
+pub spec data Setup {
+  delays: List<Fraction>,
+  history: History,
+  options: Options,
+  changes: List<Change> = [],
+}
 
-// At most `depth` delays lead to this time from a joint in the history, and each lands after the
-// start.
+pub spec fn Setup.adding(self, changes: [Change]) -> Setup {
+  Setup { ..self, changes: @changes + changes }
+}
+
+pub spec fn Setup.has_change(self, time: Exact) -> Bool { is_scheduled(@changes, time) }
+
+// At most `depth` delays lead to this time from a change or a joint in the history, and each lands
+// after the start.
 pub spec fn Setup.has_kink(self, time: Exact, depth: Int) -> Bool {
   decreases depth
 
+  if @has_change(time) { return true }
   if time.is_at_most(@history.end.exact()) {
     return any joint in @history.joints() { joint.exact().is_same(time) }
   }
 
-  depth > 0 and any delay in @delays { @has_kink(time.minus(delay.exact()), depth - 1) }
+  depth > 0 and any delay in @delays {
+    delay.exact().is_positive() and @has_kink(time.minus(delay.exact()), depth - 1)
+  }
 }
 
-// After the start, a kink is an echo, and it's tracked if it isn't too deep.
+// After the start, an echo is one delay after a kink, and it's tracked if it isn't too deep.
 pub spec fn Setup.has_echo(self, time: Exact, depth: Size) -> Bool {
-  depth <= @options.depth and @has_kink(time, depth)
+  0 < depth <= @options.depth and any delay in @delays {
+    delay.exact().is_positive() and @has_kink(time.minus(delay.exact()), depth - 1)
+  }
+}
+
+// Some delay has yet to carry this time past `now`.
+pub spec fn Setup.is_in_reach(self, time: Exact, now: Exact) -> Bool {
+  any delay in @delays { now.minus(delay.exact()).is_below(time) }
 }
 
 pub spec fn Setup.allows_step(self, length: Exact) -> Bool {
   if @options.max_step is some(longest) { length.is_at_most(longest.exact()) }
 }
 
-// The start is tick 0, these are the caller's delays, and each joint that they reach has a tick.
+// These are the caller's delays.
 pub spec fn Setup.fits(self, grid: Grid, delays: [Delay]) -> Bool {
-  grid.is_at(0, @history.end.exact())
-    and delays.size == @delays.size
-    and (every i in 0..delays.size { grid.length(delays[i]).is_same(@delays[i].exact()) })
-    and every joint in @history.joints() {
-      every delay in delays {
-        if grid.time(-delay).is_below(joint.exact()) {
-          any tick: Tick { grid.is_at(tick, joint.exact()) }
-        }
-      }
-    }
+  delays.size == @delays.size
+    and every i in 0..delays.size { grid.length(delays[i]).is_same(@delays[i].exact()) }
 }
 
-pub spec fn Setup.chains(self, grid: Grid, delays: [Delay]) -> Chains {
-  Chains { grid, joints: @history.joints(), delays }
-}
-
-// Counting in ticks finds the same kinks as counting in fractions.
-pub proof fn ticks_find_same_kinks(
-  setup: Setup,
-  grid: Grid,
-  delays: [Delay],
-  tick: Int,
-  time: Exact,
-  depth: Int,
-) {
-  require setup.fits(grid, delays), grid.is_at(tick, time)
+// It makes no difference how a kink's time is written.
+pub proof fn has_kink_alike(setup: Setup, time: Exact, same: Exact, depth: Int) {
+  require setup.has_kink(time, depth), time.is_same(same)
   decreases depth
 
-  claim setup.has_kink(time, depth) == setup.chains(grid, delays).reach(tick, depth)
+  claim setup.has_kink(same, depth)
 
-  same_compares_alike(grid.time(tick), time)
-  same_compares_alike(grid.time(0), setup.history.end.exact())
-  ticks_are_in_order(grid, 0, tick)
-  if tick > 0 and depth > 0 {
-    prove every i in 0..delays.size {
-      setup.has_kink(time.minus(setup.delays[i].exact()), depth - 1)
-        == setup.chains(grid, delays).reach(tick - delays[i], depth - 1)
-    } by {
-      goes_back_alike(grid, tick, time, delays[i], setup.delays[i].exact())
-      ticks_find_same_kinks(
-        setup,
-        grid,
-        delays,
-        tick - delays[i],
-        time.minus(setup.delays[i].exact()),
-        depth - 1,
-      )
-    }
-  }
-}
-
-// No kink that matters falls between two ticks.
-pub proof fn no_kink_between_ticks(
-  setup: Setup,
-  grid: Grid,
-  delays: [Delay],
-  tick: Int,
-  time: Exact,
-  depth: Int,
-) {
-  require setup.fits(grid, delays), tick >= 0 or any delay in delays { tick + delay >= 0 }
-  require grid.time(tick).is_below(time), time.is_below(grid.time(tick + 1))
-  decreases depth
-
-  claim not setup.has_kink(time, depth)
-
-  if time.is_at_most(setup.history.end.exact()) {
-    prove tick < 0 by { same_compares_alike(grid.time(0), setup.history.end.exact()) }
-
-    prove every joint in setup.history.joints() { not joint.exact().is_same(time) } by {
-      same_compares_alike(joint.exact(), time)
-      prove every delay in delays {
-        if tick + delay >= 0 { grid.time(-delay).is_below(joint.exact()) }
-      } by {
-        compares_by_ticks(grid, tick, time, -delay)
-      }
-
-      prove every other: Tick { not grid.is_at(other, joint.exact()) } by {
-        compares_by_ticks(grid, tick, time, other)
-      }
-    }
+  same_compares_alike(time, same)
+  if setup.changes.first_where(change => change.falls_at(time)) is some(change) {
+    falls_alike(change, time, same)
   } else if depth > 0 {
-    prove tick >= 0 by {
-      compares_by_ticks(grid, tick, time, 0)
-      same_compares_alike(grid.time(0), setup.history.end.exact())
-    }
-
-    prove every i in 0..delays.size {
-      not setup.has_kink(time.minus(setup.delays[i].exact()), depth - 1)
+    prove every delay in setup.delays {
+      if setup.has_kink(time.minus(delay.exact()), depth - 1) {
+        setup.has_kink(same.minus(delay.exact()), depth - 1)
+      }
     } by {
-      goes_back_alike(grid, tick, time, delays[i], setup.delays[i].exact())
-      goes_back_alike(grid, tick + 1, time, delays[i], setup.delays[i].exact())
-      no_kink_between_ticks(
-        setup,
-        grid,
-        delays,
-        tick - delays[i],
-        time.minus(setup.delays[i].exact()),
-        depth - 1,
-      )
+      minus_keeps_order(time, same, delay.exact())
+      minus_keeps_order(same, time, delay.exact())
+      has_kink_alike(setup, time.minus(delay.exact()), same.minus(delay.exact()), depth - 1)
     }
   }
 }
 
-// Echoes that begin with the joints in reach, each at its own tick, account for the whole history.
-pub proof fn starts_tracked(
+pub proof fn adding_keeps_kinks(setup: Setup, changes: [Change], time: Exact, depth: Int) {
+  require setup.has_kink(time, depth)
+  decreases depth
+
+  claim setup.adding(changes).has_kink(time, depth)
+
+  if depth > 0 {
+    prove every delay in setup.delays {
+      if setup.has_kink(time.minus(delay.exact()), depth - 1) {
+        setup.adding(changes).has_kink(time.minus(delay.exact()), depth - 1)
+      }
+    } by {
+      adding_keeps_kinks(setup, changes, time.minus(delay.exact()), depth - 1)
+    }
+  }
+}
+
+// Changes from `now` on have no echoes until after it.
+pub proof fn adding_leaves_past(
   setup: Setup,
-  grid: Grid,
-  kinks: [Fraction],
-  ticks: [Tick],
-  echoes: Echoes,
+  changes: [Change],
+  now: Exact,
+  time: Exact,
+  depth: Int,
 ) {
-  spec joints = setup.history.joints()
-  spec start = setup.history.end.exact()
-  spec delays = echoes.delays
+  require are_ahead(changes, now)
+  require setup.adding(changes).has_kink(time, depth), time.is_at_most(now)
+  decreases depth
 
-  require grid.is_at(0, start), echoes.now == 0
-  require delays.size == setup.delays.size, ticks.size == kinks.size
-  require every i in 0..delays.size { grid.length(delays[i]).is_same(setup.delays[i].exact()) }
-  require every i in 0..ticks.size { grid.is_at(ticks[i], kinks[i].exact()) }
-  require every kink in kinks { joints.has(kink) }
-  require every joint in joints {
-    every delay in setup.delays {
-      if start.minus(delay.exact()).is_below(joint.exact()) { kinks.has(joint) }
+  claim setup.has_kink(time, depth) or is_scheduled(changes, time)
+
+  if depth > 0 {
+    prove every delay in setup.delays {
+      if delay.exact().is_positive()
+          and setup.adding(changes).has_kink(time.minus(delay.exact()), depth - 1) {
+        setup.has_kink(time.minus(delay.exact()), depth - 1)
+      }
+    } by {
+      cause = time.minus(delay.exact())
+      minus_goes_back(time, delay.exact())
+      order_chains(cause, time, now)
+      adding_leaves_past(setup, changes, now, cause, depth - 1)
     }
   }
+}
 
-  require every source in echoes.sources { source.depth == 0 and ticks.has(source.tick) }
-  require every tick in ticks { echoes.follows(Kink { tick, depth: 0 }) }
+pub proof fn adding_leaves_echoes(
+  setup: Setup,
+  changes: [Change],
+  now: Exact,
+  time: Exact,
+  depth: Size,
+) {
+  require are_ahead(changes, now), time.is_at_most(now)
 
-  claim setup.fits(grid, delays) and setup.chains(grid, delays).are_tracked_by(echoes)
+  claim setup.adding(changes).has_echo(time, depth) == setup.has_echo(time, depth)
 
-  prove every joint in joints {
-    every i in 0..delays.size {
-      if grid.time(-delays[i]).is_below(joint.exact()) {
-        any tick in ticks { grid.is_at(tick, joint.exact()) }
-      }
+  prove every delay in setup.delays {
+    if delay.exact().is_positive() {
+      setup.adding(changes).has_kink(time.minus(delay.exact()), depth - 1)
+        == setup.has_kink(time.minus(delay.exact()), depth - 1)
     }
   } by {
-    goes_back_alike(grid, 0, start, delays[i], setup.delays[i].exact())
-  }
-
-  prove every kink: Kink {
-    if setup.chains(grid, delays).reach(kink.tick, kink.depth) and kink.tick <= 0 {
-      stands_for(echoes, kink)
-    }
-  } by {
-    if joints.first_where(joint => grid.is_at(kink.tick, joint.exact())) is some(joint)
-        and delays.find_where(delay => kink.tick + delay > 0) is some(i) {
-      same_compares_alike(grid.time(kink.tick), joint.exact())
-      ticks_are_in_order(grid, -delays[i], kink.tick)
-      prove grid.time(-delays[i]).is_below(joint.exact())
-      prove every tick in ticks {
-        if grid.is_at(tick, joint.exact()) { tick == kink.tick }
-      } by {
-        ticks_are_in_order(grid, tick, kink.tick)
-        ticks_are_in_order(grid, kink.tick, tick)
-      }
-
-      prove ticks.has(kink.tick)
+    cause = time.minus(delay.exact())
+    minus_goes_back(time, delay.exact())
+    order_chains(cause, time, now)
+    if setup.has_kink(cause, depth - 1) {
+      adding_keeps_kinks(setup, changes, cause, depth - 1)
+    } else if setup.adding(changes).has_kink(cause, depth - 1) {
+      adding_leaves_past(setup, changes, now, cause, depth - 1)
     }
   }
 }

@@ -1,13 +1,13 @@
 // The solution over one run, which can be read at any time within it.
 
-import ./echoes { Echoes, Kink }
+import ./echoes { Echoes }
 import ./exact { Exact, same_compares_alike }
-import ./fraction { Fraction, fraction_of }
-import ./grid { FloatGrid, Grid, Tick, ticks_are_in_order }
+import ./fraction { Fraction, fraction_of, is_less }
+import ./grid { FloatGrid, Grid, Tick, compare_alike, ticks_are_in_order }
 import ./piece { Piece }
 import ./problem { Problem, Span }
 import ./setup { Setup }
-import ./trail { Mark, Trail }
+import ./trail { Mark, Trail, are_ascending, is_marked }
 
 // A time at which changes were made, with the values just before the first and after the last.
 pub data Event { time: Fraction, before: List<F64>, after: List<F64> }
@@ -27,9 +27,12 @@ pub type Solution {
   end_values: List<F64>,
   ends_on_kink: Bool,
 }
+  claim are_ascending(@marks)
 
 pub fn solution_of(span: Span, take trail: Trail, take end_values: List<F64>) -> Solution
     fails Problem {
+  proved require are_ascending(trail.marks)
+
   claim if succeeds { result.start == span.from and result.end == span.to }
   claim if succeeds { result.is_made_of(old trail) }
 
@@ -109,11 +112,26 @@ pub fn Solution.step_times(self) -> List<Fraction> {
 
 // Returns each time at which this run made changes, once and in order.
 pub fn Solution.events(self) -> List<Event> {
-  @marks.map(mark => Event {
+  claim @has_events(result)
+
+  events = @marks.map(mark => Event {
     time: @grid.time_of(mark.tick),
     before: mark.before,
     after: mark.after,
   })
+
+  proof events_match_marks(events, @marks, @grid)
+  events
+}
+
+internal spec fn Solution.has_event_at(self, time: Exact) -> Bool { is_marked(@marks, @grid, time) }
+
+// These have just the times of its events, once each and in order.
+pub spec fn Solution.has_events(self, events: [Event]) -> Bool {
+  (every i in 1..events.size { is_less(events[i - 1].time, events[i].time) })
+    and every time: Exact {
+      @has_event_at(time) == any event in events { event.time.exact().is_same(time) }
+    }
 }
 
 pub spec fn Solution.step_count(self) -> Size { @pieces.size }
@@ -143,22 +161,49 @@ internal spec fn Solution.is_made_of(self, trail: Trail) -> Bool {
     and @ends_on_kink == trail.ends_on_kink()
 }
 
-pub proof fn lands_on_echo(solution: Solution, trail: Trail, echo: Kink, time: Exact) {
-  require solution.is_made_of(trail)
-  require trail.echoes.has(echo),
-    trail.grid.is_at(echo.tick, time),
-    trail.never_straddles(echo.tick)
+pub proof fn lands_on_kink(solution: Solution, trail: Trail, tick: Tick, time: Exact) {
+  require solution.is_made_of(trail), trail.grid.is_at(tick, time), trail.never_straddles(tick)
+  require (any echo in trail.echoes { echo.tick == tick })
+    or any mark in trail.marks { mark.tick == tick }
+  require any piece in trail.pieces { piece.end == tick }
   require any start: Echoes {
     any end: Echoes { trail.leads(start, end) }
   }
 
   claim solution.lands_on(time)
 
-  same_compares_alike(trail.grid.time(echo.tick), time)
+  same_compares_alike(trail.grid.time(tick), time)
   prove every piece in trail.pieces {
     not (trail.grid.time(piece.start).is_below(time) and time.is_below(trail.grid.time(piece.end)))
   } by {
-    ticks_are_in_order(trail.grid, piece.start, echo.tick)
-    ticks_are_in_order(trail.grid, echo.tick, piece.end)
+    ticks_are_in_order(trail.grid, piece.start, tick)
+    ticks_are_in_order(trail.grid, tick, piece.end)
+  }
+
+  prove if trail.pieces[trail.pieces.size - 1].end == tick { solution.ends_on_kink }
+}
+
+proof fn events_match_marks(events: [Event], marks: [Mark], grid: Grid) {
+  require are_ascending(marks), events.size == marks.size
+  require every i in 0..marks.size { grid.is_at(marks[i].tick, events[i].time.exact()) }
+
+  claim every time: Exact {
+    is_marked(marks, grid, time) == any event in events { event.time.exact().is_same(time) }
+  } by {
+    prove every i in 0..marks.size {
+      grid.is_at(marks[i].tick, time) == events[i].time.exact().is_same(time)
+    } by {
+      same_compares_alike(grid.time(marks[i].tick), events[i].time.exact())
+    }
+  }
+
+  claim every i in 1..events.size { is_less(events[i - 1].time, events[i].time) } by {
+    compare_alike(
+      grid,
+      marks[i - 1].tick,
+      events[i - 1].time.exact(),
+      marks[i].tick,
+      events[i].time.exact(),
+    )
   }
 }

@@ -2,25 +2,27 @@
 
 import bytes { Bytes }
 import json { Json }
-import ./chains { known_is_reached, reached_is_listed, stay_tracked }
-import ./change { Change }
+import ./chains { Leg, has_source, is_live, stays_tracked, tracks }
+import ./change { Change, are_ahead, are_sound, falls_no_earlier, is_scheduled }
 import ./details { jump_ticks }
 import ./echoes { Echoes, Kink }
 import ./equation { Equation }
 import ./exact { Exact, order_chains, same_compares_alike }
 import ./fraction { Fraction, is_less }
 import ./grid {
-  Delay, Grid, Tick, compares_by_ticks, goes_back_alike, max_tick, resolution, ticks_are_in_order,
+  Delay, Grid, Tick, carries_alike, compare_alike, compares_with_end, goes_back_alike, max_tick,
+  resolution, ticks_are_in_order,
 }
 import ./history { History }
 import ./past { Past }
 import ./piece { Piece, Quartic }
 import ./problem { Problem, Span }
+import ./progress { Progress }
 import ./schedule { Schedule }
-import ./setup { Setup, no_kink_between_ticks, starts_tracked, ticks_find_same_kinks }
+import ./setup { Setup, adding_keeps_kinks, adding_leaves_past, has_kink_alike }
 import ./stepper { Length, Stepper, first_length, length_near, time_scale }
 import ./tolerance { Tolerance }
-import ./trail { Mark, Trail }
+import ./trail { Mark, Trail, is_marked }
 
 part regrid, proofs/state
 
@@ -34,8 +36,10 @@ pub data Options {
   max_step: Fraction? = none,
 }
 
-// The time that the caller asked for, and the tick that stands for it.
-data Position { grid: Grid, time: Fraction, tick: Tick } where grid.is_tick_of(tick, time)
+// The time that the caller asked for, the tick that stands for it, and the changes that come after
+// it.
+data Position { grid: Grid, time: Fraction, tick: Tick, schedule: Schedule = Schedule() }
+  where grid.is_tick_of(tick, time) and schedule.next_by(time) is none
 
 // All that's needed to carry on from the end of a run, apart from the rate function.
 pub type State {
@@ -47,9 +51,8 @@ pub type State {
   max_step: Fraction? = none,
   max_length: Length,
   next_length: Length,
-  schedule: Schedule = Schedule(),
-} where tolerance.is_usable() and schedule.next_by(position.time) is none
-  claim @past.has_variables(@values.size) and @schedule.has_variables(@values.size)
+} where tolerance.is_usable()
+  claim @past.has_variables(@values.size) and @position.schedule.has_variables(@values.size)
   claim 0 <= @past.end and @echoes.now == @past.end and @position.tick == @past.end
 
   // Every delay can reach its history, and one of them still needs the oldest piece.
@@ -76,24 +79,38 @@ pub fn State.kept_from(self) -> Fraction {
   @position.grid.time_of(@past.start)
 }
 
-// The state belongs to a `solve` of this setup. It has the same delays and options, and every kink
-// of that history that has an echo still to come.
+// The state belongs to a `solve` of this setup. It has the same delays and options, every kink that
+// has an echo still to come, and just the changes that come after its time.
 pub spec fn continues(state: State, setup: Setup) -> Bool {
-  setup.fits(state.grid(), state.echoes.delays)
-    and setup.chains(state.grid(), state.echoes.delays).are_tracked_by(state.echoes)
-    and state.echoes.max_depth == setup.options.depth
+  now = state.time().exact()
+  setup.history.end.exact().is_at_most(now)
+    and tracks(state.echoes, state.grid(), now, setup)
     and identical(state.tolerance, setup.options.tolerance)
-    and is_limit(state.max_length, setup.options.max_step, state.grid())
+    and state.max_step == setup.options.max_step
+    and is_limit(state.max_length, state.max_step, state.grid())
+    and every time: Exact {
+      state.position.schedule.has_time(time) == (setup.has_change(time) and now.is_below(time))
+    }
 }
 
-// The trail goes from this state to the next, with the same grid and options all the way.
-internal spec fn State.leads_to(self, trail: Trail, next: State) -> Bool {
+// The trail goes from this state to the next, with the same grid and options all the way. Of the
+// state's changes and these, it marks those up to its end, and leaves the rest to come.
+internal spec fn State.leads_to(self, changes: [Change], trail: Trail, next: State) -> Bool {
+  (from, to) = (@time().exact(), next.time().exact())
   trail.leads(@echoes, next.echoes)
+    and from.is_at_most(to)
     and trail.grid == @grid()
     and next.grid() == @grid()
     and identical(next.tolerance, @tolerance)
+    and next.max_step == @max_step
     and next.max_length == @max_length
-    and every piece in trail.pieces { piece.end - piece.start <= @max_length }
+    and (every piece in trail.pieces { piece.end - piece.start <= @max_length })
+    and are_ahead(changes, from)
+    and every time: Exact {
+      is_due = @position.schedule.has_time(time) or is_scheduled(changes, time)
+      is_marked(trail.marks, trail.grid, time) == (is_due and time.is_at_most(to))
+        and next.position.schedule.has_time(time) == (is_due and to.is_below(time))
+    }
 }
 
 spec fn State.grid(self) -> Grid { @position.grid }
@@ -181,82 +198,78 @@ pub fn run_until<E>(
   step_limit: Size,
 ) -> (Trail, State) fails Problem | E {
   proved require not is_less(until, state.time())
+  proved require are_sound(changes, state.time(), state.values.size)
 
-  claim if succeeds { (old state).leads_to(result.0, result.1) }
+  claim if succeeds { (old state).leads_to(changes, result.0, result.1) }
   claim if succeeds { result.0.pieces.size <= step_limit }
   claim if succeeds { result.1.time() == until }
 
   spec start = state.echoes
-  State {
-    position,
-    values,
-    tolerance,
-    max_step,
-    max_length,
-    next_length,
-    echoes: first_echoes,
-    past: first_past,
-    schedule: first_schedule,
-  } = take state
+  State { position, values, echoes, past, tolerance, max_step, max_length, next_length } =
+    take state
 
-  Position { grid, time, .. } = take position
+  Position { grid, time, schedule: pending, .. } = take position
 
   end = grid.tick_at(until)
-  var echoes = first_echoes, past = first_past, schedule = first_schedule, trail = Trail { grid }
   floats = grid.in_floats(time, until)
-  equation = Equation(echoes.delays, floats, values.size)
-  var stepper = Stepper { equation, tolerance, max_length, values, next_length }
+  var schedule = pending
   schedule.add(changes)
+  spec all = schedule
+  proof sound_changes_are_ahead(changes, time, values.size)
+  proof starts_split(all, grid, past.end, time.exact(), end, until.exact())
+
+  equation = Equation(echoes.delays, floats, values.size)
+  stepper = Stepper { equation, tolerance, max_length, values, next_length }
+  var run = Progress { stepper, past, echoes, trail: Trail { grid } }
+  spec first = run
   loop {
-    stepper.equation.grid = schedule.between_switches(floats)
-    due = schedule.next_by(until)
-    stop = if due is some(at) { grid.exact_tick_at(at) } else { end }
+    // Each change has been made or is still to come.
+    invariant run.past.end <= end and is_split(all, run.trail.marks, schedule, grid, run.past.end)
+    invariant run.is_sound(start, step_limit) and run.has_settings_of(first)
+    invariant schedule.has_variables(run.stepper.values.size)
 
-    while past.end < stop {
-      // The rules about echoes hold after every step, and so they hold at the end.
-      invariant trail.leads(start, echoes)
+    run.stepper.equation.grid = schedule.between_switches(floats)
+    due = schedule.next_by(until) else break
+    stop = grid.exact_tick_at(due)
+    spec (marks, waiting, last_stop) = (run.trail.marks, schedule, run.past.end)
+    proof is_next(all, marks, waiting, grid, last_stop, stop, due.exact())
+    proof compares_with_end(grid, end, until.exact(), stop, due.exact())
 
-      // So do the caller's limits on the steps.
-      invariant trail.pieces.size <= step_limit
-      invariant every piece in trail.pieces { piece.end - piece.start <= max_length }
-
-      if trail.pieces.size == step_limit {
-        fail Problem.too_many_steps(stepper.equation.grid.time_of(past.end))
-      }
-
-      piece = stepper.step(past, echoes.next_stop(stop), rate)
-      past.add(piece)
-      past.forget_unreachable(echoes.delays)
-      trail.add(piece, edit echoes, proof_only(start))
-    }
-
-    now = due else break
-    before = copy stepper.values
-    schedule.make_due(now, edit stepper.values)
-    stepper.restart()
-    if before != stepper.values { past.add_jump() }
-    mark = Mark { tick: stop, time: now.to_float(), before, after: stepper.values }
-    trail.add_mark(mark, edit echoes)
+    run.step_until(stop, rate, step_limit, proof_only(start))
+    var changed = copy run.stepper.values
+    schedule.make_due(due, edit changed)
+    run.change_to(changed, due.to_float(), proof_only(step_limit), proof_only(start))
+    proof stays_split(
+      all,
+      marks,
+      waiting,
+      grid,
+      last_stop,
+      run.trail.marks[marks.size],
+      due.exact(),
+      schedule,
+    )
   }
 
+  proof ends_split(all, run.trail.marks, schedule, grid, run.past.end, end, until.exact())
+  run.step_until(end, rate, step_limit, proof_only(start))
   if until != time {
     // After a change, the last step says nothing about how large the values are.
-    last_step = if trail.marks.last()?.tick == end { none } else { trail.pieces.last() }
-    stepper.check_remainder(grid.offset_at(until), past, last_step, rate)
+    last_step = if run.trail.marks.last()?.tick == end { none } else { run.trail.pieces.last() }
+    run.stepper.check_remainder(grid.offset_at(until), run.past, last_step, rate)
   }
 
   schedule.forget_old_switch(floats.to)
   next = State {
-    position: Position { grid, time: until, tick: past.end },
-    values: stepper.values,
-    echoes,
-    past,
+    position: Position { grid, time: until, tick: end, schedule },
+    values: run.stepper.values,
+    echoes: run.echoes,
+    past: run.past,
     tolerance,
     max_step,
     max_length,
-    next_length: stepper.next_length,
-    schedule,
+    next_length: run.stepper.next_length,
   }
 
-  (trail, next)
+  (run.trail, next)
 }

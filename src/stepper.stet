@@ -92,6 +92,9 @@ pub fn Stepper.step<E>(
 
   var slope = @slope.take() else @equation.slope_at(past.end, @values, past, none, rate)
   loop {
+    // The proof takes far longer if it has to find this for itself.
+    invariant @equation.delays == old @equation.delays
+
     furthest = Tick(past.end + fit(@allowed_length(past), stop - past.end))
     jump = next_jump(past, @equation.delays, furthest)
     end = jump else furthest

@@ -1,6 +1,7 @@
 // The record of one run, and the rules about echoes that it's proved to keep.
 
 import ./echoes { Echoes, Kink, is_echo }
+import ./exact { Exact }
 import ./grid { Grid, Tick }
 import ./piece { Piece }
 
@@ -28,7 +29,13 @@ pub fn Trail.add(edit self, take piece: Piece, edit current: Echoes, start: Proo
 }
 
 // Records the changes that were just made, which are a kink even if nothing moved.
-pub fn Trail.add_mark(edit self, take mark: Mark, edit current: Echoes) {
+pub fn Trail.add_mark(edit self, take mark: Mark, edit current: Echoes, start: ProofOnly<Echoes>) {
+  proved require @leads(start, current) and mark.tick == current.now
+  proved require every earlier in @marks { earlier.tick < mark.tick }
+
+  claim current.now == old current.now and @leads(start, current)
+  claim identical(@marks, old @marks + [old mark]) and identical(@pieces, old @pieces)
+
   current.add_kink()
   @marks.push(mark)
 }
@@ -44,6 +51,7 @@ pub spec fn Trail.leads(self, start: Echoes, current: Echoes) -> Bool {
     and current.max_depth == start.max_depth
     and @covers(start.now, current.now)
     and @lists_once(start.now, current.now)
+    and @lands_on_marks(start.now, current.now)
     and (every echo in @echoes { @has_cause(echo, start) })
     and (every echo in @echoes {
       any piece in @pieces { piece.end == echo.tick }
@@ -78,9 +86,28 @@ spec fn Trail.lists_once(self, from: i128, to: i128) -> Bool {
     and every i in 1..@echoes.size { @echoes[i - 1].tick < @echoes[i].tick }
 }
 
-// The kink is one that the run began with, or an echo that it listed.
+// Each mark is later than the one before, and is at the run's start or between two of its steps.
+spec fn Trail.lands_on_marks(self, from: i128, to: i128) -> Bool {
+  are_ascending(@marks) and every mark in @marks {
+    from <= mark.tick <= to
+      and @never_straddles(mark.tick)
+      and (mark.tick == from or any piece in @pieces { piece.end == mark.tick })
+  }
+}
+
+pub spec fn are_ascending(marks: [Mark]) -> Bool {
+  every i in 1..marks.size { marks[i - 1].tick < marks[i].tick }
+}
+
+pub spec fn is_marked(marks: [Mark], grid: Grid, time: Exact) -> Bool {
+  any mark in marks { grid.is_at(mark.tick, time) }
+}
+
+// The kink is one that the run began with, an echo that it listed or a change that it made.
 pub spec fn Trail.knows(self, kink: Kink, start: Echoes) -> Bool {
-  (any source in start.sources { source == kink }) or any echo in @echoes { echo == kink }
+  (any source in start.sources { source == kink })
+    or (any echo in @echoes { echo == kink })
+    or (kink.depth == 0 and any mark in @marks { mark.tick == kink.tick })
 }
 
 // The echo is one delay after a known kink, and within the tracked depth.

@@ -77,7 +77,7 @@ pub proof fn falls_at_first(change: Change, time: Exact) {
 
 proof fn periods_go_back(time: Exact, period: Exact, count: Int) {
   claim if count == 0 { time.minus(period.times(count)).is_same(time) }
-  claim if count >= 0 and period.numerator > 0 { time.minus(period.times(count)).is_at_most(time) }
+  claim if count >= 0 and period.is_positive() { time.minus(period.times(count)).is_at_most(time) }
 }
 
 proof fn one_period_on(first: Exact, second: Exact, period: Exact, count: Int, time: Exact) {
@@ -91,4 +91,12 @@ proof fn one_period_on(first: Exact, second: Exact, period: Exact, count: Int, t
   same_compares_alike(back.minus(period), time.minus(period.times(count + 1)))
   minus_keeps_order(back, second, period)
   minus_keeps_order(second, back, period)
+}
+
+pub proof fn falls_once(change: Change, time: Exact) {
+  require change.repeat is none
+
+  claim change.falls_at(time) == time.is_same(change.time.exact())
+
+  falls_at_first(change, time)
 }

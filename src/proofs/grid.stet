@@ -75,3 +75,50 @@ pub spec fn Grid.tick_by(self, time: Exact) -> Int {
   length = time.minus(@origin.exact())
   (length.numerator * @ticks_per_unit.value()).floor_div(length.denominator)
 }
+
+// Two ticks compare as the times that they stand for do.
+pub proof fn compare_alike(grid: Grid, a: Int, a_time: Exact, b: Int, b_time: Exact) {
+  require grid.is_at(a, a_time), grid.is_at(b, b_time)
+
+  claim a_time.is_below(b_time) == (a < b) and b_time.is_below(a_time) == (b < a)
+
+  ticks_are_in_order(grid, a, b)
+  ticks_are_in_order(grid, b, a)
+  same_compares_alike(grid.time(a), a_time)
+  same_compares_alike(grid.time(b), b_time)
+}
+
+// A run's end may fall between ticks, but the same ticks come after it as after its own.
+pub proof fn compares_with_end(grid: Grid, end: Int, end_time: Exact, tick: Int, time: Exact) {
+  require grid.rounds_to(end, end_time), grid.is_at(tick, time)
+
+  claim end_time.is_below(time) == (end < tick)
+
+  compares_by_ticks(grid, end, end_time, tick)
+  same_compares_alike(grid.time(tick), time)
+}
+
+// A delay carries a tick past a run's end just if it carries the tick's time past it.
+pub proof fn carries_alike(
+  grid: Grid,
+  end: Int,
+  end_time: Exact,
+  tick: Int,
+  time: Exact,
+  ticks: Int,
+  delay: Exact,
+) {
+  require grid.rounds_to(end, end_time), grid.is_at(tick, time), grid.length(ticks).is_same(delay)
+
+  claim end_time.minus(delay).is_below(time) == (end < tick + ticks)
+
+  goes_back_alike(grid, end, end_time, ticks, delay)
+  goes_back_alike(grid, end + 1, end_time, ticks, delay)
+  compares_with_end(grid, end - ticks, end_time.minus(delay), tick, time)
+}
+
+pub proof fn is_positive_alike(grid: Grid, ticks: Int, length: Exact) {
+  require grid.length(ticks).is_same(length)
+
+  claim (ticks > 0) == length.is_positive()
+}

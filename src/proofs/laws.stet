@@ -1,10 +1,12 @@
 // The terms and lemmas that proved.stet uses.
 
-import ../exact { Exact, order_chains, same_compares_alike }
+import ../change { Change, falls_once, is_scheduled }
+import ../exact { Exact, minus_goes_back, order_chains, same_compares_alike }
 import ../fraction { Fraction, is_less }
 import ../history as histories { History }
-import ../run as runs { Echo, Run, keeps_rules }
-import ../setup as setups { Setup }
+import ../run as runs { Echo, Run, keeps_rules, lists_echoes, starts_with }
+import ../setup as setups { Setup, adding_leaves_echoes }
+import ../solution as solutions { Event, Solution }
 
 pub spec fn same_echoes(a: [Echo], b: [Echo]) -> Bool {
   (every echo in a { is_among(echo, b) }) and every echo in b { is_among(echo, a) }
@@ -54,13 +56,26 @@ pub proof fn first_echoes_are_met(setup: Setup, run: Run, times: [Fraction]) {
         }
       }
     }
+  } by {
+    cause = time.minus(delay.exact())
+    minus_goes_back(time, delay.exact())
+    same_compares_alike(joint.exact(), cause)
+    order_chains(time, cause, setup.history.end.exact())
   }
 }
 
-pub proof fn stopping_changes_no_echo(setup: Setup, whole: Run, first: Run, second: Run) {
+pub proof fn stopping_changes_no_echo(
+  earlier: Setup,
+  late: [Change],
+  whole: Run,
+  first: Run,
+  second: Run,
+) {
+  spec setup = earlier.adding(late)
   spec pause = first.solution.end
 
-  require keeps_rules(whole, setup), keeps_rules(first, setup), keeps_rules(second, setup)
+  require keeps_rules(whole, setup), keeps_rules(first, earlier), keeps_rules(second, setup)
+  require starts_with(second, late)
   require first.solution.start == whole.solution.start, second.solution.end == whole.solution.end
   require second.solution.start == pause
   require not is_less(pause, whole.solution.start), not is_less(whole.solution.end, pause)
@@ -69,6 +84,15 @@ pub proof fn stopping_changes_no_echo(setup: Setup, whole: Run, first: Run, seco
 
   (from, middle, to) =
     (whole.solution.start.exact(), first.solution.end.exact(), whole.solution.end.exact())
+  prove every time: Exact {
+    every depth: Size {
+      if time.is_at_most(middle) { setup.has_echo(time, depth) == earlier.has_echo(time, depth) }
+    }
+  } by {
+    adding_leaves_echoes(earlier, late, middle, time, depth)
+  }
+
+  prove lists_echoes(first, setup)
   prove every echo in whole.echoes {
     is_among(echo, first.echoes) or is_among(echo, second.echoes)
   } by {
@@ -89,7 +113,7 @@ pub proof fn stopping_changes_no_echo(setup: Setup, whole: Run, first: Run, seco
 
 // Two runs list the same echoes where they overlap.
 proof fn runs_agree(setup: Setup, a: Run, b: Run, echo: Echo) {
-  require keeps_rules(a, setup), keeps_rules(b, setup), a.echoes.has(echo)
+  require lists_echoes(a, setup), lists_echoes(b, setup), a.echoes.has(echo)
 
   claim if echo.time.exact().is_within(b.solution.start.exact(), b.solution.end.exact()) {
     is_among(echo, b.echoes)
@@ -124,5 +148,62 @@ proof fn is_later(echoes: [Echo], earlier: Int, later: Int) {
       echoes[later - 1].time.exact(),
       echoes[later].time.exact(),
     )
+  }
+}
+
+pub spec fn is_by(time: Fraction, until: Fraction) -> Bool {
+  time.exact().is_at_most(until.exact())
+}
+
+pub spec fn is_made_once(time: Fraction, events: [Event]) -> Bool {
+  events.size == 1 and events[0].time.exact().is_same(time.exact())
+}
+
+pub proof fn stopping_loses_no_change(
+  setup: Setup,
+  first: Run,
+  second: Run,
+  before: [Event],
+  after: [Event],
+) {
+  require setup.changes.size == 1, setup.changes[0].repeat is none
+  require keeps_rules(first, setup), starts_with(first, setup.changes)
+  require keeps_rules(second, setup), starts_with(second, [])
+  require second.solution.start == first.solution.end,
+    not is_less(first.solution.end, first.solution.start)
+  require first.solution.has_events(before), second.solution.has_events(after)
+
+  claim if is_by(setup.changes[0].time, second.solution.end) {
+    is_made_once(setup.changes[0].time, before + after)
+  }
+
+  due = setup.changes[0].time.exact()
+  prove every time: Exact { setup.has_change(time) == time.is_same(due) } by {
+    falls_once(setup.changes[0], time)
+  }
+
+  order_chains(due, first.solution.start.exact(), first.solution.end.exact())
+  prove setup.has_change(due)
+    and first.solution.start.exact().is_at_most(first.solution.end.exact())
+  prove first.solution.has_event_at(due) == due.is_at_most(first.solution.end.exact())
+  prove second.solution.has_event_at(due)
+    == due.is_within(first.solution.end.exact(), second.solution.end.exact())
+  lists_one_time(first.solution, before, due)
+  lists_one_time(second.solution, after, due)
+}
+
+proof fn lists_one_time(solution: Solution, events: [Event], due: Exact) {
+  require solution.has_events(events)
+  require every time: Exact {
+    if solution.has_event_at(time) { time.is_same(due) }
+  }
+
+  claim every event in events { event.time.exact().is_same(due) }
+  claim events.size == if solution.has_event_at(due) { 1 } else { 0 }
+
+  prove every event in events { solution.has_event_at(event.time.exact()) }
+
+  if events.size > 1 {
+    order_chains(events[0].time.exact(), events[1].time.exact(), due)
   }
 }

@@ -2,8 +2,10 @@
 
 part of run
 
-proof fn run_keeps_rules(setup: Setup, first: State, trail: Trail, run: Run) {
-  require continues(first, setup), first.leads_to(trail, run.state)
+proof fn run_keeps_rules(earlier: Setup, first: State, changes: [Change], trail: Trail, run: Run) {
+  spec setup = earlier.adding(changes)
+
+  require continues(first, earlier), first.leads_to(changes, trail, run.state)
   require run.solution.is_made_of(trail)
   require run.solution.start == first.time(), run.solution.end == run.state.time()
   require run.echoes.size == trail.echoes.size
@@ -12,24 +14,38 @@ proof fn run_keeps_rules(setup: Setup, first: State, trail: Trail, run: Run) {
       and echo.depth == trail.echoes[i].depth
   }
 
-  claim keeps_rules(run, setup)
+  claim keeps_rules(run, setup) and starts_with(run, changes)
 
   (from, to) = (run.solution.start.exact(), run.solution.end.exact())
-  states.still_continues(setup, first, trail, run.state)
-  states.steps_keep_limit(setup, first, trail, run.state)
+  leg = states.leg_of(setup, first, trail, run.state)
+  states.leg_is_sound(earlier, first, changes, trail, run.state)
+  states.still_continues(earlier, first, changes, trail, run.state)
+  states.steps_keep_limit(earlier, first, changes, trail, run.state)
+  prove every time: Exact {
+    if from.is_below(time) and run.solution.has_event_at(time) { run.solution.lands_on(time) }
+  } by {
+    if trail.marks.first_where(mark => trail.grid.is_at(mark.tick, time)) is some(mark) {
+      compares_with_end(trail.grid, leg.start.now, from, mark.tick, time)
+      lands_on_kink(run.solution, trail, mark.tick, time)
+    }
+  }
+
   prove every i in 1..run.echoes.size {
     run.echoes[i - 1].time.exact().is_below(run.echoes[i].time.exact())
   } by {
-    (earlier, later) = (trail.echoes[i - 1].tick, trail.echoes[i].tick)
-    ticks_are_in_order(trail.grid, earlier, later)
-    same_compares_alike(trail.grid.time(earlier), run.echoes[i - 1].time.exact())
-    same_compares_alike(trail.grid.time(later), run.echoes[i].time.exact())
+    compare_alike(
+      trail.grid,
+      trail.echoes[i - 1].tick,
+      run.echoes[i - 1].time.exact(),
+      trail.echoes[i].tick,
+      run.echoes[i].time.exact(),
+    )
   }
 
   prove every i, echo in run.echoes {
     setup.has_echo(echo.time.exact(), echo.depth) and echo.time.exact().is_within(from, to)
   } by {
-    states.listed_is_echo(setup, first, trail, run.state, trail.echoes[i], echo.time.exact())
+    known_is_kink(leg, trail.echoes[i], echo.time.exact())
   }
 
   prove every time: Exact {
@@ -37,7 +53,7 @@ proof fn run_keeps_rules(setup: Setup, first: State, trail: Trail, run: Run) {
       if setup.has_echo(time, depth) and time.is_within(from, to) { run.meets(time, depth) }
     }
   } by {
-    states.echo_is_listed(setup, first, trail, run.state, time, depth)
+    echo_is_listed(leg, time, depth)
     prove every i, kink in trail.echoes {
       if trail.grid.is_at(kink.tick, time)
           and kink.depth <= depth
@@ -45,7 +61,7 @@ proof fn run_keeps_rules(setup: Setup, first: State, trail: Trail, run: Run) {
         run.meets(time, depth)
       }
     } by {
-      lands_on_echo(run.solution, trail, kink, time)
+      lands_on_kink(run.solution, trail, kink.tick, time)
       same_compares_alike(trail.grid.time(kink.tick), time)
       prove run.echoes[i].time.exact().is_same(time)
     }

@@ -2,14 +2,206 @@
 
 part of state
 
-// A state's time may fall between ticks, but the same ticks come after it as after its own.
-proof fn compares_with_state(state: State, tick: Int, time: Exact) {
-  require state.grid().is_at(tick, time)
+// Echoes that begin with the joints in reach, each at its own tick, account for the whole history.
+proof fn starts_tracked(
+  setup: Setup,
+  grid: Grid,
+  kinks: [Fraction],
+  ticks: [Tick],
+  echoes: Echoes,
+) {
+  spec joints = setup.history.joints()
+  spec start = setup.history.end.exact()
 
-  claim state.time().exact().is_below(time) == (state.echoes.now < tick)
+  require grid.is_at(0, start), echoes.now == 0, setup.changes.is_empty()
+  require setup.fits(grid, echoes.delays), echoes.max_depth == setup.options.depth
+  require ticks.size == kinks.size
+  require every i in 0..ticks.size { grid.is_at(ticks[i], kinks[i].exact()) }
+  require every kink in kinks { joints.has(kink) }
+  require every joint in joints {
+    every delay in setup.delays {
+      if start.minus(delay.exact()).is_below(joint.exact()) { kinks.has(joint) }
+    }
+  }
 
-  compares_by_ticks(state.grid(), state.echoes.now, state.time().exact(), tick)
-  same_compares_alike(state.grid().time(tick), time)
+  require every source in echoes.sources { source.depth == 0 and ticks.has(source.tick) }
+  require every tick in ticks { echoes.follows(Kink { tick, depth: 0 }) }
+
+  claim tracks(echoes, grid, start, setup)
+
+  prove every i, tick in ticks { setup.has_kink(grid.time(tick), 0) } by {
+    has_kink_alike(setup, kinks[i].exact(), grid.time(tick), 0)
+  }
+
+  compare_alike(grid, 0, start, 1, grid.time(1))
+  prove every time: Exact {
+    every depth: Size {
+      if is_live(setup, time, depth, start) { has_source(echoes, grid, time, depth) }
+    }
+  } by {
+    if joints.first_where(joint => joint.exact().is_same(time)) is some(joint)
+        and setup.delays.find_where(delay => start.minus(delay.exact()).is_below(time)) is some(k) {
+      same_compares_alike(joint.exact(), time)
+      prove kinks.has(joint)
+      if kinks.find(joint) is some(i) {
+        carries_alike(grid, 0, start, ticks[i], time, echoes.delays[k], setup.delays[k].exact())
+        prove echoes.follows(Kink { tick: ticks[i], depth: 0 })
+      }
+    }
+  }
+}
+
+proof fn moving_keeps_track(
+  setup: Setup,
+  now: Exact,
+  before: Echoes,
+  from: Grid,
+  after: Echoes,
+  to: Grid,
+) {
+  require tracks(before, from, now, setup), after.max_depth == before.max_depth
+  require before.moves_to(after.delays, after.sources.items(), from, to)
+
+  claim tracks(after, to, now, setup)
+
+  prove every i in 0..after.delays.size {
+    to.length(after.delays[i]).is_same(setup.delays[i].exact())
+  } by {
+    same_compares_alike(to.length(after.delays[i]), from.length(before.delays[i]))
+  }
+
+  prove every i, source in after.sources { setup.has_kink(to.time(source.tick), source.depth) } by {
+    has_kink_alike(setup, from.time(before.sources[i].tick), to.time(source.tick), source.depth)
+  }
+
+  prove every time: Exact {
+    every depth: Size {
+      if has_source(before, from, time, depth) { has_source(after, to, time, depth) }
+    }
+  } by {
+    if before.sources.items()
+          .find_where(source => from.is_at(source.tick, time) and source.depth <= depth)
+        is some(i) {
+      same_compares_alike(from.time(before.sources[i].tick), to.time(after.sources[i].tick))
+    }
+  }
+}
+
+proof fn sound_changes_are_ahead(changes: [Change], start: Fraction, variables: Size) {
+  require are_sound(changes, start, variables)
+
+  claim are_ahead(changes, start.exact())
+
+  prove every time: Exact {
+    if is_scheduled(changes, time) { start.exact().is_at_most(time) }
+  } by {
+    if changes.first_where(change => change.falls_at(time)) is some(change) {
+      falls_no_earlier(change, time)
+      order_chains(start.exact(), change.time.exact(), time)
+    }
+  }
+}
+
+// Each time in the whole schedule is either marked, or waiting after the marks and from `now` on.
+spec fn is_split(all: Schedule, marks: [Mark], waiting: Schedule, grid: Grid, now: Tick) -> Bool {
+  every time: Exact {
+    all.has_time(time) == (is_marked(marks, grid, time) or waiting.has_time(time))
+      and if waiting.has_time(time) {
+        grid.time(now).is_at_most(time)
+          and every mark in marks { grid.time(mark.tick).is_below(time) }
+      }
+  }
+}
+
+proof fn starts_split(all: Schedule, grid: Grid, start: Tick, from: Exact, end: Tick, to: Exact) {
+  require grid.rounds_to(start, from), grid.rounds_to(end, to), from.is_at_most(to)
+  require every time: Exact {
+    if all.has_time(time) { from.is_at_most(time) }
+  }
+
+  claim start <= end and is_split(all, [], all, grid, start)
+
+  order_chains(grid.time(start), from, to)
+  compares_with_end(grid, end, to, start, grid.time(start))
+  prove every time: Exact {
+    if all.has_time(time) { grid.time(start).is_at_most(time) }
+  } by {
+    order_chains(grid.time(start), from, time)
+  }
+}
+
+proof fn is_next(
+  all: Schedule,
+  marks: [Mark],
+  waiting: Schedule,
+  grid: Grid,
+  now: Tick,
+  tick: Tick,
+  time: Exact,
+) {
+  require is_split(all, marks, waiting, grid, now), waiting.has_time(time), grid.is_at(tick, time)
+
+  claim now <= tick by { compare_alike(grid, now, grid.time(now), tick, time) }
+  claim every mark in marks { mark.tick < tick } by {
+    compare_alike(grid, mark.tick, grid.time(mark.tick), tick, time)
+  }
+}
+
+proof fn ends_split(
+  all: Schedule,
+  marks: [Mark],
+  waiting: Schedule,
+  grid: Grid,
+  now: Tick,
+  end: Tick,
+  to: Exact,
+) {
+  require is_split(all, marks, waiting, grid, now)
+  require grid.rounds_to(end, to), every mark in marks { mark.tick <= end }
+  require every time: Exact {
+    if waiting.has_time(time) { to.is_below(time) }
+  }
+
+  claim every time: Exact {
+    is_marked(marks, grid, time) == (all.has_time(time) and time.is_at_most(to))
+      and waiting.has_time(time) == (all.has_time(time) and to.is_below(time))
+  } by {
+    if marks.first_where(mark => grid.is_at(mark.tick, time)) is some(mark) {
+      compares_with_end(grid, end, to, mark.tick, time)
+    }
+  }
+}
+
+// The split still holds once the earliest time that was waiting has been marked.
+proof fn stays_split(
+  all: Schedule,
+  marks: [Mark],
+  waiting: Schedule,
+  grid: Grid,
+  last_stop: Tick,
+  mark: Mark,
+  now: Exact,
+  left: Schedule,
+) {
+  require is_split(all, marks, waiting, grid, last_stop), grid.is_at(mark.tick, now)
+  require every time: Exact {
+    if time.is_same(now) { waiting.has_time(time) }
+  }
+
+  require every time: Exact {
+    if waiting.has_time(time) { now.is_at_most(time) }
+  }
+
+  require every time: Exact {
+    left.has_time(time) == (waiting.has_time(time) and now.is_below(time))
+  }
+
+  claim is_split(all, marks + [mark], left, grid, mark.tick)
+
+  same_compares_alike(grid.time(mark.tick), now)
+  prove every time: Exact {
+    is_marked(marks + [mark], grid, time) == (is_marked(marks, grid, time) or time.is_same(now))
+  }
 }
 
 proof fn keeps_what_delays_reach(setup: Setup, state: State, kept_from: Exact) {
@@ -27,16 +219,103 @@ proof fn keeps_what_delays_reach(setup: Setup, state: State, kept_from: Exact) {
   }
 }
 
-pub proof fn still_continues(setup: Setup, state: State, trail: Trail, next: State) {
-  require continues(state, setup), state.leads_to(trail, next)
-
-  claim continues(next, setup)
-
-  stay_tracked(setup.chains(state.grid(), state.echoes.delays), trail, state.echoes, next.echoes)
+pub spec fn leg_of(setup: Setup, state: State, trail: Trail, next: State) -> Leg {
+  Leg {
+    setup,
+    trail,
+    from: state.time().exact(),
+    start: state.echoes,
+    to: next.time().exact(),
+    end: next.echoes,
+  }
 }
 
-pub proof fn steps_keep_limit(setup: Setup, state: State, trail: Trail, next: State) {
-  require continues(state, setup), state.leads_to(trail, next)
+pub proof fn leg_is_sound(
+  setup: Setup,
+  state: State,
+  changes: [Change],
+  trail: Trail,
+  next: State,
+) {
+  spec whole = setup.adding(changes)
+  spec from = state.time().exact()
+
+  require continues(state, setup), state.leads_to(changes, trail, next)
+
+  claim leg_of(whole, state, trail, next).is_sound()
+  claim every time: Exact {
+    is_marked(trail.marks, trail.grid, time)
+      == if from.is_below(time) {
+        whole.has_change(time) and time.is_at_most(next.time().exact())
+      } else {
+        is_scheduled(changes, time)
+      }
+  }
+
+  grid = trail.grid
+  prove every time: Exact {
+    whole.has_change(time) == (setup.has_change(time) or is_scheduled(changes, time))
+  }
+
+  prove every time: Exact {
+    if time.is_at_most(from) { time.is_at_most(next.time().exact()) }
+  } by {
+    order_chains(time, from, next.time().exact())
+  }
+
+  prove every source in state.echoes.sources {
+    whole.has_kink(grid.time(source.tick), source.depth)
+  } by {
+    adding_keeps_kinks(setup, changes, grid.time(source.tick), source.depth)
+  }
+
+  prove every mark in trail.marks { whole.has_change(grid.time(mark.tick)) } by {
+    prove is_marked(trail.marks, grid, grid.time(mark.tick))
+  }
+
+  prove every time: Exact {
+    every depth: Size {
+      if is_live(whole, time, depth, from) {
+        has_source(state.echoes, grid, time, depth) or is_marked(trail.marks, grid, time)
+      }
+    }
+  } by {
+    adding_leaves_past(setup, changes, from, time, depth)
+    prove is_live(setup, time, depth, from) or is_scheduled(changes, time)
+  }
+}
+
+pub proof fn still_continues(
+  setup: Setup,
+  state: State,
+  changes: [Change],
+  trail: Trail,
+  next: State,
+) {
+  require continues(state, setup), state.leads_to(changes, trail, next)
+
+  claim continues(next, setup.adding(changes))
+
+  (whole, from, to) = (setup.adding(changes), state.time().exact(), next.time().exact())
+  leg_is_sound(setup, state, changes, trail, next)
+  stays_tracked(leg_of(whole, state, trail, next))
+  order_chains(setup.history.end.exact(), from, to)
+  prove every time: Exact {
+    next.position.schedule.has_time(time) == (whole.has_change(time) and to.is_below(time))
+  } by {
+    order_chains(from, to, time)
+    prove whole.has_change(time) == (setup.has_change(time) or is_scheduled(changes, time))
+  }
+}
+
+pub proof fn steps_keep_limit(
+  setup: Setup,
+  state: State,
+  changes: [Change],
+  trail: Trail,
+  next: State,
+) {
+  require continues(state, setup), state.leads_to(changes, trail, next)
 
   claim every piece in trail.pieces {
     setup.allows_step(trail.grid.length(piece.end - piece.start))
@@ -47,63 +326,4 @@ pub proof fn steps_keep_limit(setup: Setup, state: State, trail: Trail, next: St
       order_chains(trail.grid.length(ticks), trail.grid.length(state.max_length), longest.exact())
     }
   }
-}
-
-pub proof fn listed_is_echo(
-  setup: Setup,
-  state: State,
-  trail: Trail,
-  next: State,
-  kink: Kink,
-  time: Exact,
-) {
-  require continues(state, setup), state.leads_to(trail, next)
-  require trail.echoes.has(kink), trail.grid.is_at(kink.tick, time)
-
-  claim setup.has_echo(time, kink.depth)
-    and time.is_within(state.time().exact(), next.time().exact())
-
-  known_is_reached(
-    setup.chains(state.grid(), state.echoes.delays),
-    trail,
-    state.echoes,
-    next.echoes,
-    kink,
-  )
-  ticks_find_same_kinks(setup, state.grid(), state.echoes.delays, kink.tick, time, kink.depth)
-  compares_with_state(next, kink.tick, time)
-}
-
-pub proof fn echo_is_listed(
-  setup: Setup,
-  state: State,
-  trail: Trail,
-  next: State,
-  time: Exact,
-  depth: Size,
-) {
-  require continues(state, setup), state.leads_to(trail, next)
-  require setup.has_echo(time, depth), time.is_within(state.time().exact(), next.time().exact())
-
-  claim any kink in trail.echoes {
-    trail.grid.is_at(kink.tick, time) and kink.depth <= depth and trail.never_straddles(kink.tick)
-  }
-
-  (grid, delays) = (state.grid(), state.echoes.delays)
-  tick = grid.tick_by(time)
-  prove tick >= state.echoes.now by {
-    compares_by_ticks(grid, tick, time, state.echoes.now)
-    order_chains(grid.time(state.echoes.now), state.time().exact(), time)
-  }
-
-  if grid.time(tick).is_below(time) {
-    no_kink_between_ticks(setup, grid, delays, tick, time, depth)
-  }
-
-  ticks_find_same_kinks(setup, grid, delays, tick, time, depth)
-  compares_with_state(next, tick, time)
-  reached_is_listed(setup.chains(grid, delays), trail, state.echoes, next.echoes, Kink {
-    tick,
-    depth,
-  })
 }
