@@ -35,8 +35,8 @@
   two ticks is solved to the earlier one. If a value would move by more than the tolerance between
   the two, the run fails as `:step_too_small`. So can tiny stages that add up to that within a tick.
 - Times reach 2^122 ticks either side of the start, which is over 10^17 times the shortest delay or
-  one unit, whichever is less. It's less if the delays and kinks have a huge common denominator. A
-  time beyond that is refused as `:out_of_range`, and never rounded.
+  one unit, whichever is less. It's less if the delays, kinks and changes have a huge common
+  denominator. A time beyond that is refused as `:out_of_range`, and never rounded.
 - A hold or a line is cut short at the longest delay's reach, and is never refused for how far back
   it begins. A function's stroke can be, if the fitted piece that's in reach begins out of range.
 - A function's detail that's finer than a tick is left out. If it would move the history's mean by
@@ -60,3 +60,6 @@
 - A change is refused before any solving if its first time is before the run's start, its period isn't
   positive, its variable doesn't exist or its number isn't finite.
 - A change that makes a value infinite fails as `:not_finite`, even if the next would mend it.
+- A change whose first time is out of range is refused at once, even if the run ends before it.
+- The float nearest a change's time stands for that time in `at`.
+- The rate function is never given a switch's own float, even if that takes it one float outside a run.
