@@ -98,7 +98,6 @@ pub fn resume<E>(
   spec first = state
   span = Span { from: state.time(), to: until }
   (trail, next) = run_until(state, [], until, rate, step_limit)
-  prove every setup: Setup { identical(setup.adding([]), setup) }
   run_of(span, trail, next, [], proof_only(first))
 }
 
@@ -135,13 +134,6 @@ pub fn solve_with<E>(
   claim if fails Problem.short_history(_) and resume_with never called {
     history.missing_span(delays) is not none
   }
-
-  prove identical(Setup { delays, history, options }.adding(changes), Setup {
-    delays,
-    history,
-    options,
-    changes,
-  })
 
   resume_with(initial_state(delays, history, options), changes, until, rate, step_limit)
 }

@@ -89,7 +89,6 @@ pub proof fn known_is_kink(leg: Leg, kink: Kink, time: Exact) {
   (setup, grid, delays) = (leg.setup, leg.trail.grid, leg.start.delays)
   if leg.trail.echoes.has(kink) {
     compares_with_end(grid, leg.start.now, leg.from, kink.tick, time)
-    compares_with_end(grid, leg.end.now, leg.to, kink.tick, time)
     order_chains(setup.history.end.exact(), leg.from, time)
     prove every cause: Kink {
       if leg.trail.knows(cause, leg.start) and is_echo(kink, cause, delays) {
@@ -210,7 +209,6 @@ proof fn live_kink_is_source(leg: Leg, time: Exact, depth: Size) {
       if leg.knows_as(kink, time, depth) { has_source(leg.end, grid, time, depth) }
     } by {
       carries_alike(grid, leg.end.now, leg.to, kink.tick, time, ticks, delay)
-      prove leg.end.follows(kink)
     }
   }
 }

@@ -65,7 +65,6 @@ pub fn Echoes.moved(self, from: Grid, to: Grid, time: Fraction) -> Echoes fails 
   var sources = Deque<Kink>()
   for at, source in @sources {
     invariant sources.size == at
-    invariant every i in 0..at { is_moved(@sources[i], sources[i], from, to) }
 
     sources.push_back(Kink { ..source, tick: from.move_tick(source.tick, to) })
   }
@@ -217,7 +216,6 @@ proof fn stay_in_order(
   } by {
     tick = echoes.sources[i].tick
     compares_with_end(from, echoes.now, time.exact(), tick, from.time(tick))
-    compares_with_end(to, now, time.exact(), source.tick, from.time(tick))
     if echoes.delays.find_where(delay => tick + delay > echoes.now) is some(k) {
       length = from.length(echoes.delays[k])
       carries_alike(from, echoes.now, time.exact(), tick, from.time(tick), echoes.delays[k], length)

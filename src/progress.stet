@@ -45,7 +45,6 @@ pub fn Progress.step_until<E>(
   while @past.end < stop {
     // The rules hold after every step, and so they hold at the end.
     invariant @is_sound(start, step_limit) and @past.end <= stop
-    invariant @has_settings_of(old self) and identical(@trail.marks, old @trail.marks)
 
     if @trail.pieces.size == step_limit {
       fail Problem.too_many_steps(@stepper.equation.grid.time_of(@past.end))

@@ -110,10 +110,6 @@ pub fn Queue.take_due(edit self, now: Fraction) -> List<Action> {
       if now.exact().is_below(time) { @has_time(time) == (old self).has_time(time) }
     }
 
-    invariant every count: Size {
-      if (old self).has_variables(count) { @has_variables(count) }
-    }
-
     prove every time: Exact {
       if now.exact().is_below(time) { @entries[0].time().is_below(time) }
     } by {
@@ -163,17 +159,15 @@ fn push(edit heap: List<Entry>, take entry: Entry) {
 
   claim is_ordered(heap) and has_one_more(heap, old heap, old entry)
 
-  spec added = entry
   var at = heap.size
   heap.push(entry)
   while at > 0 and comes_before(heap[at], heap[(at - 1) / 2]) {
+    // Only the new entry can be out of order.
     invariant 0 <= at < heap.size and is_rising(heap, at)
-    invariant has_one_more(heap, old heap, added)
 
     spec before = heap
     heap.swap(at, (at - 1) / 2)
     proof rises(before, heap, at)
-    proof swap_keeps_entries(before, heap, at, (at - 1) / 2, old heap, added)
     at = (at - 1) / 2
   }
 }
@@ -187,8 +181,8 @@ fn pop(edit heap: List<Entry>) -> Entry {
   first = heap.swap_remove(0)
   var at = 0
   while earlier_child(heap, at) is some(child) {
+    // Only the entry that took the first one's place can be out of order.
     invariant 0 <= at and is_sinking(heap, at)
-    invariant has_one_more(old heap, heap, first)
 
     if not comes_before(heap[child], heap[at]) {
       proof has_sunk(heap, at, child)
@@ -198,7 +192,6 @@ fn pop(edit heap: List<Entry>) -> Entry {
     spec before = heap
     heap.swap(at, child)
     proof sinks(before, heap, at, child)
-    proof swap_keeps_entries(before, heap, at, child, old heap, first)
     at = child
   }
 

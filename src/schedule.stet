@@ -48,13 +48,6 @@ pub fn Schedule.add(edit self, changes: [Change]) {
       @has_time(time) == ((old self).has_time(time) or is_scheduled(changes[..at], time))
     }
 
-    invariant every count: Size {
-      if (old self).has_variables(count)
-          and every other in changes { other.action.flaw(count) is none } {
-        @has_variables(count)
-      }
-    }
-
     if not change.is_ever_made() { continue }
     if change.action is :switch { @switches.add(change) } else { @edits.add(change) }
   }
@@ -81,8 +74,6 @@ pub fn Schedule.next_by(self, until: Fraction) -> Fraction? {
   next = @switches.next_by(next_edit) else return next_edit
   prove every time: Exact {
     if next_edit.exact().is_at_most(time) { next.exact().is_at_most(time) }
-  } by {
-    order_chains(next.exact(), next_edit.exact(), time)
   }
 
   next

@@ -73,7 +73,6 @@ pub proof fn has_kink_alike(setup: Setup, time: Exact, same: Exact, depth: Int) 
         setup.has_kink(same.minus(delay.exact()), depth - 1)
       }
     } by {
-      minus_keeps_order(time, same, delay.exact())
       minus_keeps_order(same, time, delay.exact())
       has_kink_alike(setup, time.minus(delay.exact()), same.minus(delay.exact()), depth - 1)
     }

@@ -179,8 +179,6 @@ pub proof fn lands_on_kink(solution: Solution, trail: Trail, tick: Tick, time: E
     ticks_are_in_order(trail.grid, piece.start, tick)
     ticks_are_in_order(trail.grid, tick, piece.end)
   }
-
-  prove if trail.pieces[trail.pieces.size - 1].end == tick { solution.ends_on_kink }
 }
 
 proof fn events_match_marks(events: [Event], marks: [Mark], grid: Grid) {
@@ -192,8 +190,6 @@ proof fn events_match_marks(events: [Event], marks: [Mark], grid: Grid) {
   } by {
     prove every i in 0..marks.size {
       grid.is_at(marks[i].tick, time) == events[i].time.exact().is_same(time)
-    } by {
-      same_compares_alike(grid.time(marks[i].tick), events[i].time.exact())
     }
   }
 

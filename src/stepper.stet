@@ -92,9 +92,6 @@ pub fn Stepper.step<E>(
 
   var slope = @slope.take() else @equation.slope_at(past.end, @values, past, none, rate)
   loop {
-    // The proof takes far longer if it has to find this for itself.
-    invariant @equation.delays == old @equation.delays
-
     furthest = Tick(past.end + fit(@allowed_length(past), stop - past.end))
     jump = next_jump(past, @equation.delays, furthest)
     end = jump else furthest
@@ -181,6 +178,8 @@ fn Stepper.is_at_pole<E>(
 ) -> Bool fails Problem | E {
   proved require past.serves(@equation.delays)
 
+  claim @equation.delays == old @equation.delays
+
   length = @equation.grid.length_of(tried)
   if length > far_roundings * @equation.grid.rounding_at(past.end) { return false }
 
@@ -232,6 +231,8 @@ fn Stepper.is_at_edge<E>(
   rate: fn(F64, [F64], [List<F64>]) -> List<F64> fails E,
 ) -> Bool fails Problem | E {
   proved require past.serves(@equation.delays)
+
+  claim @equation.delays == old @equation.delays
 
   if not are_finite(slope) { return true }
 
@@ -303,6 +304,8 @@ fn Stepper.try_checked<E>(
 ) -> Trial? fails Problem | E {
   proved require past.serves(@equation.delays)
 
+  claim @equation.delays == old @equation.delays
+
   var trial = try @try_until(end, slope, past, rate)
   if trial.error > 1.0 { return trial }
 
@@ -330,6 +333,8 @@ fn Stepper.try_until<E>(
   rate: fn(F64, [F64], [List<F64>]) -> List<F64> fails E,
 ) -> Trial? fails Problem | E {
   proved require past.serves(@equation.delays)
+
+  claim @equation.delays == old @equation.delays
 
   if not @equation.looks_inside(end - past.end) { return @try_once(end, slope, past, none, rate) }
 
@@ -365,6 +370,8 @@ fn Stepper.try_once<E>(
 ) -> Trial? fails Problem | E {
   proved require past.serves(@equation.delays)
   proved require guess is not none or not @equation.looks_inside(end - past.end)
+
+  claim @equation.delays == old @equation.delays
 
   length = @equation.grid.length_of(end - past.end)
   try_step(@values, slope, length, @tolerance, (node, values) => {

@@ -30,10 +30,7 @@ pub proof fn falls_no_earlier(change: Change, time: Exact) {
       change.is_ever_made() and change.time.exact().is_at_most(time)
     }
   } by {
-    if change.repeat is some(repeat) {
-      periods_go_back(time, repeat.period.exact(), turn.number)
-      order_chains(change.time.exact(), time.minus(repeat.period.exact().times(turn.number)), time)
-    }
+    if change.repeat is some(repeat) { periods_go_back(time, repeat.period.exact(), turn.number) }
   }
 }
 
@@ -68,11 +65,6 @@ pub proof fn falls_at_first(change: Change, time: Exact) {
 
   claim change.has_turn_at(Turn { number: 0 }, time) == time.is_same(change.time.exact())
   claim if time.is_same(change.time.exact()) { change.falls_at(time) }
-
-  if change.repeat is some(repeat) {
-    periods_go_back(time, repeat.period.exact(), 0)
-    same_compares_alike(time, time.minus(repeat.period.exact().times(0)))
-  }
 }
 
 proof fn periods_go_back(time: Exact, period: Exact, count: Int) {
@@ -97,6 +89,4 @@ pub proof fn falls_once(change: Change, time: Exact) {
   require change.repeat is none
 
   claim change.falls_at(time) == time.is_same(change.time.exact())
-
-  falls_at_first(change, time)
 }

@@ -95,7 +95,6 @@ pub proof fn compares_with_end(grid: Grid, end: Int, end_time: Exact, tick: Int,
   claim end_time.is_below(time) == (end < tick)
 
   compares_by_ticks(grid, end, end_time, tick)
-  same_compares_alike(grid.time(tick), time)
 }
 
 // A delay carries a tick past a run's end just if it carries the tick's time past it.

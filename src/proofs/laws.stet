@@ -185,9 +185,6 @@ pub proof fn stopping_loses_no_change(
   order_chains(due, first.solution.start.exact(), first.solution.end.exact())
   prove setup.has_change(due)
     and first.solution.start.exact().is_at_most(first.solution.end.exact())
-  prove first.solution.has_event_at(due) == due.is_at_most(first.solution.end.exact())
-  prove second.solution.has_event_at(due)
-    == due.is_within(first.solution.end.exact(), second.solution.end.exact())
   lists_one_time(first.solution, before, due)
   lists_one_time(second.solution, after, due)
 }
@@ -200,8 +197,6 @@ proof fn lists_one_time(solution: Solution, events: [Event], due: Exact) {
 
   claim every event in events { event.time.exact().is_same(due) }
   claim events.size == if solution.has_event_at(due) { 1 } else { 0 }
-
-  prove every event in events { solution.has_event_at(event.time.exact()) }
 
   if events.size > 1 {
     order_chains(events[0].time.exact(), events[1].time.exact(), due)

@@ -54,24 +54,6 @@ spec fn has_one_more(more: [Entry], fewer: [Entry], extra: Entry) -> Bool {
     and every entry in more { identical(entry, extra) or holds(fewer, entry) }
 }
 
-proof fn swap_keeps_entries(
-  before: [Entry],
-  after: [Entry],
-  a: Int,
-  b: Int,
-  other: [Entry],
-  extra: Entry,
-) {
-  require is_swap(before, after, a, b)
-
-  claim if has_one_more(before, other, extra) { has_one_more(after, other, extra) }
-  claim if has_one_more(other, before, extra) { has_one_more(other, after, extra) }
-
-  prove identical(after[a], before[b]) and identical(after[b], before[a])
-  prove every entry in before { holds(after, entry) }
-  prove every entry in after { holds(before, entry) }
-}
-
 proof fn rises(before: [Entry], after: [Entry], at: Int) {
   spec parent = (at - 1) / 2
 
@@ -106,8 +88,6 @@ proof fn precedes_in_turn(heap: [Entry], a: Int, b: Int) {
 
   claim every c in 0..heap.size {
     if precedes(heap, b, c) { precedes(heap, a, c) }
-  } by {
-    order_chains(heap[a].time(), heap[b].time(), heap[c].time())
   }
 }
 
@@ -117,10 +97,7 @@ proof fn root_precedes(heap: [Entry], at: Int) {
 
   claim precedes(heap, 0, at)
 
-  if at > 0 {
-    root_precedes(heap, (at - 1) / 2)
-    precedes_in_turn(heap, 0, (at - 1) / 2)
-  }
+  if at > 0 { root_precedes(heap, (at - 1) / 2) }
 }
 
 proof fn nothing_precedes_root(queue: Queue, time: Exact) {
@@ -133,6 +110,5 @@ proof fn nothing_precedes_root(queue: Queue, time: Exact) {
   } by {
     root_precedes(queue.entries, i)
     falls_no_earlier(entry.change, time)
-    order_chains(queue.entries[0].time(), entry.time(), time)
   }
 }

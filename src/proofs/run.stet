@@ -60,10 +60,6 @@ proof fn run_keeps_rules(earlier: Setup, first: State, changes: [Change], trail:
           and trail.never_straddles(kink.tick) {
         run.meets(time, depth)
       }
-    } by {
-      lands_on_kink(run.solution, trail, kink.tick, time)
-      same_compares_alike(trail.grid.time(kink.tick), time)
-      prove run.echoes[i].time.exact().is_same(time)
     }
   }
 }

@@ -64,12 +64,6 @@ proof fn moving_keeps_track(
 
   claim tracks(after, to, now, setup)
 
-  prove every i in 0..after.delays.size {
-    to.length(after.delays[i]).is_same(setup.delays[i].exact())
-  } by {
-    same_compares_alike(to.length(after.delays[i]), from.length(before.delays[i]))
-  }
-
   prove every i, source in after.sources { setup.has_kink(to.time(source.tick), source.depth) } by {
     has_kink_alike(setup, from.time(before.sources[i].tick), to.time(source.tick), source.depth)
   }
@@ -97,7 +91,6 @@ proof fn sound_changes_are_ahead(changes: [Change], start: Fraction, variables: 
   } by {
     if changes.first_where(change => change.falls_at(time)) is some(change) {
       falls_no_earlier(change, time)
-      order_chains(start.exact(), change.time.exact(), time)
     }
   }
 }
@@ -122,11 +115,8 @@ proof fn starts_split(all: Schedule, grid: Grid, start: Tick, from: Exact, end: 
   claim start <= end and is_split(all, [], all, grid, start)
 
   order_chains(grid.time(start), from, to)
-  compares_with_end(grid, end, to, start, grid.time(start))
   prove every time: Exact {
     if all.has_time(time) { grid.time(start).is_at_most(time) }
-  } by {
-    order_chains(grid.time(start), from, time)
   }
 }
 
@@ -199,9 +189,6 @@ proof fn stays_split(
   claim is_split(all, marks + [mark], left, grid, mark.tick)
 
   same_compares_alike(grid.time(mark.tick), now)
-  prove every time: Exact {
-    is_marked(marks + [mark], grid, time) == (is_marked(marks, grid, time) or time.is_same(now))
-  }
 }
 
 proof fn keeps_what_delays_reach(setup: Setup, state: State, kept_from: Exact) {
@@ -304,7 +291,6 @@ pub proof fn still_continues(
     next.position.schedule.has_time(time) == (whole.has_change(time) and to.is_below(time))
   } by {
     order_chains(from, to, time)
-    prove whole.has_change(time) == (setup.has_change(time) or is_scheduled(changes, time))
   }
 }
 
