@@ -1,10 +1,12 @@
 // A change can be at any fraction, whatever the earlier runs were given.
 
 import bytes
-import dde { Change, Fraction, History, Options, State, resume, resume_with, solve, solve_with }
+import dde {
+  Change, Fraction, History, Options, State, Tolerance, resume, resume_with, solve, solve_with,
+}
 import json
 import ./schedule { reloaded, starting_at, still, tenth_to_the }
-import ./schedule_echoes { deliver, held, listed }
+import ./schedule_echoes { breed, deliver, held, listed }
 
 fn feedback(_time: F64, _values: [F64], delayed: [List<F64>]) -> List<F64> { [-delayed[0][0]] }
 
@@ -136,4 +138,18 @@ test "a jump stays in its place when a run stops a hair later and takes a change
   )
   second = resume_with(first.state, [Change.set(end, 0, 0.0)], Fraction(3), deliver)
   expect second.state.values[1].is_near(1.0, 1e-14)
+}
+
+test "a curving past is as good as before after many new denominators" {
+  options = Options { tolerance: Tolerance { relative: 1e-11, absolute: 0.0 } }
+  var state = solve([Fraction(1)], held(1, [0.5]), Fraction(0), breed, options).state
+  var plain = copy state
+  for year in 1..=60 {
+    // The two harvests are so close that they make no difference.
+    (time, until) = (Fraction(year), Fraction(year).plus(Fraction(1, 3)))
+    later = if year % 7 == 0 { time.plus(Fraction(1, 10_000_000_000_000 + year)) } else { time }
+    plain = resume_with(plain, [Change.multiply(time, 0, 0.7)], until, breed).state
+    state = resume_with(state, [Change.multiply(later, 0, 0.7)], until, breed).state
+    expect state.values[0].is_near(plain.values[0], 1e-11)
+  }
 }

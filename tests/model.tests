@@ -361,3 +361,19 @@ test "changes and their echoes are listed once and stepped onto" (
       and run.echoes.all(echo => times.has(echo.time))
   }
 }
+
+test "a step ends wherever a delay meets a change's jump, even at a depth of 0" (
+  case: Case,
+  legs: Legs,
+  pushes: Pushes,
+) {
+  (runs, _) = case.solve_pushed(legs, pushes, Options { depth: 0 })
+  times = runs.flat_map(run => run.solution.step_times())
+  for event in runs.flat_map(run => run.solution.events()) {
+    if event.before == event.after { continue }
+    for term in case.terms {
+      arrival = event.time.plus(Fraction(term.delay, cells_per_unit))
+      expect times.has(arrival) or case.time(cells_solved).is_less_than(arrival)
+    }
+  }
+}

@@ -41,7 +41,7 @@ test "so does a jump whose delay is far shorter than the steps before it" {
   expect run.solution.step_times().has(Fraction(1001)) and run.state.values[1].is_near(999.0, 1e-10)
 }
 
-fn breed(_time: F64, values: [F64], delayed: [List<F64>]) -> List<F64> {
+pub fn breed(_time: F64, values: [F64], delayed: [List<F64>]) -> List<F64> {
   [values[0] * (1.0 - delayed[0][0])]
 }
 
