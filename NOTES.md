@@ -1,8 +1,11 @@
 # Notes
 
 ## Open questions about the spec
-- **Is a repeat of zero times refused if something else is wrong with it?** Here it is, like any other
-  change, since a NaN or a missing variable is a mistake whatever the count.
+- **May a greater depth be refused?** The ticket takes any new depth, but echoes to any depth need the
+  time of every joint and change there's ever been. A state that kept those would grow without end,
+  against rules 3 and 9, and one from an earlier version has already lost them. To list fewer echoes
+  would break rules 1 and 2. So a state keeps those times for as long as the default depth would
+  follow them, and a depth that needs an older one is refused. Is five longest delays enough?
 
 ## Rules that must always hold
 1. No step straddles an echo within the tracked depth.
@@ -19,6 +22,9 @@
 8. Each scheduled change is made exactly once, at exactly its time, and no step straddles it,
    wherever I stop, save and continue.
 9. Rules 1 to 7 hold with a schedule as they do without one.
+10. No step is longer than the longest step that's in force for its run, wherever I stop, save and
+    continue.
+11. Resuming with no new options, or with the ones that the state already has, changes no answer.
 
 ## Other rules
 - A kink in the history echoes only where a delay carries it past the start, since the equation
@@ -55,11 +61,20 @@
   falls on it is still listed at its own depth.
 - A step ends where a delay meets a change's jump, at any depth.
 - Each side of a switch is solved with its own rate, whether the rate function tests with < or <=.
-- The state keeps the changes to come, and of the others only what delays and echoes still need.
+- The state keeps the changes to come, and of the others only what delays and echoes still need, at
+  its own depth or the default one. It also keeps the latest time, and the latest that it forgot.
 - A change's time is never rounded. One that's too fine to keep is refused as `:out_of_range`.
 - A change is refused before any solving if its first time is before the run's start, its period isn't
-  positive, its variable doesn't exist or its number isn't finite.
+  positive, its variable doesn't exist or its number isn't finite. So is a repeat of zero times.
 - A change that makes a value infinite fails as `:not_finite`, even if the next would mend it.
 - A change whose first time is out of range is refused at once, even if the run ends before it.
 - The float nearest a change's time stands for that time in `at`.
 - The rate function is never given a switch's own float, even if that takes it one float outside a run.
+- New options apply from the state's time on, and are saved. One that I don't give stays as it was.
+  Changing one isn't a kink or an event, and leaves the schedule and the solved values alone.
+- A new tolerance or longest step that would be refused at the start is refused in the same way.
+- After a new depth, a run has the echoes that it would have had with that depth all along.
+- A greater depth is refused as `TooDeep` if a joint or a change that the state has forgotten could
+  still echo within it. The failure gives the greatest depth that would do.
+- A state from an earlier version counts as having forgotten its joints, and if it has had a
+  schedule, a change at its own time. It takes any depth if it's too young to have dropped an echo.
