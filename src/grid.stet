@@ -86,6 +86,9 @@ pub fn Grid.remade(
   grid
 }
 
+// Returns a grid from the same origin, which is made for these delays alone.
+pub fn Grid.coarsest(self, delays: [Fraction]) -> Grid { Grid(@origin, delays, []) }
+
 // Returns a grid from the same origin, on which a unit of time can be cut into so many parts.
 fn Grid.divided_by(self, parts: Integer, delays: [Fraction]) -> Grid {
   Grid(@origin, delays, [@origin.plus(ratio(Integer.from_int(1), parts))])

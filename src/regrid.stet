@@ -25,11 +25,10 @@ pub fn prepare(edit state: State, changes: [Change], until: Fraction) fails Prob
 
   (old_grid, fixed, pending) =
     (state.position.grid, state.fixed_ticks(), state.position.schedule.changes())
-  delays = state.echoes.delays.map(delay => old_grid.length_of(delay))
   kept =
     fixed.map(tick => old_grid.time_of(tick)) + pending.flat_map(change => change.first_times())
   reach = Span { from: state.kept_from(), to: latest_of(changes, latest_of(pending, until)) }
-  state.move_to(old_grid.remade(delays, kept, added, reach), fixed.has(state.past.end))
+  state.move_to(old_grid.remade(state.delays(), kept, added, reach), fixed.has(state.past.end))
 }
 
 fn latest_of(changes: [Change], time: Fraction) -> Fraction {

@@ -24,7 +24,7 @@ import ./stepper { Length, Stepper, first_length, length_near, time_scale }
 import ./tolerance { Tolerance }
 import ./trail { Mark, Trail, is_marked }
 
-part regrid, proofs/state
+part options, regrid, proofs/state
 
 pub data Options {
   // The error that's allowed in each step.
@@ -63,6 +63,10 @@ pub State is Json { is_saved = true }
 pub State is Bytes
 
 pub fn State.time(self) -> Fraction { @position.time }
+
+fn State.delays(self) -> List<Fraction> {
+  @echoes.delays.map(delay => @position.grid.length_of(delay))
+}
 
 // Returns the earliest time whose values are still kept.
 pub fn State.kept_from(self) -> Fraction {

@@ -1,0 +1,77 @@
+// Changing the options between two runs.
+
+import dde { Change, Fraction, History, Options, Run, State, Tolerance, resume, solve, solve_with }
+import json
+import ./schedule { reloaded, starting_at, still, tenth_to_the }
+import ./schedule_echoes { held }
+
+fn feedback(_time: F64, _values: [F64], delayed: [List<F64>]) -> List<F64> { [-delayed[0][0]] }
+
+fn decay(_time: F64, values: [F64], _delayed: [List<F64>]) -> List<F64> { [-values[0]] }
+
+fn unreached(_time: F64, _values: [F64], _delayed: [List<F64>]) -> List<F64> {
+  panic("nothing is solved")
+}
+
+fn feedback_state(changes: [Change] = []) -> State {
+  solve_with([Fraction(1)], held(1, [1.0]), changes, Fraction(3, 2), feedback).state
+}
+
+pub fn keeps_limit(run: Run, max_step: Fraction) -> Bool {
+  times = run.solution.step_times()
+  every i in 1..times.size { not max_step.is_less_than(times[i].minus(times[i - 1])) }
+}
+
+test "a tighter tolerance applies from the state's time on" {
+  options = Options { tolerance: Tolerance { relative: 1e-3 } }
+  first = solve([], starting_at(1.0), Fraction(1), decay, options).state
+  careful = first.with_tolerance(Tolerance { relative: 1e-12, absolute: 0.0 })
+  state = each(careful, reloaded(resume(careful, Fraction(1), unreached).state))
+  run = resume(state, Fraction(2), decay)
+  expect run.solution.at(1.0) == first.values
+  expect (run.state.values[0] / first.values[0]).is_near(F64(-1).exp(), 1e-10)
+}
+
+fn stock(day: F64, _values: [F64], delayed: [List<F64>]) -> List<F64> {
+  demand = if 200.0 <= day < 207.0 { 20.0 } else { 10.0 }
+  [max(0.0, 10.0 + 0.1 * (100.0 - delayed[0][0])) - demand]
+}
+
+test "short steps find a busy week after a calm half year" {
+  calm = solve([Fraction(7)], held(7, [100.0]), Fraction(190), stock).state
+  run = resume(calm.with_max_step(Fraction(1, 2)), Fraction(214), stock)
+  expect keeps_limit(run, Fraction(1, 2))
+  expect run.solution.at(207.0) is some([low]) and low.is_near(30.0, 0.001)
+  expect run.state.values[0].is_near(54.5, 0.001)
+}
+
+// This one has only counted its max_step of 1/10 in ticks.
+const limited_json: [u8] = embed "golden/limited.json"
+
+test "the longest step stays until it's removed, in a state of either version" {
+  max_step = Fraction(1, 10)
+  fresh = solve([], starting_at(1.0), Fraction(1), still, Options { max_step }).state
+  state = each(fresh, json.decode<State>(limited_json))
+  loose = state.with_tolerance(Tolerance { relative: 1e-3 })
+  expect keeps_limit(resume(loose, Fraction(1000), still), max_step)
+
+  // A new grid mustn't bring the limit back.
+  changes: List<Change> = each([], [Change.switch(Fraction(12, 7))])
+  free = reloaded(state.with_max_step(none))
+  expect dde.resume_with(free, changes, Fraction(1000), still).solution.step_times().size < 100
+}
+
+test "a bad tolerance is refused before any solving" {
+  tolerance = each(Tolerance { relative: 0.0 }, Tolerance { absolute: F64.nan() })
+  expect feedback_state().with_tolerance(tolerance) fails :bad_tolerance
+}
+
+test "a longest step is refused as it is at the start, however fine a change has made the ticks" {
+  max_step = each(Fraction(0), Fraction(-1), tenth_to_the(25))
+  changes: List<Change> = each([], [Change.switch(tenth_to_the(30))])
+  expect feedback_state(changes).with_max_step(max_step) fails :bad_max_step(named)
+    and named == max_step
+  expect solve_with([Fraction(1)], held(1, [1.0]), changes, Fraction(6), unreached, Options {
+    max_step,
+  }) fails :bad_max_step(_)
+}
