@@ -33,6 +33,7 @@ pub type Solution = solutions.Solution
 pub type Span = problem.Span
 pub type State = states.State
 pub type Tolerance = tolerance.Tolerance
+pub type TooDeep = states.TooDeep
 
 // A solution keeps every step, so a run whose steps have shrunk to almost nothing would fill the
 // memory. This many take a few seconds, and about half a gigabyte for one variable.

@@ -73,6 +73,12 @@ pub fn Echoes.moved(self, from: Grid, to: Grid, time: Fraction) -> Echoes fails 
   Echoes { delays, max_depth: @max_depth, now, sources }
 }
 
+// Follows kinks to this depth from now on. That can't bring back one that was too deep until now.
+pub fn Echoes.set_depth(edit self, max_depth: Size) {
+  @sources.retain(source => source.depth < max_depth)
+  @max_depth = max_depth
+}
+
 // Returns how far a step may go, which is to the next echo or to `end`, whichever comes first.
 pub fn Echoes.next_stop(self, end: Tick) -> Tick {
   require @now < end

@@ -98,6 +98,13 @@ pub fn Fraction.times(self, other: Fraction) -> Fraction {
   ratio(@numerator.mul(other.numerator), @denominator.mul(other.denominator))
 }
 
+// Returns the time that's so many lengths before this one.
+internal fn Fraction.back_by(self, length: Fraction, count: Int) -> Fraction {
+  numerator =
+    @numerator.mul(length.denominator).sub(length.numerator.mul_int(count).mul(@denominator))
+  ratio(numerator, @denominator.mul(length.denominator))
+}
+
 pub fn Fraction.is_less_than(self, other: Fraction) -> Bool {
   claim result == is_less(self, other)
 

@@ -1,11 +1,16 @@
 // Changing the options between two runs.
 
-import dde { Change, Fraction, History, Options, Run, State, Tolerance, resume, solve, solve_with }
+import bytes
+import dde {
+  Change, Fraction, History, Options, Run, State, Tolerance, TooDeep, resume, resume_with, solve,
+  solve_with,
+}
 import json
+import ./saving { blood }
 import ./schedule { reloaded, starting_at, still, tenth_to_the }
-import ./schedule_echoes { held }
+import ./schedule_echoes { deliver, held, listed }
 
-fn feedback(_time: F64, _values: [F64], delayed: [List<F64>]) -> List<F64> { [-delayed[0][0]] }
+pub fn feedback(_time: F64, _values: [F64], delayed: [List<F64>]) -> List<F64> { [-delayed[0][0]] }
 
 fn decay(_time: F64, values: [F64], _delayed: [List<F64>]) -> List<F64> { [-values[0]] }
 
@@ -58,7 +63,7 @@ test "the longest step stays until it's removed, in a state of either version" {
   // A new grid mustn't bring the limit back.
   changes: List<Change> = each([], [Change.switch(Fraction(12, 7))])
   free = reloaded(state.with_max_step(none))
-  expect dde.resume_with(free, changes, Fraction(1000), still).solution.step_times().size < 100
+  expect resume_with(free, changes, Fraction(1000), still).solution.step_times().size < 100
 }
 
 test "a bad tolerance is refused before any solving" {
@@ -74,4 +79,56 @@ test "a longest step is refused as it is at the start, however fine a change has
   expect solve_with([Fraction(1)], held(1, [1.0]), changes, Fraction(6), unreached, Options {
     max_step,
   }) fails :bad_max_step(_)
+}
+
+test "a lesser depth lists fewer echoes, and the solution is as good" {
+  (depth, echoes) = each((3, "2@2 3@3"), (0, ""))
+  run = resume(feedback_state().with_depth(depth), Fraction(6), feedback)
+  expect listed(run.echoes) == echoes and run.solution.events().is_empty()
+  expect run.state.values[0].is_near(-41.0 / 720.0, 1e-5)
+}
+
+// The version before new options saved these, so they mustn't be written again. They're of
+// `feedback` at time 3/2, after a change that added 1 at 1/3.
+pub const dosed_json: [u8] = embed "golden/dosed.json"
+const dosed_bytes: [u8] = embed "golden/dosed.bin"
+
+test "new options are saved and go with new changes, in a state of either version" {
+  first = each(
+    feedback_state([Change.add(Fraction(1, 3), 0, 1.0)]),
+    json.decode<State>(dosed_json),
+    bytes.try_decode<State>(dosed_bytes) else panic("an old state still reads"),
+  )
+
+  changed = first.with_depth(2).with_max_step(Fraction(1, 7))
+  state = each(changed, reloaded(resume(changed, Fraction(3, 2), unreached).state))
+  run = resume_with(state, [Change.add(Fraction(12, 7), 0, 1.0)], Fraction(4), feedback)
+  expect listed(run.echoes) == "2@2 7/3@2 19/7@1 26/7@2"
+  expect run.solution.events().map(event => event.time) == [Fraction(12, 7)]
+  expect keeps_limit(run, Fraction(1, 7)) and run.state.values[0].is_near(-0.363725, 1e-5)
+}
+
+test "a pulse between two changes still arrives sharply once the depth is 0" {
+  changes = [Change.set(Fraction(200), 0, 100.0), Change.set(Fraction(200_001, 1000), 0, 0.0)]
+  first = solve_with([Fraction(90)], held(90, [0.0, 0.0]), changes, Fraction(250), deliver)
+  run = resume(first.state.with_depth(0), Fraction(400), deliver)
+  expect run.echoes.is_empty() and run.state.values[1].is_near(0.1, 1e-9)
+}
+
+test "the options that the state already has change nothing" {
+  options = Options { max_step: Fraction(3) }
+  state = solve([Fraction(17)], held(17, [1.2]), Fraction(40), blood, options).state
+  same = state.with_tolerance(Tolerance {}).with_depth(5).with_max_step(Fraction(3))
+  expect resume(same, Fraction(340), blood) == resume(state, Fraction(340), blood)
+}
+
+test "a state that's too young to have dropped an echo takes any depth" {
+  run = resume(json.decode<State>(dosed_json).with_depth(7), Fraction(9), feedback)
+  expect listed(run.echoes) == "2@2 7/3@2 3@3 10/3@3 4@4 13/3@4 5@5 16/3@5 6@6 19/3@6 7@7 22/3@7"
+}
+
+test "a depth that needs a forgotten kink is refused" {
+  state = resume(json.decode<State>(dosed_json), Fraction(6), feedback).state
+  expect state.with_depth(7) fails TooDeep(refused)
+    and "{refused}" == "the state has forgotten kinks that a depth of 7 needs, and takes at most 5"
 }

@@ -6,7 +6,7 @@ import json
 import ./model { Case, Cells, Legs }
 
 // Mackey and Glass's model of blood cells. It's chaotic, so any slip in a saved state would grow.
-fn blood(_time: F64, cells: [F64], delayed: [List<F64>]) -> List<F64> {
+pub fn blood(_time: F64, cells: [F64], delayed: [List<F64>]) -> List<F64> {
   [0.2 * delayed[0][0] / (1.0 + delayed[0][0].powi(10)) - 0.1 * cells[0]]
 }
 
