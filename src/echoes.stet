@@ -12,6 +12,10 @@ import ./fraction { Fraction }
 import ./grid { Delay, Grid, Tick, carries_alike, compare_alike, compares_with_end }
 import ./problem { Problem }
 
+// Each echo is a derivative smoother than the last, and after five a fifth-order method can't tell
+// that it's there.
+pub const default_depth = 5
+
 // A kink in the starting history has depth 0, and so does a scheduled change.
 pub data Kink { tick: Tick, depth: Size }
 
@@ -50,6 +54,22 @@ pub fn Echoes.new(take delays: List<Delay>, max_depth: Size, kinks: [Tick]) -> E
   Echoes { delays, max_depth, now: 0, sources }
 }
 
+// Works out the echoes as they'd be at `now`, given the joints and changes until then, in order.
+pub fn Echoes.replayed(delays: [Delay], max_depth: Size, roots: [Tick], now: Tick) -> Echoes {
+  var echoes = Echoes(delays, max_depth, roots.filter(tick => tick <= 0))
+  for tick in roots.filter(tick => tick > 0) {
+    echoes.skip_to(tick)
+    echoes.add_kink()
+  }
+
+  echoes.skip_to(now)
+  echoes
+}
+
+fn Echoes.skip_to(edit self, end: Tick) {
+  while @now < end { _ = @advance(@next_stop(end)) }
+}
+
 // Returns the same delays and kinks on another grid. `time` is what `now` stands for.
 pub fn Echoes.moved(self, from: Grid, to: Grid, time: Fraction) -> Echoes fails Problem {
   proved require from.rounds_to(@now, time.exact())
@@ -72,6 +92,8 @@ pub fn Echoes.moved(self, from: Grid, to: Grid, time: Fraction) -> Echoes fails 
   proof stay_in_order(self, delays, sources.items(), from, to, now, time)
   Echoes { delays, max_depth: @max_depth, now, sources }
 }
+
+pub fn Echoes.longest_delay(self) -> Delay { @delays.max() else 0 }
 
 // Follows kinks to this depth from now on. That can't bring back one that was too deep until now.
 pub fn Echoes.set_depth(edit self, max_depth: Size) {

@@ -16,19 +16,28 @@ pub fn prepare(edit state: State, changes: [Change], until: Fraction) fails Prob
 
   if until.is_less_than(state.time()) { fail :not_forward(Span { from: state.time(), to: until }) }
 
-  // A change that's long past may have left ticks that are too fine to count this far.
-  is_too_fine = state.position.schedule.was_used() and not state.position.grid.reaches(until)
-  added = changes.flat_map(change => change.first_times())
-  if not is_too_fine and added.all(time => state.position.grid.exact_tick(time) is not none) {
-    return
+  state.allow_for_lost_roots()
+  state.make_room(changes, until)
+}
+
+// Sees that the grid reaches `until`, and has a tick for each time of these changes.
+fn State.make_room(edit self, changes: [Change], until: Fraction) fails Problem {
+  claim @time() == old @time() and identical(@values, old @values)
+  claim every setup: Setup {
+    if continues(old self, setup) { continues(self, setup) }
   }
 
-  (old_grid, fixed, pending) =
-    (state.position.grid, state.fixed_ticks(), state.position.schedule.changes())
+  // A change that's long past may have left ticks that are too fine to count this far.
+  old_grid = @position.grid
+  is_too_fine = @position.schedule.was_used() and not old_grid.reaches(until)
+  added = changes.flat_map(change => change.first_times())
+  if not is_too_fine and added.all(time => old_grid.exact_tick(time) is not none) { return }
+
+  (fixed, pending) = (@fixed_ticks(), @position.schedule.changes())
   kept =
     fixed.map(tick => old_grid.time_of(tick)) + pending.flat_map(change => change.first_times())
-  reach = Span { from: state.kept_from(), to: latest_of(changes, latest_of(pending, until)) }
-  state.move_to(old_grid.remade(state.delays(), kept, added, reach), fixed.has(state.past.end))
+  reach = Span { from: @kept_from(), to: latest_of(changes, latest_of(pending, until)) }
+  @move_to(old_grid.remade(@delays(), kept, added, reach), fixed.has(@past.end))
 }
 
 fn latest_of(changes: [Change], time: Fraction) -> Fraction {

@@ -5,7 +5,7 @@ import json { Json }
 import ./chains { Leg, has_source, is_live, stays_tracked, tracks }
 import ./change { Change, are_ahead, are_sound, falls_no_earlier, is_scheduled }
 import ./details { jump_ticks }
-import ./echoes { Echoes, Kink }
+import ./echoes { Echoes, Kink, default_depth }
 import ./equation { Equation }
 import ./exact { Exact, order_chains, same_compares_alike }
 import ./fraction { Fraction, is_less }
@@ -18,6 +18,7 @@ import ./past { Past }
 import ./piece { Piece, Quartic }
 import ./problem { Problem, Span }
 import ./progress { Progress }
+import ./roots { Roots }
 import ./schedule { Schedule }
 import ./setup { Setup, adding_keeps_kinks, adding_leaves_past, has_kink_alike }
 import ./stepper { Length, Stepper, first_length, length_near, time_scale }
@@ -29,9 +30,8 @@ part options, regrid, proofs/state
 pub data Options {
   // The error that's allowed in each step.
   tolerance: Tolerance = Tolerance {},
-  // How many times a kink is followed through a delay. Each echo is a derivative smoother than the
-  // last, and after five a fifth-order method can't tell that it's there.
-  depth: Size = 5,
+  // How many times a kink is followed through a delay.
+  depth: Size = default_depth,
   // Steps grow while nothing happens, and could then miss a brief pulse in the rate function.
   max_step: Fraction? = none,
 }
@@ -46,6 +46,7 @@ pub type State {
   pub readonly values: List<F64>,
   position: Position,
   echoes: Echoes,
+  roots: Roots = Roots {},
   past: Past,
   tolerance: Tolerance,
   max_step: Fraction? = none,
@@ -173,6 +174,7 @@ pub fn initial_state(delays: [Fraction], history: History, options: Options) -> 
     position: Position { grid, time: history.end, tick: 0 },
     values: history.values,
     echoes,
+    roots: Roots { times: Deque.of(kinks) },
     past,
     tolerance: options.tolerance,
     max_step: options.max_step,
@@ -209,8 +211,17 @@ pub fn run_until<E>(
   claim if succeeds { result.1.time() == until }
 
   spec start = state.echoes
-  State { position, values, echoes, past, tolerance, max_step, max_length, next_length } =
-    take state
+  State {
+    position,
+    values,
+    echoes,
+    roots: known,
+    past,
+    tolerance,
+    max_step,
+    max_length,
+    next_length,
+  } = take state
 
   Position { grid, time, schedule: pending, .. } = take position
 
@@ -264,10 +275,13 @@ pub fn run_until<E>(
   }
 
   schedule.forget_old_switch(floats.to)
+  var roots = known
+  roots.record(run.trail, run.echoes, until)
   next = State {
     position: Position { grid, time: until, tick: end, schedule },
     values: run.stepper.values,
     echoes: run.echoes,
+    roots,
     past: run.past,
     tolerance,
     max_step,

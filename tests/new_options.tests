@@ -2,8 +2,7 @@
 
 import bytes
 import dde {
-  Change, Fraction, History, Options, Run, State, Tolerance, TooDeep, resume, resume_with, solve,
-  solve_with,
+  Change, Fraction, History, Options, Run, State, Tolerance, resume, resume_with, solve, solve_with,
 }
 import json
 import ./saving { blood }
@@ -120,15 +119,4 @@ test "the options that the state already has change nothing" {
   state = solve([Fraction(17)], held(17, [1.2]), Fraction(40), blood, options).state
   same = state.with_tolerance(Tolerance {}).with_depth(5).with_max_step(Fraction(3))
   expect resume(same, Fraction(340), blood) == resume(state, Fraction(340), blood)
-}
-
-test "a state that's too young to have dropped an echo takes any depth" {
-  run = resume(json.decode<State>(dosed_json).with_depth(7), Fraction(9), feedback)
-  expect listed(run.echoes) == "2@2 7/3@2 3@3 10/3@3 4@4 13/3@4 5@5 16/3@5 6@6 19/3@6 7@7 22/3@7"
-}
-
-test "a depth that needs a forgotten kink is refused" {
-  state = resume(json.decode<State>(dosed_json), Fraction(6), feedback).state
-  expect state.with_depth(7) fails TooDeep(refused)
-    and "{refused}" == "the state has forgotten kinks that a depth of 7 needs, and takes at most 5"
 }
