@@ -57,3 +57,18 @@ test "the echoes are those of the plain version, whatever the steps" (
   expect walk(echoes, end, stride + 1)
     == every_echo(delays.map(delay => Int(delay)), max_depth, kinks, end)
 }
+
+test "echoes that are worked out again are as they'd have been all along" (
+  delays: ShortDelays,
+  max_depth: Depth,
+  ages: ShortDelays,
+  pause: ShortDelay,
+) {
+  var roots = ages.map(age => Int(pause) - age).sorted()
+  roots.dedup()
+  ticks = delays.map(delay => Delay(delay))
+  echoes = Echoes.replayed(ticks, max_depth, roots.map(root => Tick(root)), pause)
+  expect walk(echoes, 99, 99)
+    == every_echo(delays.map(delay => Int(delay)), max_depth, roots, 99)
+      .filter(echo => echo.0 > pause)
+}

@@ -2,7 +2,7 @@
 // histories' kinks are whole numbers of cells, so within a cell the solution is a power series.
 // So are the times and periods of their changes.
 
-import dde { Change, Echo, Fraction, History, Options, Run, Tolerance }
+import dde { Change, Echo, Fraction, History, Options, Run, State, Tolerance, TooDeep }
 import ./schedule { reloaded }
 
 type Small = i8 where -4 <= it <= 4
@@ -42,6 +42,11 @@ data Push {
 }
 
 type Pushes = List<Push> where it.size <= 8
+
+// The options that are given for one run. A `step` of 0 removes the limit.
+data Tuning { depth: Cells?, step: Cells?, digits: Cells? }
+
+type Tunings = List<Tuning> where it.size <= 5
 
 // One time at which a push is made.
 data Made { cell: Int, push: Push }
@@ -221,6 +226,17 @@ fn Case.solve_pushed(
   pushes: [Push],
   options: Options,
 ) -> (List<Run>, List<Made>) {
+  @solve_tuned(legs, pushes, options, (_, state) => state)
+}
+
+// `tune` is given each leg's number, and may give its state new options.
+fn Case.solve_tuned(
+  self,
+  legs: [u8],
+  pushes: [Push],
+  options: Options,
+  tune: fn(Int, State) -> State,
+) -> (List<Run>, List<Made>) {
   var runs: List<Run> = [@solve(@time(0), options)], plan = List<Made>(), gone = 0
   for number, leg in legs.map(leg => Int(leg) / 2) + [cells_solved * 11] {
     // This one is never reached, but its denominator calls for a new grid.
@@ -235,7 +251,7 @@ fn Case.solve_pushed(
 
     gone = min(gone + leg, cells_solved * 11)
     until = @time(0).plus(Fraction(gone, cells_per_unit * 11))
-    state = reloaded(runs[runs.size - 1].state)
+    state = reloaded(tune(number, reloaded(runs[runs.size - 1].state)))
     runs.push(dde.resume_with(state, changes, until, (_, _, delayed) => @rate(delayed)))
   }
 
@@ -376,4 +392,92 @@ test "a step ends wherever a delay meets a change's jump, even at a depth of 0" 
       expect times.has(arrival) or case.time(cells_solved).is_less_than(arrival)
     }
   }
+}
+
+// Gives the state these options, and notes them in `current`. Only a depth that's beyond the
+// default may be refused, and then the greatest that's offered has to be taken.
+fn Tuning.apply(self, take state: State, edit current: Options) -> State {
+  if @digits is some(digits) {
+    limit = F64(0.1).powi(digits + 3)
+    current.tolerance = Tolerance { relative: limit, absolute: limit }
+    state = state.with_tolerance(current.tolerance)
+  }
+
+  if @step is some(step) {
+    current.max_step = if step == 0 { none } else { Fraction(step, 13) }
+    state = state.with_max_step(current.max_step)
+  }
+
+  depth = @depth else return state
+  current.depth = depth
+  state.with_depth(depth) catch TooDeep(refused) {
+    expect 5 <= refused.greatest < depth
+    current.depth = refused.greatest
+    state.with_depth(refused.greatest)
+  }
+}
+
+test "each run has the echoes and the longest step of the options that are then in force" (
+  case: Case,
+  legs: Legs,
+  pushes: Pushes,
+  depth: Cells,
+  tunings: Tunings,
+) {
+  var current = Options { depth }, in_force: List<Options> = [current]
+  (runs, plan) = case.solve_tuned(legs, pushes, Options { depth }, (number, state) => {
+    tuned = if tunings.get(number) is some(tuning) {
+      tuning.apply(state, edit current)
+    } else {
+      state
+    }
+
+    in_force.push(current)
+    tuned
+  })
+
+  (plain, _) = case.solve_pushed(legs, pushes, Options { depth })
+  for at, run in runs {
+    (from, to, times) = (run.solution.start, run.solution.end, run.solution.step_times())
+    expect run.echoes == case.echoes(in_force[at].depth, plan)
+      .filter(echo => from.is_less_than(echo.time) and not to.is_less_than(echo.time))
+    expect run.echoes.all(echo => times.has(echo.time))
+    expect run.solution.events().map(event => event.time)
+      == plain[at].solution.events().map(event => event.time)
+
+    // The last time is the run's end, which can be up to a tick after the last step's.
+    max_step = in_force[at].max_step else continue
+    for i in 1..times.size {
+      tick = if i == times.size - 1 {
+        Fraction(1, 1 << 32).times(Fraction(1, 1 << 32))
+      } else {
+        Fraction(0)
+      }
+
+      expect not max_step.plus(tick).is_less_than(times[i].minus(times[i - 1]))
+    }
+  }
+}
+
+test "with new options, the solution is as close as the loosest tolerance asks" (
+  case: Case,
+  legs: Legs,
+  pushes: Pushes,
+  tunings: Tunings,
+) {
+  options = Options { tolerance: Tolerance { relative: 1e-10, absolute: 1e-10 } }
+  var current = copy options, loosest = 1e-10
+  (runs, plan) = case.solve_tuned(legs, pushes, options, (number, state) => {
+    tuning = tunings.get(number) else return state
+
+    // Each kink beyond the depth can add an error, so this keeps to the default or more.
+    tuned = Tuning { ..tuning, depth: tuning.depth.map(depth => max(depth, 5)) }.apply(
+      state,
+      edit current,
+    )
+    loosest = max(loosest, current.tolerance.relative)
+    tuned
+  })
+
+  expect case.worst_error(runs, plan) < 10.0 * loosest
 }
