@@ -3,8 +3,9 @@
 import ./dde { Change, Fraction, History, Options, Tolerance }
 import ./src/proofs/laws {
   first_echoes_are_met, has_first_echoes, is_by, is_made_once, same_echoes,
-  stopping_changes_no_echo, stopping_loses_no_change,
+  same_setup_has_same_echoes, stopping_changes_no_echo, stopping_loses_no_change,
 }
+import ./src/run { keeps_rules }
 import ./src/setup { Setup }
 
 // A generic function is only proved for the closures that it's given. A port can answer anything,
@@ -65,6 +66,53 @@ pub fn adding_changes_later_gives_the_same_echoes(
     second,
   )
   proof_only(same_echoes(whole.echoes, first.echoes + second.echoes))
+}
+
+// Whatever the first depth was, the later run is as if the new one had been given all along.
+pub fn a_new_depth_gives_its_own_echoes(
+  delays: [Fraction],
+  history: History,
+  changes: [Change],
+  pause: Fraction,
+  until: Fraction,
+  options: Options,
+  depth: Size,
+) -> ProofOnly<Bool> {
+  claim if succeeds { result }
+
+  spec before = Setup { delays, history, options, changes }
+  first = dde.solve_with(delays, history, changes, pause, any_rate, options)
+  changed = dde.resume(first.state.with_depth(depth), until, any_rate)
+  other = dde.solve_with(delays, history, changes, pause, any_rate, Options { ..options, depth })
+  all_along = dde.resume(other.state, until, any_rate)
+  proof same_setup_has_same_echoes(before.with_depth(depth), changed, all_along)
+  proof_only(same_echoes(changed.echoes, all_along.echoes))
+}
+
+// A limit that's lost would let a step pass over the very season that it was set for. Here it has
+// to outlast a stop, both other options and new changes.
+pub fn a_new_longest_step_stays(
+  delays: [Fraction],
+  history: History,
+  changes: [Change],
+  stops: [Fraction; 3],
+  max_step: Fraction,
+  options: Options,
+) -> ProofOnly<Bool> {
+  claim if succeeds { result }
+
+  spec limited = Setup { delays, history, options: Options {} }.with_max_step(max_step)
+  first = dde.solve(delays, history, stops[0], any_rate)
+  second = dde.resume(first.state.with_max_step(max_step), stops[1], any_rate)
+  state = (copy second.state).with_tolerance(options.tolerance).with_depth(options.depth)
+  third = dde.resume_with(state, changes, stops[2], any_rate)
+  prove keeps_rules(
+    third,
+    limited.with_tolerance(options.tolerance).with_depth(options.depth).adding(changes),
+  )
+  proof_only(
+    second.solution.has_steps_within(max_step) and third.solution.has_steps_within(max_step)
+  )
 }
 
 // A dose that's missed or given twice would do the most harm. This doesn't rest on how `falls_at`

@@ -12,6 +12,8 @@ import ./fraction { Fraction }
 import ./grid { Delay, Grid, Tick, carries_alike, compare_alike, compares_with_end }
 import ./problem { Problem }
 
+part proofs/echoes
+
 // Each echo is a derivative smoother than the last, and after five a fifth-order method can't tell
 // that it's there.
 pub const default_depth = 5
@@ -56,18 +58,40 @@ pub fn Echoes.new(take delays: List<Delay>, max_depth: Size, kinks: [Tick]) -> E
 
 // Works out the echoes as they'd be at `now`, given the joints and changes until then, in order.
 pub fn Echoes.replayed(delays: [Delay], max_depth: Size, roots: [Tick], now: Tick) -> Echoes {
-  var echoes = Echoes(delays, max_depth, roots.filter(tick => tick <= 0))
-  for tick in roots.filter(tick => tick > 0) {
-    echoes.skip_to(tick)
-    echoes.add_kink()
+  require 0 <= now and every i in 1..roots.size { roots[i - 1] < roots[i] }
+
+  claim result.delays == delays and result.max_depth == max_depth and result.now == now
+  claim result.stem_from(roots)
+
+  proof roots_ascend(roots)
+  var made = roots.partition_point(tick => tick <= 0)
+  var echoes = Echoes(delays, max_depth, roots[..made])
+  while echoes.now < now {
+    invariant echoes.delays == delays and echoes.max_depth == max_depth and 0 <= echoes.now <= now
+    invariant 0 <= made <= roots.size
+      and every i, root in roots { (i < made) == (root <= echoes.now) }
+    invariant echoes.stem_from(roots)
+
+    spec before = echoes
+    stop = echoes.next_stop(min(roots.get(made) else now, now))
+    _ = echoes.advance(stop)
+    if roots.get(made) == stop {
+      echoes.add_kink()
+      made += 1
+    }
+
+    prove every kink: Kink {
+      if kink.tick <= stop and is_reached(roots, delays, kink.tick, kink.depth) {
+        echoes.follows(kink)
+      }
+    } by {
+      if kink.tick > before.now and kink.depth < max_depth {
+        is_next_echo(roots, before, stop, kink.tick, kink.depth)
+      }
+    }
   }
 
-  echoes.skip_to(now)
   echoes
-}
-
-fn Echoes.skip_to(edit self, end: Tick) {
-  while @now < end { _ = @advance(@next_stop(end)) }
 }
 
 // Returns the same delays and kinks on another grid. `time` is what `now` stands for.
@@ -95,8 +119,22 @@ pub fn Echoes.moved(self, from: Grid, to: Grid, time: Fraction) -> Echoes fails 
 
 pub fn Echoes.longest_delay(self) -> Delay { @delays.max() else 0 }
 
+// This leaves out a zero delay, unless there's no other.
+pub fn Echoes.shortest_delay(self) -> Delay {
+  claim every delay in @delays { delay == 0 or result <= delay }
+
+  @delays.filter(delay => delay > 0).min() else 0
+}
+
 // Follows kinks to this depth from now on. That can't bring back one that was too deep until now.
 pub fn Echoes.set_depth(edit self, max_depth: Size) {
+  claim @delays == old @delays and @now == old @now and @max_depth == max_depth
+  claim every source in @sources { (old @sources).has(source) }
+  claim every source in old @sources {
+    if source.depth < max_depth { @sources.has(source) }
+  }
+
+  proof is_ascending(@sources.items())
   @sources.retain(source => source.depth < max_depth)
   @max_depth = max_depth
 }

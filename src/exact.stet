@@ -58,3 +58,37 @@ pub proof fn minus_goes_back(a: Exact, b: Exact) {
   claim a.minus(b).is_below(a) == b.is_positive()
   claim if b.is_positive() { a.minus(b).is_at_most(a) }
 }
+
+pub proof fn more_go_further_back(now: Exact, length: Exact, count: Int, more: Int, time: Exact) {
+  require length.numerator >= 0, count <= more, now.minus(length.times(count)).is_below(time)
+
+  claim now.minus(length.times(more)).is_below(time)
+
+  minus_keeps_order(length.times(more), length.times(count), now)
+  order_chains(now.minus(length.times(more)), now.minus(length.times(count)), time)
+}
+
+pub proof fn one_more_back(now: Exact, length: Exact, count: Int, time: Exact, shorter: Exact) {
+  require shorter.is_at_most(length), now.minus(length.times(count)).is_below(time)
+
+  claim now.minus(length.times(count + 1)).is_below(time.minus(shorter))
+
+  back = now.minus(length.times(count))
+  same_compares_alike(back.minus(length), now.minus(length.times(count + 1)))
+  minus_keeps_order(back, time, length)
+  minus_keeps_order(length, shorter, time)
+  order_chains(back.minus(length), time.minus(length), time.minus(shorter))
+}
+
+pub proof fn one_fewer_back(start: Exact, length: Exact, count: Int, time: Exact, longer: Exact) {
+  require length.is_at_most(longer), time.minus(length.times(count)).is_at_most(start)
+  require start.is_below(time)
+
+  claim count != 0 and time.minus(longer).minus(length.times(count - 1)).is_at_most(start)
+
+  rest = length.times(count - 1)
+  same_compares_alike(time.minus(length).minus(rest), time.minus(length.times(count)))
+  minus_keeps_order(longer, length, time)
+  minus_keeps_order(time.minus(length), time.minus(longer), rest)
+  order_chains(time.minus(longer).minus(rest), time.minus(length).minus(rest), start)
+}

@@ -100,6 +100,8 @@ pub fn Fraction.times(self, other: Fraction) -> Fraction {
 
 // Returns the time that's so many lengths before this one.
 internal fn Fraction.back_by(self, length: Fraction, count: Int) -> Fraction {
+  claim result.exact().is_same(@exact().minus(length.exact().times(count)))
+
   numerator =
     @numerator.mul(length.denominator).sub(length.numerator.mul_int(count).mul(@denominator))
   ratio(numerator, @denominator.mul(length.denominator))

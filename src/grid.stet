@@ -27,7 +27,7 @@ pub Grid is Json, Bytes
 
 // Returns a grid on which each delay and each kink is a whole number of ticks, and so each echo is.
 pub fn Grid.new(origin: Fraction, delays: [Fraction], kinks: [Fraction]) -> Grid {
-  claim result.is_at(0, origin.exact())
+  claim result.origin == origin and result.is_at(0, origin.exact())
   claim every delay in delays { result.divides(delay.exact()) }
   claim every kink in kinks { result.has_tick_at(kink.exact()) }
 
@@ -60,6 +60,9 @@ pub fn Grid.new(origin: Fraction, delays: [Fraction], kinks: [Fraction]) -> Grid
   grid
 }
 
+// Returns the time of tick 0.
+pub fn Grid.start(self) -> Fraction { @origin }
+
 // Returns a grid from the same origin, which covers `reach` and has a tick for each of these times.
 // It fails with the first of the added ones that's too fine for that.
 pub fn Grid.remade(
@@ -69,6 +72,8 @@ pub fn Grid.remade(
   added: [Fraction],
   reach: Span,
 ) -> Grid fails Problem {
+  claim if succeeds { result.origin == @origin }
+
   var common = common_denominator(kept.map(time => time.minus(@origin)))
   var grid = @divided_by(common, delays)
   ends = delays.map(delay => @origin.minus(delay)) + [reach.from, reach.to]
@@ -85,9 +90,6 @@ pub fn Grid.remade(
 
   grid
 }
-
-// Returns a grid from the same origin, which is made for these delays alone.
-pub fn Grid.coarsest(self, delays: [Fraction]) -> Grid { Grid(@origin, delays, []) }
 
 // Returns a grid from the same origin, on which a unit of time can be cut into so many parts.
 fn Grid.divided_by(self, parts: Integer, delays: [Fraction]) -> Grid {
@@ -138,6 +140,23 @@ pub fn Grid.exact_tick_at(self, time: Fraction) -> Tick fails Problem {
   claim if succeeds { @is_at(result, time.exact()) }
 
   @exact_tick(time) else fail :out_of_range(time)
+}
+
+// Returns the ticks that are at exactly these times, once each and in order.
+pub fn Grid.ordered_ticks(self, times: [Fraction]) -> List<Tick> fails Problem {
+  claim if succeeds {
+    (every tick in result {
+      any time in times { @is_at(tick, time.exact()) }
+    })
+      and every time in times {
+        any tick in result { @is_at(tick, time.exact()) }
+      }
+  }
+
+  var ticks = times.map(time => @exact_tick_at(time))
+  ticks.sort()
+  ticks.dedup()
+  ticks
 }
 
 pub fn Grid.reaches(self, time: Fraction) -> Bool { @last_tick_by(time) is not none }

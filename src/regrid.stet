@@ -22,7 +22,7 @@ pub fn prepare(edit state: State, changes: [Change], until: Fraction) fails Prob
 
 // Sees that the grid reaches `until`, and has a tick for each time of these changes.
 fn State.make_room(edit self, changes: [Change], until: Fraction) fails Problem {
-  claim @time() == old @time() and identical(@values, old @values)
+  claim @time() == old @time() and identical(@values, old @values) and identical(@roots, old @roots)
   claim every setup: Setup {
     if continues(old self, setup) { continues(self, setup) }
   }
@@ -66,7 +66,9 @@ fn State.fixed_ticks(self) -> List<Tick> fails Problem {
 }
 
 fn State.move_to(edit self, grid: Grid, is_end_fixed: Bool) fails Problem {
-  claim @time() == old @time() and identical(@values, old @values)
+  proved require grid.start() == @position.grid.start()
+
+  claim @time() == old @time() and identical(@values, old @values) and identical(@roots, old @roots)
   claim every setup: Setup {
     if continues(old self, setup) { continues(self, setup) }
   }

@@ -154,6 +154,12 @@ internal spec fn Solution.has_steps_allowed_by(self, setup: Setup) -> Bool {
   every piece in @pieces { setup.allows_step(@grid.length(piece.end - piece.start)) }
 }
 
+pub spec fn Solution.has_steps_within(self, longest: Fraction) -> Bool {
+  every piece in @pieces {
+    @grid.length(piece.end - piece.start).is_at_most(longest.exact())
+  }
+}
+
 internal spec fn Solution.is_made_of(self, trail: Trail) -> Bool {
   @grid == trail.grid
     and identical(@pieces, trail.pieces)

@@ -7,25 +7,28 @@ import ./change { Change, are_ahead, are_sound, falls_no_earlier, is_scheduled }
 import ./details { jump_ticks }
 import ./echoes { Echoes, Kink, default_depth }
 import ./equation { Equation }
-import ./exact { Exact, order_chains, same_compares_alike }
+import ./exact { Exact, minus_keeps_order, order_chains, same_compares_alike }
 import ./fraction { Fraction, is_less }
 import ./grid {
   Delay, Grid, Tick, carries_alike, compare_alike, compares_with_end, goes_back_alike, max_tick,
-  resolution, ticks_are_in_order,
+  resolution, starts_at_origin, ticks_are_in_order,
 }
 import ./history { History }
 import ./past { Past }
 import ./piece { Piece, Quartic }
 import ./problem { Problem, Span }
 import ./progress { Progress }
-import ./roots { Roots }
+import ./roots { Replay, Roots, recent_are_roots, replay_keeps_track }
 import ./schedule { Schedule }
-import ./setup { Setup, adding_keeps_kinks, adding_leaves_past, has_kink_alike }
+import ./setup {
+  Setup, adding_keeps_kinks, adding_leaves_past, delays_compare_alike, has_kink_alike,
+  options_leave_kinks, young_kink_is_shallow,
+}
 import ./stepper { Length, Stepper, first_length, length_near, time_scale }
 import ./tolerance { Tolerance }
 import ./trail { Mark, Trail, is_marked }
 
-part options, regrid, proofs/state
+part options, regrid, proofs/options, proofs/state
 
 pub data Options {
   // The error that's allowed in each step.
@@ -85,11 +88,14 @@ pub fn State.kept_from(self) -> Fraction {
 }
 
 // The state belongs to a `solve` of this setup. It has the same delays and options, every kink that
-// has an echo still to come, and just the changes that come after its time.
+// has an echo still to come, the roots that it hasn't said are forgotten, and just the changes that
+// come after its time.
 pub spec fn continues(state: State, setup: Setup) -> Bool {
   now = state.time().exact()
   setup.history.end.exact().is_at_most(now)
+    and state.grid().start() == setup.history.end
     and tracks(state.echoes, state.grid(), now, setup)
+    and state.roots.account_for(setup, now)
     and identical(state.tolerance, setup.options.tolerance)
     and state.max_step == setup.options.max_step
     and is_limit(state.max_length, state.max_step, state.grid())
@@ -106,6 +112,7 @@ internal spec fn State.leads_to(self, changes: [Change], trail: Trail, next: Sta
     and from.is_at_most(to)
     and trail.grid == @grid()
     and next.grid() == @grid()
+    and next.roots.come_from(@roots, trail.marks, trail.grid)
     and identical(next.tolerance, @tolerance)
     and next.max_step == @max_step
     and next.max_length == @max_length
@@ -165,6 +172,10 @@ pub fn initial_state(delays: [Fraction], history: History, options: Options) -> 
   echoes = Echoes(delay_ticks, options.depth, kink_ticks)
   proof starts_tracked(Setup { delays, history, options }, grid, kinks, kink_ticks, echoes)
 
+  spec joints = kinks
+  roots = Roots { times: Deque.of(kinks) }
+  proof starts_accounted(Setup { delays, history, options }, joints, roots)
+
   var past = history.past_in_reach(delays, grid, options.tolerance)
   past.forget_unreachable(delay_ticks)
   if past.end != 0 or not past.serves(delay_ticks) { panic("the grid keeps every delay exact") }
@@ -174,7 +185,7 @@ pub fn initial_state(delays: [Fraction], history: History, options: Options) -> 
     position: Position { grid, time: history.end, tick: 0 },
     values: history.values,
     echoes,
-    roots: Roots { times: Deque.of(kinks) },
+    roots,
     past,
     tolerance: options.tolerance,
     max_step: options.max_step,

@@ -121,3 +121,24 @@ pub proof fn is_positive_alike(grid: Grid, ticks: Int, length: Exact) {
 
   claim (ticks > 0) == length.is_positive()
 }
+
+pub proof fn is_own_tick(grid: Grid, tick: Int, time: Exact) {
+  require grid.is_at(tick, time)
+
+  claim grid.tick_by(time) == tick
+
+  compares_by_ticks(grid, grid.tick_by(time), time, tick)
+}
+
+pub proof fn starts_at_origin(grid: Grid) { claim grid.is_at(0, grid.origin.exact()) }
+
+pub proof fn lengths_compare_alike(grid: Grid, a: Int, a_length: Exact, b: Int, b_length: Exact) {
+  require grid.length(a).is_same(a_length), grid.length(b).is_same(b_length)
+
+  claim a_length.is_below(b_length) == (a < b) and b_length.is_below(a_length) == (b < a)
+
+  ticks_are_in_order(grid, a, b)
+  ticks_are_in_order(grid, b, a)
+  same_compares_alike(grid.length(a), a_length)
+  same_compares_alike(grid.length(b), b_length)
+}

@@ -111,6 +111,16 @@ pub proof fn stopping_changes_no_echo(
   }
 }
 
+pub proof fn same_setup_has_same_echoes(setup: Setup, a: Run, b: Run) {
+  require lists_echoes(a, setup), lists_echoes(b, setup)
+  require a.solution.start == b.solution.start, a.solution.end == b.solution.end
+
+  claim same_echoes(a.echoes, b.echoes)
+
+  prove every echo in a.echoes { is_among(echo, b.echoes) } by { runs_agree(setup, a, b, echo) }
+  prove every echo in b.echoes { is_among(echo, a.echoes) } by { runs_agree(setup, b, a, echo) }
+}
+
 // Two runs list the same echoes where they overlap.
 proof fn runs_agree(setup: Setup, a: Run, b: Run, echo: Echo) {
   require lists_echoes(a, setup), lists_echoes(b, setup), a.echoes.has(echo)

@@ -51,6 +51,53 @@ proof fn starts_tracked(
   }
 }
 
+proof fn starts_accounted(setup: Setup, kinks: [Fraction], roots: Roots) {
+  spec joints = setup.history.joints()
+  spec start = setup.history.end.exact()
+
+  require setup.changes.is_empty(), roots.times.items() == kinks
+  require every kink in kinks { joints.has(kink) }
+  require every joint in joints {
+    every delay in setup.delays {
+      if start.minus(delay.exact()).is_below(joint.exact()) { kinks.has(joint) }
+    }
+  }
+
+  claim roots.account_for(setup, start)
+
+  prove every time: Exact {
+    if setup.has_root(time) and time.is_at_most(start) { roots.has(time) }
+  } by {
+    if joints.first_where(joint => joint.exact().is_same(time)) is some(joint) {
+      same_compares_alike(joint.exact(), time)
+      prove kinks.has(joint)
+    }
+  }
+}
+
+proof fn stays_accounted(setup: Setup, state: State, changes: [Change], trail: Trail, next: State) {
+  spec whole = setup.adding(changes)
+  spec (from, to) = (state.time().exact(), next.time().exact())
+
+  require continues(state, setup), state.leads_to(changes, trail, next)
+
+  claim next.roots.account_for(whole, to)
+
+  leg_is_sound(setup, state, changes, trail, next)
+  prove every root in next.roots.times { whole.has_kink(root.exact(), 0) } by {
+    if state.roots.times.has(root) { adding_keeps_kinks(setup, changes, root.exact(), 0) }
+  }
+
+  prove every time: Exact {
+    if whole.has_root(time) and time.is_at_most(to) { next.roots.cover(time) }
+  } by {
+    order_chains(time, setup.history.end.exact(), from)
+    if time.is_at_most(from) { adding_leaves_past(setup, changes, from, time, 0) }
+    prove is_marked(trail.marks, trail.grid, time)
+      or (setup.has_root(time) and time.is_at_most(from))
+  }
+}
+
 proof fn moving_keeps_track(
   setup: Setup,
   now: Exact,
@@ -285,6 +332,7 @@ pub proof fn still_continues(
 
   (whole, from, to) = (setup.adding(changes), state.time().exact(), next.time().exact())
   leg_is_sound(setup, state, changes, trail, next)
+  stays_accounted(setup, state, changes, trail, next)
   stays_tracked(leg_of(whole, state, trail, next))
   order_chains(setup.history.end.exact(), from, to)
   prove every time: Exact {
