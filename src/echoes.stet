@@ -274,7 +274,6 @@ proof fn stay_in_order(
   claim every i in 1..sources.size { sources[i - 1].tick < sources[i].tick } by {
     (a, b) = (echoes.sources[i - 1].tick, echoes.sources[i].tick)
     compare_alike(from, a, from.time(a), b, from.time(b))
-    compare_alike(to, sources[i - 1].tick, from.time(a), sources[i].tick, from.time(b))
   }
 
   claim every i, source in sources {

@@ -63,9 +63,6 @@ pub proof fn more_go_further_back(now: Exact, length: Exact, count: Int, more: I
   require length.numerator >= 0, count <= more, now.minus(length.times(count)).is_below(time)
 
   claim now.minus(length.times(more)).is_below(time)
-
-  minus_keeps_order(length.times(more), length.times(count), now)
-  order_chains(now.minus(length.times(more)), now.minus(length.times(count)), time)
 }
 
 pub proof fn one_more_back(now: Exact, length: Exact, count: Int, time: Exact, shorter: Exact) {

@@ -38,11 +38,7 @@ pub fn Roots.record(edit self, trail: Trail, echoes: Echoes, now: Fraction) {
   longest = trail.grid.length_of(echoes.longest_delay())
   horizon = now.back_by(longest, max(echoes.max_depth, default_depth))
   @add(trail.marks, trail.grid, horizon)
-  while @times.size > 1 and not horizon.is_less_than(@times[0]) {
-    invariant @come_from(old self, trail.marks, trail.grid)
-
-    @forget_oldest()
-  }
+  while @times.size > 1 and not horizon.is_less_than(@times[0]) { @forget_oldest() }
 }
 
 fn Roots.forget_oldest(edit self) {
@@ -74,7 +70,6 @@ fn Roots.add(edit self, marks: [Mark], grid: Grid, horizon: Fraction) {
     invariant @come_from(old self, marks[..i], grid)
 
     time = grid.time_of(marks[i].tick)
-    proof same_compares_alike(grid.time(marks[i].tick), time.exact())
     if @times.last() != time { @times.push_back(time) }
   }
 }
@@ -84,10 +79,7 @@ pub fn Roots.forget(edit self, time: Fraction) {
   claim every other: Exact {
     if (old self).has_forgotten(other) or other.is_at_most(time.exact()) { @has_forgotten(other) }
   } by {
-    if old @forgotten is some(latest) {
-      order_chains(other, time.exact(), latest.exact())
-      order_chains(other, latest.exact(), time.exact())
-    }
+    if old @forgotten is some(latest) { order_chains(other, time.exact(), latest.exact()) }
   }
 
   if @forgotten is some(later) and time.is_less_than(later) { return }

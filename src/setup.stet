@@ -255,6 +255,5 @@ pub proof fn delays_compare_alike(
       and delay.exact().is_positive() == (delays[i] > 0)
   } by {
     lengths_compare_alike(grid, delays[i], delay.exact(), ticks, length)
-    is_positive_alike(grid, delays[i], delay.exact())
   }
 }

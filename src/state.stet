@@ -161,8 +161,6 @@ pub fn initial_state(delays: [Fraction], history: History, options: Options) -> 
   }
 
   for at, kink in kinks {
-    invariant kink_ticks.size == at
-
     // Nothing is rounded, since the grid was made for these kinks.
     invariant every i in 0..at { grid.is_at(kink_ticks[i], kinks[i].exact()) }
 

@@ -36,11 +36,7 @@ proof fn is_next_echo(roots: [Tick], echoes: Echoes, stop: Tick, tick: Int, dept
       and echoes.delays.first_where(
         delay => delay > 0 and is_reached(roots, echoes.delays, tick - delay, depth - 1)
       ) is some(delay) {
-    if tick - delay > echoes.now {
-      is_next_echo(roots, echoes, stop, tick - delay, depth - 1)
-    } else {
-      prove echoes.follows(Kink { tick: tick - delay, depth: depth - 1 })
-    }
+    if tick - delay > echoes.now { is_next_echo(roots, echoes, stop, tick - delay, depth - 1) }
   }
 }
 

@@ -139,6 +139,4 @@ pub proof fn lengths_compare_alike(grid: Grid, a: Int, a_length: Exact, b: Int, 
 
   ticks_are_in_order(grid, a, b)
   ticks_are_in_order(grid, b, a)
-  same_compares_alike(grid.length(a), a_length)
-  same_compares_alike(grid.length(b), b_length)
 }

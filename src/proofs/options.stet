@@ -49,6 +49,7 @@ proof fn keeps_track_at_depth(setup: Setup, depth: Size, state: State, echoes: E
     if level < old_depth {
       prove is_live(setup, time, level, now)
     } else {
+      // Every kink so far is shallow, so this one was followed at a lesser depth.
       prove is_live(setup, time, old_depth - 1, now)
     }
   }
@@ -57,12 +58,7 @@ proof fn keeps_track_at_depth(setup: Setup, depth: Size, state: State, echoes: E
 proof fn limit_is_unique(a: Length, b: Length, max_step: Fraction?, grid: Grid) {
   claim if is_limit(a, max_step, grid) and is_limit(b, max_step, grid) { a == b }
 
-  if max_step is some(longest) {
-    ticks_are_in_order(grid, a, b + 1)
-    ticks_are_in_order(grid, b, a + 1)
-    order_chains(grid.length(a), longest.exact(), grid.length(b + 1))
-    order_chains(grid.length(b), longest.exact(), grid.length(a + 1))
-  }
+  if max_step is some(longest) { ticks_are_in_order(grid, a, b + 1) }
 }
 
 proof fn young_is_shallow(setup: Setup, state: State, ticks: Delay, shortest: Exact, back: Exact) {

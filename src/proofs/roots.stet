@@ -37,10 +37,6 @@ proof fn marks_come_by(marks: [Mark], grid: Grid, last: Exact) {
   claim every time: Exact {
     if is_marked(marks, grid, time) { time.is_at_most(last) }
   } by {
-    prove every j in 0..marks.size {
-      every i in 0..j { marks[i].tick < marks[j].tick }
-    }
-
     if marks.first_where(mark => grid.is_at(mark.tick, time)) is some(mark) {
       compare_alike(grid, mark.tick, time, marks[marks.size - 1].tick, last)
     }
@@ -142,9 +138,6 @@ proof fn kink_is_reached(replay: Replay, time: Exact, depth: Int, count: Int) {
   if setup.has_kink(time, 0) {
     more_go_further_back(replay.now, replay.longest, count, setup.options.depth, time)
     prove setup.has_root(time) and replay.is_within(time, setup.options.depth)
-    if replay.ticks.first_where(tick => grid.is_at(tick, time)) is some(tick) {
-      is_own_tick(grid, tick, time)
-    }
   } else if setup.delays.find_where(
     delay => delay.exact().is_positive() and setup.has_kink(time.minus(delay.exact()), depth - 1)
   ) is some(i) {
@@ -199,13 +192,11 @@ proof fn live_kink_is_replayed(replay: Replay, echoes: Echoes, time: Exact, dept
     minus_keeps_order(now, start, delay)
     order_chains(start.minus(delay), now.minus(delay), time)
     minus_keeps_order(replay.longest, delay, now)
-    same_compares_alike(now.minus(replay.longest.times(1)), now.minus(replay.longest))
     order_chains(now.minus(replay.longest), now.minus(delay), time)
     kink_is_reached(replay, time, depth, 1)
 
     tick = grid.tick_by(time)
     compares_with_end(grid, echoes.now, now, tick, time)
     carries_alike(grid, echoes.now, now, tick, time, echoes.delays[i], delay)
-    prove echoes.follows(Kink { tick, depth })
   }
 }

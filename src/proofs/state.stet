@@ -162,9 +162,6 @@ proof fn starts_split(all: Schedule, grid: Grid, start: Tick, from: Exact, end: 
   claim start <= end and is_split(all, [], all, grid, start)
 
   order_chains(grid.time(start), from, to)
-  prove every time: Exact {
-    if all.has_time(time) { grid.time(start).is_at_most(time) }
-  }
 }
 
 proof fn is_next(
