@@ -1,7 +1,9 @@
 // A greater depth lists every echo that it would have listed all along, or else is refused.
 
 import bytes
-import dde { Change, Fraction, Options, State, TooDeep, resume, resume_with, solve, solve_with }
+import dde {
+  Change, Fraction, Options, State, Tolerance, TooDeep, resume, resume_with, solve, solve_with,
+}
 import json
 import ./new_options { dosed_json, feedback }
 import ./schedule { reloaded, starting_at, still }
@@ -29,6 +31,16 @@ test "a change still echoes exactly after the grid has been remade without it" {
   first = state_at(Fraction(2), 0, [Change.switch(Fraction(1, 3))])
   second = resume_with(first, [Change.switch(Fraction(15, 7))], Fraction(3), feedback).state
   expect echoes_until(5, second.with_depth(4)) == "22/7@1 10/3@3 4@4 29/7@2 13/3@4"
+}
+
+test "the solution goes on from the same past, though the grid is remade for a greater depth" {
+  first = state_at(Fraction(2), 0, [Change.add(Fraction(1, 3), 0, 1.0)])
+  state = resume_with(first, [Change.switch(Fraction(15, 7))], Fraction(3), feedback).state
+  careful = state.with_tolerance(Tolerance { relative: 1e-12, absolute: 1e-12 })
+  (deep, shallow) =
+    (resume(careful.with_depth(5), Fraction(6), feedback), resume(careful, Fraction(6), feedback))
+  expect deep.solution.at(3.0) == state.values
+  expect deep.state.values[0].is_near(shallow.state.values[0], 1e-9)
 }
 
 test "a lone joint serves any depth" {
