@@ -13,8 +13,8 @@
 3. History is thrown away only when no delay can reach it, and the state keeps no more than that.
 4. A history that's shorter than the longest delay is refused, and I'm told which span is missing.
    One that's long enough is never refused as short.
-5. Stopping and continuing gives me the same echoes as one long run, and the same solution to
-   within the tolerance.
+5. Stopping and continuing with the same options gives me the same echoes as one long run, and the
+   same solution to within the tolerance.
 6. I get a solution that's as accurate as I asked for, or else a failure that says why not, apart
    from the limits that README.md lists.
 7. Whatever the past holds arrives through each delay, at every depth, whether or not I stop and
@@ -75,6 +75,7 @@
 - A new tolerance or longest step that would be refused at the start is refused in the same way.
 - After a new depth, a run has the echoes that it would have had with that depth all along.
 - A greater depth is refused as `TooDeep` if a joint or a change that the state has forgotten could
-  still echo within it. The failure gives the greatest depth that would do.
+  still echo within it. The failure gives the greatest depth that would do. It's refused as
+  `:out_of_range` if the times that it needs are too fine to keep together.
 - A state from an earlier version counts as having forgotten its joints, and if it has had a
   schedule, a change at its own time. It takes any depth if it's too young to have dropped an echo.
