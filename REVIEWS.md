@@ -63,3 +63,69 @@ kept for `depth` delays, but this slows a program that uses nothing new.
   With a longest step of 1/7 from 1 to 9/7, the last gap in `step_times()` is 1.5e-20 too long. And if
   tests/golden/limited.json is given its own longest step of 1/10 again, with a change at 12/7, its first
   step time moves by 3e-20. Its last value is the same.
+
+## 2027-01-08, a second review, at 0dd1586
+I looked where the first didn't: plain `solve`, histories given as functions, rates with roots and
+fractional powers, and damaged saves. These held: known exponential solutions with delays from 1e-6 to
+9/10, a history drawn from an earlier solution, and odd text in `Fraction.parse`. States of a million
+steps, or of 100,000 variables, read back the same in both formats. Every save that I cut short was
+refused, and no flipped bit caused a panic. 100,000 joints took 7 s, and 1,000 delays took 5 s. I didn't
+try the first review's bugs again, since the code hasn't changed.
+
+### Bugs, worst first
+Options are the defaults unless given.
+
+**1. One plain `solve` can miss a steady cycle, and be wholly wrong without warning.** This looks like
+the first review's bug 1, but needs no resume, no new option and no schedule.
+
+| | With a delay | With none |
+|-|-|-|
+| Equation | y' = y(t - 180)(1 + cos 2πt) | y' = sin²(2π × 90,000t) |
+| History | Holds 0 from -180 to -90, jumps to 1, and holds until 0 | 0 at time 0 |
+| Until | 180 | 1 |
+| Right answer | 91, since y starts at 1, and each of the last 90 days adds 1 | 0.5, the mean of sin² |
+| It gives | **181**, in 9 steps | **5e-22**, in 6 steps |
+
+The first is a daily cycle acting on last quarter's stock. It's just as wrong with both tolerances at
+1e-12, so README.md's advice to tighten and compare confirms the wrong answer. It's also 90 too high
+until 181, 200 and 270, but right until 179, or with a longest step of 1. The second is the energy of a
+90 kHz signal, with time in seconds. Until 1/100, 91 kHz gives the right 0.005, while 90 kHz and 900 kHz
+give about 0, and 45 kHz gives 0.0045. These break rule 6 of NOTES.md. Neither is a pulse, so README.md's
+limits don't cover them.
+
+**2. `History.curve` can fill the memory on a smooth function, or refuse it as not smooth.** README.md
+says that it follows one to the tolerance "or as closely as its own rounding allows". So each of these
+should be taken at once. A function that can't be fitted should at least be refused promptly.
+
+| Function | From, to | What happens |
+|-|-|-|
+| `(t + 1e5).sin()` | -1, 0 | **I stopped it at 10.5 GB,** after 53 s and 500 million calls. It had been near -0.02 for the last 400 million. |
+| `1e6 * ((t / 1e6).exp() - 1.0)` | -1, 0 | `:rough_history` at -0.605, after **14 s and 2.1 GB** |
+| `1e4 * ((t / 1e4).cosh() - 1.0)` | -10, 0 | `:rough_history` at -6.83, after **14 s and 2.1 GB** |
+| `(tau * (t + 20826.0) / 7.0).sin()`, a weekly cycle by today's day number | -7, 0 | `:rough_history` at -4.51, at once |
+
+The first is fitted in 1,389 calls if it's written as `t.sin()` from 99,999 to 100,000. The first three
+take about 1,100 calls each at a relative 1e-8 and an absolute 1e-9.
+
+**3. A solution that's never negative fails as `:not_finite`, if the rate takes its root or a fractional
+power.** The rate is finite all along each true solution. NOTES.md has that failure for a solution that
+runs into values where it isn't, and says that one that comes to rest at their edge carries on.
+
+| Equation and history | Until | Right answer | It fails at |
+|-|-|-|-|
+| a' = -a and b' = √a(t - 3), holding (1, 0) from -3 to 0 | 100 | b = 5, since a = e^-t | 28.5 |
+| y' = √y(t - 30), with `t => [(2.0 * t).exp()]` from -30 to 0 | 30 | 2, since the rate is e^(t - 30) | 1.4e-12 |
+| Five empty compartments, a' = -a, b' = a - b and so on to e, with no delay. Add 100 to a at 0. A sixth variable, from 0, has the rate √e. | 10 | 28.5887, since e = 100t⁴ exp(-t) / 24 | 0 |
+
+In the first, the rate function is handed a delayed a as low as -2e-11. Delays of 4, 5, 7 and 10 fail
+too, while 1 and 2 are solved, and so is 3 with an absolute tolerance of 0. A drug's delayed effect fails
+in the same way: a dose of 100 into an empty a, with b' = x^1.5 / (1 + x^1.5) for x = a(t - 3), stops at
+33.7 of 72 hours. The third is solved with one to four compartments, or six, but not with five or seven.
+
+### Gaps for the owner to decide
+- **A damaged save can resume to a wrong answer without warning.** I flipped each bit of one state's
+  2,486 bytes in turn. Of the 19,888 copies, 2,530 were read and ended on other values, counting those
+  that differ only slightly. README.md promises only that a state is refused if its parts disagree.
+- **The default `step_limit` allows gigabytes.** With 20 stocks that start at 1, each with the rate
+  `if stock > 0.0 { -1.0 } else { 0.5 }`, a run until 100 took 4.4 GB before it failed as
+  `:too_many_steps`. README.md names the limit, but not the memory.
