@@ -1,8 +1,8 @@
 // A steady cycle in the rate isn't missed, however evenly its period goes into a step.
 
-import dde { Fraction, History, Options, Tolerance, resume, solve }
+import dde { Fraction, History, Options, Run, Tolerance, resume, solve }
 import math { tau }
-import ./schedule { starting_at }
+import ./schedule { starting_at, still }
 
 // It holds 0 until half a delay ago, and then 1.
 fn restocked(delay: Int) -> History {
@@ -60,4 +60,71 @@ test "a cycle is followed after steps that were kept short" {
 
   run = resume(state.with_max_step(none), Fraction(304), late_demand)
   expect run.state.values[0].is_near(96.0, 0.01)
+}
+
+// A crest is as smooth as a wave, but is close to nothing for half of its period.
+type Shape = wave | crest
+
+// What the period goes evenly into. That's one unit of time long, but for the first step.
+type Whole = first_step | run | longest_step | delay
+
+data Cycle { shape: Shape, phase: u8, whole: Whole }
+
+// Its mean is 1.
+fn Cycle.at(self, turns: F64) -> F64 {
+  wave = 1.0 - (tau * (turns + F64(@phase) / 256.0)).cos()
+  if @shape == :wave { wave } else { wave.powi(4) * 8.0 / 35.0 }
+}
+
+// Adds up so many cycles, which come to 1. All is calm before them, so that the steps are long.
+fn Cycle.add_up(self, count: Int, step_limit: Size = 1_000_000) -> Run {
+  (cycles, calm) = (F64(count), solve([], starting_at(0.0), Fraction(1000), still).state)
+  match @whole {
+    :first_step => solve([], starting_at(0.0), Fraction(1, 1000), (time, _, _) => {
+      [1000.0 * @at(1000.0 * cycles * time)]
+    }, step_limit: step_limit)
+    :run =>
+      resume(calm, Fraction(1001), (time, _, _) => [@at(cycles * (time - 1000.0))], step_limit)
+    :longest_step => resume(calm.with_max_step(Fraction(1)), Fraction(1002), (time, _, _) => {
+      [@at(cycles * (time - 1000.0)) / 2.0]
+    }, step_limit)
+    :delay => {
+      var history = History.constant(Fraction(-99), Fraction(-1), [0.0])
+      history.jump_to([1.0])
+      history.hold_until(Fraction(0))
+      history.jump_to([0.0])
+      solve([Fraction(99)], history, Fraction(99), (time, _, delayed) => {
+        [delayed[0][0] * @at(cycles * (time - 98.0))]
+      }, step_limit: step_limit)
+    }
+  }
+}
+
+type Few = u8 where 1 <= it <= 4
+type Power = u8 where it <= 2
+
+// A round number, which has only small factors.
+data Count { few: Few, twos: Power, threes: Power, fives: Power }
+
+fn Count.value(self) -> Int {
+  @few * Int(2).pow(@twos) * Int(3).pow(@threes) * Int(5).pow(@fives)
+}
+
+test "any whole number of cycles adds up to their mean" (cycle: Cycle, count: Count) {
+  expect cycle.add_up(count.value()).state.values[0].is_near(1.0, 0.001)
+}
+
+// Following these would take too long, so it's enough that a run doesn't get to its end.
+test "no run passes over many cycles in a few steps" (cycle: Cycle, count: Count, factor: u8) {
+  expect cycle.add_up(360 * count.value() * (Int(factor) + 1), 30) fails :too_many_steps(_)
+}
+
+test "a calm run still takes long steps, and few calls of the rate" {
+  var calls = 0
+  run = solve([], starting_at(1.0), Fraction(1_000_000), (_, _, _) => {
+    calls += 1
+    [1.0]
+  })
+
+  expect run.solution.step_times().size < 20 and calls < 200
 }
