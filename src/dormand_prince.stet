@@ -6,7 +6,7 @@ import ./piece { Quartic }
 import ./tolerance { Tolerance }
 
 // How far through the step a stage is. It's kept exact so that it can be turned into a tick.
-pub data Node { numerator: Int, denominator: Int } where 1 <= numerator <= denominator <= 10
+pub data Node { numerator: Int, denominator: Int } where 1 <= numerator <= denominator <= prime
 
 fn Node.share(self) -> F64 { F64(@numerator) / F64(@denominator) }
 
@@ -52,12 +52,23 @@ const bend_weights: List<F64> = [
   69997945.0 / 29380423.0,
 ]
 
+// Every stage is at a whole number of ninetieths, so a step that spans a multiple of 90 cycles
+// would see a constant. The other places that it looks at are fractions of this prime. Their
+// numerators came from a search for those that meet such a cycle at well spread phases.
+const prime = 1_000_000_007
+
+fn uneven(numerator: Int) -> Node { Node { numerator, denominator: prime } }
+
 // The method's own estimate is for the step's end, but delays and callers read the curve all along
 // it, where the error can be dozens of times as large. So the curve's slope is compared with the
 // true one at two points. To leading order its error is s²(1 - s)²(a + bs), and whatever a and b
 // are, that's under a third of the worse mismatch at these two.
-const checkpoints = [Node { numerator: 1, denominator: 5 }, Node { numerator: 4, denominator: 5 }]
+const checkpoints = [uneven(205_929_067), uneven(792_677_482)]
 pub const error_per_mismatch = 1.0 / 3.0
+
+// Both checkpoints can fall where a cycle is flat. With these too, a step sees a cycle that its
+// stages are in time with at as many phases as it sees any other.
+pub const extra_checkpoints = [121_147_863, 421_503_403, 520_734_139, 652_475_418].map(uneven)
 
 fn stage(numerator: Int, denominator: Int, take weights: List<F64>) -> Stage {
   Stage { node: Node { numerator, denominator }, weights }

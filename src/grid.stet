@@ -10,7 +10,7 @@ import ./problem { Problem, Span }
 
 part proofs/grid
 
-// This leaves room in an i128 to subtract two ticks, and multiply the difference by up to 15.
+// This leaves room in an i128 to add and subtract ticks.
 pub const max_tick: i128 = 1 << 122
 
 pub type Tick = i128 where -max_tick <= it <= max_tick

@@ -1,7 +1,7 @@
 // Takes steps that are as long as the tolerance allows.
 
 import ./details { blind_spots, next_jump, spot_offset }
-import ./dormand_prince { Node, Trial, error_per_mismatch, try_step }
+import ./dormand_prince { Node, Trial, error_per_mismatch, extra_checkpoints, try_step }
 import ./equation { Equation }
 import ./grid { Delay, FloatGrid, Tick, max_tick }
 import ./past { Past }
@@ -50,6 +50,10 @@ const max_pieces_read = 6
 
 // Where a step has missed nothing, a blind spot can still show up to this many times its own error.
 const usual_excess = 3.0
+
+// A step is worth its `extra_checkpoints` if it's this share of the run so far. Few steps of a long
+// run are, and the others have that many before them which would have met a steady cycle.
+const major_share = 1.0 / 16.0
 
 // A run is crawling if it would need more than this many steps to reach its next stop.
 const crawling_steps = 1_000_000
@@ -310,7 +314,12 @@ fn Stepper.try_checked<E>(
   if trial.error > 1.0 { return trial }
 
   length = @equation.grid.length_of(end - past.end)
-  for tick in blind_spots(past, @equation.delays, end, @tolerance) {
+  var spots = blind_spots(past, @equation.delays, end, @tolerance)
+  if length >= major_share * (@equation.grid.time_of(end) - @equation.grid.from) {
+    for node in extra_checkpoints { spots.push(place_of(node, past.end, end).0) }
+  }
+
+  for tick in spots {
     step = Piece { start: past.end, end, curves: trial.curves }
     share = step.share_at(tick, spot_offset)
     values = step.curves.map(curve => curve.at(share))
@@ -387,9 +396,12 @@ fn place_of(node: Node, start: Tick, end: Tick) -> (Tick, F64) {
 
   claim start < result.0 <= end
 
-  left = (end - start) * (node.denominator - node.numerator)
-  ticks = left / node.denominator
-  (end - ticks, F64(Int(ticks * node.denominator - left)) / F64(node.denominator))
+  // The length is divided first, since its product with `rest` could overflow.
+  (length, rest) = (end - start, node.denominator - node.numerator)
+  parts = length / node.denominator
+  left = Int(length - parts * node.denominator) * rest
+  ticks = parts * rest + left / node.denominator
+  (end - ticks, -F64(left % node.denominator) / F64(node.denominator))
 }
 
 // Chooses the next length from the error of a step that was just tried.
