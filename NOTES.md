@@ -53,6 +53,9 @@
 - `at` takes a float at its exact value, but the floats nearest a run's ends stand for those ends.
 - A solution that runs into values where its rate isn't finite fails as `:not_finite`. One that comes
   to rest at their edge carries on.
+- A current or delayed value that's past zero, on either side, by no more than the absolute tolerance
+  doesn't fail a run whose rate would be finite with that value at zero. The solution keeps the value
+  as it was solved, and a rate that's finite without that is used as it is.
 - A solution that reaches a pole in its rate fails there, even if rounding keeps the rate finite.
 - A relative tolerance below a float's precision is refused.
 - A run that fails returns no partial solution. A failure of the stepping names its time.

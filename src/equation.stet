@@ -10,12 +10,22 @@ pub type Equation {
   pub grid: FloatGrid,
   // Room for the values at each delay, which every call reuses.
   delayed: List<List<F64>>,
+  // A value from the past that's this close to zero counts as zero, if a rate isn't finite
+  // otherwise.
+  margin: F64,
+  // So do a step's own values, if this is set. A shorter step is more accurate, where one will do.
+  pub is_lenient: Bool = false,
 }
 
-pub fn Equation.new(take delays: List<Delay>, grid: FloatGrid, variables: Size) -> Equation {
+pub fn Equation.new(
+  take delays: List<Delay>,
+  grid: FloatGrid,
+  variables: Size,
+  margin: F64 = 0.0,
+) -> Equation {
   claim result.delays == old delays
 
-  Equation { delayed: List.filled(delays.size, List.filled(variables, 0.0)), delays, grid }
+  Equation { delayed: List.filled(delays.size, List.filled(variables, 0.0)), delays, grid, margin }
 }
 
 // Returns the slope at a tick of the step that starts where the past ends. A delay that lands
@@ -50,7 +60,7 @@ pub fn Equation.slope_at<E>(
     }
   }
 
-  @call(@grid.time_of(tick, offset), values, rate)
+  @call(@grid.time_of(tick, offset), tick - past.end, values, rate)
 }
 
 // Returns the slope where the past ends, with each of the rate's arguments moved on by so many of
@@ -82,16 +92,78 @@ pub fn Equation.slope_beside<E>(
     }
   }
 
-  @call(time, moved, rate)
+  @call(time, 0, moved, rate)
 }
 
+// Returns the slope so many ticks into a step. Each rate that isn't finite is tried again with
+// small values at zero, and the others are kept as they are.
 fn Equation.call<E>(
   self,
   time: F64,
+  elapsed: i128,
   values: [F64],
   rate: fn(F64, [F64], [List<F64>]) -> List<F64> fails E,
 ) -> List<F64> fails Problem | E {
-  slope = rate(time, values, @delayed)
+  var slope = checked_slope(time, values, @delayed, rate)
+  if are_finite(slope) { return slope }
+
+  for guess in @guesses(values) {
+    current = if @is_lenient { guess.zeroed(values, @margin) } else { copy values }
+    delayed = List.filled_by(@delays.size, i => {
+      is_past = @delays[i] >= max(elapsed, 1)
+      if is_past or @is_lenient { guess.zeroed(@delayed[i], @margin) } else { @delayed[i] }
+    })
+
+    if current == values and delayed == @delayed { continue }
+    for i, other in checked_slope(time, current, delayed, rate) {
+      if not slope[i].is_finite() { slope[i] = other }
+    }
+
+    if are_finite(slope) { break }
+  }
+
+  slope
+}
+
+// Only the rate function knows which values are past zero, or on which side. This is a guess at
+// that, for one variable or for all of them.
+data Guess { side: Side, variable: Size? = none }
+
+type Side = below | above | either
+
+// A rate may need one small value to be zero and another not to be. Trying each by itself is slow
+// in a large system, so that waits until the steps are in trouble.
+fn Equation.guesses(self, values: [F64]) -> List<Guess> {
+  var guesses = Side.all.map(side => Guess { side })
+  if not @is_lenient { return guesses }
+  for variable, value in values {
+    if @is_small(value) or @delayed.any(then => @is_small(then[variable])) {
+      guesses.append(Side.all.map(side => Guess { side, variable }))
+    }
+  }
+
+  guesses
+}
+
+pub fn Equation.is_small(self, value: F64) -> Bool { 0.0 < value.abs() <= @margin }
+
+fn Guess.zeroed(self, values: [F64], margin: F64) -> List<F64> {
+  List.filled_by(values.size, i => {
+    is_on_side = @side == :either or (@side == :below) == (values[i] < 0.0)
+    is_meant = is_on_side and (@variable else i) == i
+    if is_meant and values[i].abs() <= margin { 0.0 } else { values[i] }
+  })
+}
+
+pub fn are_finite(numbers: [F64]) -> Bool { numbers.all(number => number.is_finite()) }
+
+fn checked_slope<E>(
+  time: F64,
+  values: [F64],
+  delayed: [List<F64>],
+  rate: fn(F64, [F64], [List<F64>]) -> List<F64> fails E,
+) -> List<F64> fails Problem | E {
+  slope = rate(time, values, delayed)
   if slope.size != values.size {
     fail Problem.wrong_size(Sizes { expected: values.size, found: slope.size })
   }

@@ -242,7 +242,7 @@ pub fn run_until<E>(
   proof sound_changes_are_ahead(changes, time, values.size)
   proof starts_split(all, grid, past.end, time.exact(), end, until.exact())
 
-  equation = Equation(echoes.delays, floats, values.size)
+  equation = Equation(echoes.delays, floats, values.size, tolerance.absolute)
   stepper = Stepper { equation, tolerance, max_length, values, next_length }
   var run = Progress { stepper, past, echoes, trail: Trail { grid } }
   spec first = run

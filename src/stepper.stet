@@ -2,7 +2,7 @@
 
 import ./details { blind_spots, next_jump, spot_offset }
 import ./dormand_prince { Node, Trial, error_per_mismatch, extra_checkpoints, try_step }
-import ./equation { Equation }
+import ./equation { Equation, are_finite }
 import ./grid { Delay, FloatGrid, Tick, max_tick }
 import ./past { Past }
 import ./piece { Piece, Quartic }
@@ -62,6 +62,11 @@ const crawling_steps = 1_000_000
 // is then within a few floats for each variable that it depends on.
 const max_nudges = 32
 
+// Shorter steps can keep a small value on its own side of zero, and they get this many tries.
+// That's enough to follow a decay until it underflows, but a level that's held near zero would need
+// more without end.
+const max_overshoots = 10_000
+
 // A step's stages can go several times as far as the step itself.
 const landing_ticks = 32
 
@@ -77,6 +82,8 @@ pub data Stepper {
   next_length: Length,
   // The slope at the end of the last step, if the next one can start with it.
   slope: List<F64>? = none,
+  // How many tries have met a rate that isn't finite, since no value was small.
+  overshoots: Int = 0,
 }
 
 // Takes one step from the end of the past, to `stop` at the furthest.
@@ -95,6 +102,7 @@ pub fn Stepper.step<E>(
   claim @max_length == old @max_length and identical(@tolerance, old @tolerance)
 
   var slope = @slope.take() else @equation.slope_at(past.end, @values, past, none, rate)
+  first_try = @next_length
   loop {
     furthest = Tick(past.end + fit(@allowed_length(past), stop - past.end))
     jump = next_jump(past, @equation.delays, furthest)
@@ -104,6 +112,10 @@ pub fn Stepper.step<E>(
     @adapt(length, trial?.error else F64.infinity())
     if trial is some(good) and good.error <= 1.0 {
       for i, curve in good.curves { @values[i] = curve.last() }
+      if @overshoots > 0 and not @values.any(value => @equation.is_small(value)) {
+        @overshoots = 0
+        @equation.is_lenient = false
+      }
 
       // The slope can jump at a stop too.
       if jump is none and end < stop { @slope = good.end_slope }
@@ -117,8 +129,17 @@ pub fn Stepper.step<E>(
 
     time = @equation.grid.time_of(past.end)
     is_crawling = length < (stop - past.end) / crawling_steps
-    if trial is none and (length == 1 or @is_at_edge(slope, is_crawling, past, rate)) {
-      fail Problem.not_finite(time)
+    if trial is none {
+      @overshoots += 1
+      is_stuck = length == 1 or @is_at_edge(slope, is_crawling, past, rate)
+      if not @equation.is_lenient and (is_stuck or @overshoots > max_overshoots) {
+        @equation.is_lenient = true
+        @next_length = first_try
+        slope = @equation.slope_at(past.end, @values, past, none, rate)
+        continue
+      }
+
+      if is_stuck { fail Problem.not_finite(time) }
     }
 
     if length == 1 or @is_at_pole(slope, length, past, rate) { fail Problem.step_too_small(time) }
@@ -154,6 +175,8 @@ pub fn Stepper.check_remainder<E>(
 
   if offset == 0.0 { return }
 
+  // There's no shorter step to try.
+  @equation.is_lenient = true
   grid = @equation.grid
   time = grid.time_of(past.end)
   weights = if grid.time_of(past.end, offset) == time { midpoint_weight } else { mean_weights }
@@ -268,8 +291,6 @@ fn Stepper.is_at_edge<E>(
 fn nudge(value: F64, slope: F64) -> F64 {
   if slope == 0.0 { value } else { value.nextafter(F64.infinity().copysign(slope)) }
 }
-
-fn are_finite(numbers: [F64]) -> Bool { numbers.all(number => number.is_finite()) }
 
 fn Stepper.allowed_length(self, past: Past) -> Length {
   claim result <= @max_length
