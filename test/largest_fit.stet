@@ -17,5 +17,9 @@ fn main() {
   run = solve([Fraction(1)], fast, Fraction(1), (_, _, delayed) => [delayed[0][0]])
   if not run.state.values[0].is_near(-0.00019522, 1e-7) { panic("a fast wave's area is wrong") }
 
+  // Each of these may be taken or refused. The limits are those in README.md.
   _ = follow(1, 20_000_000, t => (10_000_000.0 * t).sin())
+  _ = follow(1, 20_000_000, t => (1.0 / (t - 1e-300)).sin())
+  _ = follow(1, 20_000_000, t => (1e9 * t).sin().abs())
+  _ = follow(991, 200_000, t => (10_000.0 * t).sin())
 }
