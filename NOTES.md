@@ -25,6 +25,7 @@
 10. No step is longer than the longest step that's in force for its run, wherever I stop, save and
     continue.
 11. Resuming with no new options, or with the ones that the state already has, changes no answer.
+12. Drawing a history ends promptly and in bounded memory, whatever its function returns.
 
 ## Other rules
 - A smooth cycle in the rate isn't missed because its period goes evenly into a step, a run, a delay
@@ -47,6 +48,10 @@
   denominator. A time beyond that is refused as `:out_of_range`, and never rounded.
 - A hold or a line is cut short at the longest delay's reach, and is never refused for how far back
   it begins. A function's stroke can be, if the fitted piece that's in reach begins out of range.
+- A function isn't refused for rounding of under a billionth of its largest size in the stroke. A jump
+  of up to two billionths can't be told from that, so it may be taken. A greater one is refused.
+- A function that reaches the limit on work is refused as `:rough_history`, at the time that the fit
+  had got to.
 - A function's detail that's finer than a tick is left out. If it would move the history's mean by
   more than the tolerance, `solve` refuses it as `:rough_history`.
 - A `max_step` that's too long to count in ticks is no limit.

@@ -30,7 +30,26 @@ const roundings = 4.0
 // If a curve misses by little, then only rounding would make one miss in this share of its span.
 const close_up_share = 1e-5
 
+// Rounding of a billionth of a function's peak can move it by twice that from one float to the
+// next.
+const max_stair_share = 2e-9
+
+// A good fit can differ from a function by this many of its stairs.
+const stairs = 3.0
+
+// The search for a stair stops here, since floats are far too dense near zero to reach the next
+// one.
+const max_halvings = 64
+
+// Returns how often a function may be called for one stroke. A piece takes 18 calls or more, and
+// its times take as much memory as nine variables do, so this keeps to about half a gigabyte. A
+// huge system still gets a thousand pieces.
+pub fn max_calls(variables: Size) -> Size { max(200_000_000 / (9 + variables), 20_000) }
+
 pub fn has_room_to_fit(from: F64, to: F64) -> Bool { floats_in(from, to) >= fewest_floats }
+
+// It's about to be too short to fit, so nothing smooth would make a curve miss.
+fn is_tiny(from: F64, to: F64) -> Bool { floats_in(from, to) < 4.0 * fewest_floats }
 
 fn floats_in(from: F64, to: F64) -> F64 {
   largest = max(from.abs(), to.abs())
@@ -43,7 +62,25 @@ pub type Fitter { tolerance: Tolerance, variables: List<Variable> }
 // What the spans so far have shown. A variable is noisy once it has missed the tolerance in one
 // that's too short for any other cause. Only then is its rounding allowed for, since many have far
 // less.
-data Variable { largest: F64 = 0.0, is_noisy: Bool = false }
+data Variable {
+  // This is the largest at any span's end, and `peak` is the largest at any place that was looked
+  // at.
+  largest: F64 = 0.0,
+  peak: F64 = 0.0,
+  is_noisy: Bool = false,
+  stair: Stair = Stair {},
+  // How many misses since then were small enough to be rounding.
+  doubts: Size = 0,
+}
+
+// A function that rounds larger numbers inside it moves in stairs, which nothing outside predicts.
+// This is one that was found, and the function's size there.
+data Stair { height: F64 = 0.0, size: F64 = 0.0 }
+
+// Rounding may shrink with the function, so where that's smaller it has to be found again.
+fn Stair.height_at(self, size: F64) -> F64 {
+  if size < @size { @height * (size / @size) } else { @height }
+}
 
 pub fn Fitter.new(tolerance: Tolerance, variables: Size) -> Fitter {
   Fitter { tolerance, variables: List.filled(variables, Variable {}) }
@@ -67,11 +104,13 @@ pub fn Fitter.fit<E>(
   values_at: fn(F64) -> List<F64> fails E,
 ) -> List<Quartic>? fails E {
   (curves, inner) = interpolate(from, to, values_at)
+  for share in checked_shares { seen.push(sample(from, to, share, values_at)) }
   for i, edit variable in @variables {
     variable.largest = max(variable.largest, curves[i].magnitude())
+    variable.peak = max(variable.peak, variable.largest)
+    for checked in seen { variable.peak = max(variable.peak, checked.values[i].abs()) }
   }
 
-  for share in checked_shares { seen.push(sample(from, to, share, values_at)) }
   is_close = seen.all(checked => @agrees(curves, from, to, checked, values_at))
   seen.append(inner)
   if is_close { curves } else { none }
@@ -88,30 +127,95 @@ fn Fitter.agrees<E>(
 ) -> Bool fails E {
   for i, curve in curves {
     error = @miss(curve, checked.share(from, to), checked.values[i]) else continue
-    floats = floats_in(from, to)
-    if floats < 4.0 * fewest_floats { @variables[i].is_noisy = true }
+    if is_tiny(from, to) { @variables[i].is_noisy = true }
+
+    size = max(curve.magnitude(), checked.values[i].abs())
+    if error.abs() <= stairs * @variables[i].stair.height_at(size) { continue }
 
     // A function rounds the time by a float or two, and its terms can be as large as it ever is.
-    rounding = 2.0 * (curve.rise.abs() / floats) + F64.epsilon() * @variables[i].largest
-    if not (error < roundings * rounding) { return false }
-    if @variables[i].is_noisy { continue }
+    rounding =
+      2.0 * (curve.rise.abs() / floats_in(from, to)) + F64.epsilon() * @variables[i].largest
+    if error.abs() < roundings * rounding
+        and (@variables[i].is_noisy or @misses_close_up(i, from, to, checked, values_at)) {
+      @variables[i].is_noisy = true
+      continue
+    }
 
-    // Halving can take millions of spans to show up rounding that's close to the tolerance, since
-    // many pass by luck. So this skips ahead, to a short span around the sample.
-    zoom = max(close_up_share, fewest_floats / floats)
-    start = checked.time - zoom * (checked.time - from)
-    end = checked.time + zoom * (to - checked.time)
-    (close_up, _) = interpolate(start, end, values_at)
-    if @miss(close_up[i], checked.share(start, end), checked.values[i]) is none { return false }
-    @variables[i].is_noisy = true
+    highest = max_stair_share * @variables[i].peak + rounding
+    if not (error.abs() <= stairs * highest) { return false }
+
+    // Most such misses are smooth, so searches get rarer while they find nothing.
+    doubts = @variables[i].doubts
+    @variables[i].doubts += 1
+    if doubts.isqrt().pow(2) != doubts and not is_tiny(from, to) { return false }
+
+    height = find_stair(from, to, checked.time, error, time => {
+      values_at(time)[i] - curve.at((time - from) / (to - from))
+    })
+
+    if not (height <= highest and error.abs() <= stairs * height) { return false }
+    @variables[i].stair = Stair { height, size }
+    @variables[i].doubts = 0
   }
 
   true
 }
 
-// Returns how far the curve is from this value, if that's more than the tolerance.
+// Halving can take millions of spans to show up rounding that's close to the tolerance, since many
+// pass by luck. So this skips ahead, to a short span around the sample.
+fn Fitter.misses_close_up<E>(
+  self,
+  variable: Size,
+  from: F64,
+  to: F64,
+  checked: Sample,
+  values_at: fn(F64) -> List<F64> fails E,
+) -> Bool fails E {
+  zoom = max(close_up_share, fewest_floats / floats_in(from, to))
+  start = checked.time - zoom * (checked.time - from)
+  end = checked.time + zoom * (to - checked.time)
+  (close_up, _) = interpolate(start, end, values_at)
+  @miss(close_up[variable], checked.share(start, end), checked.values[variable]) is not none
+}
+
+// Looks for a stair that would explain a curve's `error` at this time, and returns its height,
+// or 0. That's how far the miss moves between two floats that are next to each other.
+fn find_stair<E>(from: F64, to: F64, time: F64, error: F64, miss_at: fn(F64) -> F64 fails E) -> F64
+    fails E {
+  if is_tiny(from, to) { return highest_stair(from, to, miss_at) }
+
+  // This keeps the half in which the miss moves more. A smooth one fades that way, however fine its
+  // detail. A stair can be lost too, but then a later search will find it.
+  var low = from, high = time, low_miss = 0.0, high_miss = error
+  for _ in 0..max_halvings {
+    middle = low + (high - low) / 2.0
+    if not (low < middle < high) { break }
+
+    miss = miss_at(middle)
+    if (miss - low_miss).abs() > (high_miss - miss).abs() {
+      (high, high_miss) = (middle, miss)
+    } else {
+      (low, low_miss) = (middle, miss)
+    }
+  }
+
+  (high_miss - low_miss).abs()
+}
+
+fn highest_stair<E>(from: F64, to: F64, miss_at: fn(F64) -> F64 fails E) -> F64 fails E {
+  var time = from, miss = 0.0, height = 0.0
+  while time < to {
+    time = time.nextafter(to)
+    before = replace(edit miss, miss_at(time))
+    height = max(height, (miss - before).abs())
+  }
+
+  height
+}
+
+// Returns how far this value is above the curve, if it's further either way than the tolerance.
 fn Fitter.miss(self, curve: Quartic, share: F64, value: F64) -> F64? {
-  error = (curve.at(share) - value).abs()
+  error = value - curve.at(share)
   if @tolerance.weigh(error, max(curve.magnitude(), value.abs())) <= 1.0 { none } else { error }
 }
 

@@ -1,7 +1,7 @@
 // The history before the start, as the caller describes it.
 
 import ./exact { minus_keeps_order, order_chains }
-import ./fit { Fitter, Sample, has_room_to_fit, survey }
+import ./fit { Fitter, Sample, has_room_to_fit, max_calls, survey }
 import ./fraction { Fraction, is_less }
 import ./grid { Grid }
 import ./past { Past }
@@ -119,12 +119,18 @@ pub fn History.curve_to<E>(
   surveyed =
     survey(@end.to_float(), time.to_float(), at => checked_values(at, variables, values_at))
   var stretches = List<Stretch>(), to_fit: List<(Span, List<Sample>)> = [(stroke, surveyed)]
+  var calls = surveyed.size + 2  // There's also one for each end of the stroke.
   while to_fit.pop() is some((span, known)) {
     (from, to) = (span.from.to_float(), span.to.to_float())
     if not has_room_to_fit(from, to) { fail Problem.rough_history(from) }
 
     var seen = known
-    fitted = fitter.fit(from, to, edit seen, at => checked_values(at, variables, values_at))
+    fitted = fitter.fit(from, to, edit seen, at => {
+      if calls >= max_calls(variables) { fail Problem.rough_history(from) }
+      calls += 1
+      checked_values(at, variables, values_at)
+    })
+
     if fitted is some(curves) {
       stretches.push(Stretch { span, curves })
     } else {

@@ -8,7 +8,8 @@ pub data Sizes { expected: Size, found: Size }
 pub type Problem =
   // The longest delay reaches back into this span, which the history doesn't cover.
   | short_history(Span)
-  // A history's function jumps near this time, or changes too sharply to be fitted.
+  // A history's function jumps near this time, or changes too sharply to be fitted within the
+  // limit on work.
   | rough_history(F64)
   | negative_delay(Fraction)
   // Time was asked to run from the span's start to an end that doesn't come after it.

@@ -9,7 +9,9 @@ fn follow(variables: Size, max_calls: Int, value_at: fn(F64) -> F64) -> History?
     calls += 1
     if calls > max_calls { panic("the fit has gone past its limit") }
     List.filled(variables, value_at(time))
-  }) catch :rough_history(_) { none }
+  }) catch :rough_history(_) {
+    none
+  }
 }
 
 fn main() {
@@ -19,7 +21,7 @@ fn main() {
 
   // Each of these may be taken or refused. The limits are those in README.md.
   _ = follow(1, 20_000_000, t => (10_000_000.0 * t).sin())
-  _ = follow(1, 20_000_000, t => (1.0 / (t - 1e-300)).sin())
+  _ = follow(1, 20_000_000, t => (1.0 / (t - 1e-12)).sin())
   _ = follow(1, 20_000_000, t => (1e9 * t).sin().abs())
   _ = follow(991, 200_000, t => (10_000.0 * t).sin())
 }

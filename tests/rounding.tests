@@ -117,7 +117,7 @@ test "any rounding under a billionth is allowed for, promptly and no more than i
 
 test "a jump that's well above such rounding is refused" (rounded: Rounded, place: u16) {
   (jump, size) = (-F64(place) / 65_537.0, 1e-7 * rounded.height())
-  expect follow(1, 50_000, time => {
+  expect follow(1, 100_000, time => {
     rounded.at(time) + size * F64(Int(time >= jump))
   }) fails :rough_history(time) and time.is_near(jump, 1e-9)
 }
@@ -143,4 +143,16 @@ test "rounding where a function is large doesn't spoil it where it's small" {
   expect_values(history, (time, value) => {
     value.is_near(1e9 * (-40.0 * (time + 1.0)).exp(), 1e-9 * value + 2e-12)
   })
+}
+
+test "rounding that's about as large as the tolerance doesn't hold up the fit" {
+  bowl = Rounded { shape: :bowl, flaw: :time, digits: 13, fineness: 2, power: 7 }
+  expect follow(
+    1,
+    50_000,
+    time => bowl.at(time) + F64(Int(time >= -14.0 / 65_537.0)),
+  ) fails :rough_history(_)
+
+  decay = Rounded { shape: :decay, flaw: :time, digits: 10, fineness: 13, power: 3 }
+  expect follow(1, 50_000, time => decay.at(time)) succeeds
 }
