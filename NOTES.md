@@ -62,6 +62,10 @@
   doesn't fail a run whose rate would be finite with that value at zero. The solution keeps the value
   as it was solved, and a rate that's finite without that is used as it is.
 - A solution that reaches a pole in its rate fails there, even if rounding keeps the rate finite.
+- A variable that rises smoothly from exactly zero doesn't fail a run, even with no absolute tolerance.
+  Its very first steps may go over the tolerance. It has to outgrow that error within a thousandth of a
+  unit of time or of the shortest delay, and by the run's end, or the run fails as `:step_too_small`.
+- A value below the smallest normal float, about 2e-308, is allowed the error that that one is.
 - A relative tolerance below a float's precision is refused.
 - A run that fails returns no partial solution. A failure of the stepping names its time.
 - Changes at one time are made in the order that they were given, those of earlier runs first.

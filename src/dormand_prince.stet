@@ -77,7 +77,9 @@ fn stage(numerator: Int, denominator: Int, take weights: List<F64>) -> Stage {
 pub data Trial {
   curves: List<Quartic>,
   end_slope: List<F64>,
-  // The worst variable's estimated error, as a multiple of what the tolerance allows.
+  // Each variable's estimated error.
+  errors: List<F64>,
+  // The worst of those, as a multiple of what the tolerance allows.
   error: F64,
 }
 
@@ -123,7 +125,7 @@ pub fn try_step<E>(
     error = max(error, tolerance.weigh(errors[i], curve.magnitude()))
   }
 
-  Trial { curves, end_slope: slopes.remove(stages.size), error }
+  Trial { curves, end_slope: slopes.remove(stages.size), errors, error }
 }
 
 // Returns a curve that has the step's value and slope at each end.

@@ -15,6 +15,8 @@ pub type Equation {
   margin: F64,
   // So do a step's own values, if this is set. A shorter step is more accurate, where one will do.
   pub is_lenient: Bool = false,
+  // These variables have only just left zero, and then any value of theirs is close enough.
+  pub unsteady: List<Size> = [],
 }
 
 pub fn Equation.new(
@@ -108,10 +110,10 @@ fn Equation.call<E>(
   if are_finite(slope) { return slope }
 
   for guess in @guesses(values) {
-    current = if @is_lenient { guess.zeroed(values, @margin) } else { copy values }
+    current = if @is_lenient { @zeroed(values, guess) } else { copy values }
     delayed = List.filled_by(@delays.size, i => {
       is_past = @delays[i] >= max(elapsed, 1)
-      if is_past or @is_lenient { guess.zeroed(@delayed[i], @margin) } else { @delayed[i] }
+      if is_past or @is_lenient { @zeroed(@delayed[i], guess) } else { @delayed[i] }
     })
 
     if current == values and delayed == @delayed { continue }
@@ -137,7 +139,7 @@ fn Equation.guesses(self, values: [F64]) -> List<Guess> {
   var guesses = Side.all.map(side => Guess { side })
   if not @is_lenient { return guesses }
   for variable, value in values {
-    if @is_small(value) or @delayed.any(then => @is_small(then[variable])) {
+    if @is_small(variable, value) or @delayed.any(then => @is_small(variable, then[variable])) {
       guesses.append(Side.all.map(side => Guess { side, variable }))
     }
   }
@@ -145,13 +147,16 @@ fn Equation.guesses(self, values: [F64]) -> List<Guess> {
   guesses
 }
 
-pub fn Equation.is_small(self, value: F64) -> Bool { 0.0 < value.abs() <= @margin }
+pub fn Equation.is_small(self, variable: Size, value: F64) -> Bool {
+  is_close = value.abs() <= max(@margin, F64.smallest_normal())
+  value != 0.0 and (is_close or (@is_lenient and @unsteady.has(variable)))
+}
 
-fn Guess.zeroed(self, values: [F64], margin: F64) -> List<F64> {
+fn Equation.zeroed(self, values: [F64], guess: Guess) -> List<F64> {
   List.filled_by(values.size, i => {
-    is_on_side = @side == :either or (@side == :below) == (values[i] < 0.0)
-    is_meant = is_on_side and (@variable else i) == i
-    if is_meant and values[i].abs() <= margin { 0.0 } else { values[i] }
+    is_on_side = guess.side == :either or (guess.side == :below) == (values[i] < 0.0)
+    is_meant = is_on_side and (guess.variable else i) == i
+    if is_meant and @is_small(i, values[i]) { 0.0 } else { values[i] }
   })
 }
 

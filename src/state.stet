@@ -277,6 +277,7 @@ pub fn run_until<E>(
 
   proof ends_split(all, run.trail.marks, schedule, grid, run.past.end, end, until.exact())
   run.step_until(end, rate, step_limit, proof_only(start))
+  run.stepper.check_rises()
   if until != time {
     // After a change, the last step says nothing about how large the values are.
     last_step = if run.trail.marks.last()?.tick == end { none } else { run.trail.pieces.last() }

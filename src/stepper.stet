@@ -7,6 +7,7 @@ import ./grid { Delay, FloatGrid, Tick, max_tick }
 import ./past { Past }
 import ./piece { Piece, Quartic }
 import ./problem { Problem }
+import ./rises { Rises }
 import ./tolerance { Tolerance }
 
 pub type Length = i128 where 1 <= it <= max_tick
@@ -84,6 +85,7 @@ pub data Stepper {
   slope: List<F64>? = none,
   // How many tries have met a rate that isn't finite, since no value was small.
   overshoots: Int = 0,
+  rises: Rises = Rises(),
 }
 
 // Takes one step from the end of the past, to `stop` at the furthest.
@@ -101,6 +103,7 @@ pub fn Stepper.step<E>(
   claim @equation.delays == old @equation.delays and @values.size == old @values.size
   claim @max_length == old @max_length and identical(@tolerance, old @tolerance)
 
+  @rises.watch(@values, past.end, past.end + first_length(@equation.delays, @equation.grid))
   var slope = @slope.take() else @equation.slope_at(past.end, @values, past, none, rate)
   first_try = @next_length
   loop {
@@ -108,18 +111,22 @@ pub fn Stepper.step<E>(
     jump = next_jump(past, @equation.delays, furthest)
     end = jump else furthest
     length = Length(end - past.end)
+    if @equation.is_lenient { @equation.unsteady = @rises.unsteady_by(end) }
     trial = @try_checked(end, slope, past, rate)
     @adapt(length, trial?.error else F64.infinity())
     if trial is some(good) and good.error <= 1.0 {
-      for i, curve in good.curves { @values[i] = curve.last() }
-      if @overshoots > 0 and not @values.any(value => @equation.is_small(value)) {
+      var step = Piece { start: past.end, end, curves: good.curves }
+      @rises.record(edit step, good.errors, @tolerance)
+      @check_rises(end)
+      for i, curve in step.curves { @values[i] = curve.last() }
+      if @overshoots > 0 and not any i, value in @values { @equation.is_small(i, value) } {
         @overshoots = 0
         @equation.is_lenient = false
       }
 
       // The slope can jump at a stop too.
       if jump is none and end < stop { @slope = good.end_slope }
-      return Piece { start: past.end, end, curves: good.curves }
+      return step
     }
 
     if trial is none and length == 1 and @land_on_zero(slope) {
@@ -139,10 +146,22 @@ pub fn Stepper.step<E>(
         continue
       }
 
-      if is_stuck { fail Problem.not_finite(time) }
+      if is_stuck {
+        // An error that was excused may be what has grown too large.
+        @check_rises()
+        fail Problem.not_finite(time)
+      }
     }
 
     if length == 1 or @is_at_pole(slope, length, past, rate) { fail Problem.step_too_small(time) }
+  }
+}
+
+// Fails if a variable has yet to outgrow an error that was excused. With no tick, all of them are
+// due.
+pub fn Stepper.check_rises(self, due_by: Tick? = none) fails Problem {
+  if @rises.first_unpaid(due_by) is some(tick) {
+    fail :step_too_small(@equation.grid.time_of(tick))
   }
 }
 
@@ -332,6 +351,10 @@ fn Stepper.try_checked<E>(
   claim @equation.delays == old @equation.delays
 
   var trial = try @try_until(end, slope, past, rate)
+  if trial.error > 1.0 {
+    trial.error = @rises.error_of(trial, past.end, end, @tolerance)
+  }
+
   if trial.error > 1.0 { return trial }
 
   length = @equation.grid.length_of(end - past.end)
@@ -348,7 +371,9 @@ fn Stepper.try_checked<E>(
       mismatch = trial.curves[i].slope_at(share) - length * true_slope
       if not mismatch.is_finite() { return none }
       error = @tolerance.weigh(error_per_mismatch * mismatch, trial.curves[i].magnitude())
-      if error > max(1.0, usual_excess * trial.error) { return Trial { ..trial, error } }
+      if error > max(1.0, usual_excess * trial.error) and not @rises.excuses(i, past.end, end) {
+        return Trial { ..trial, error }
+      }
     }
   }
 

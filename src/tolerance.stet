@@ -15,7 +15,9 @@ internal fn Tolerance.verify(self) fails Problem {
   if not @is_usable() { fail :bad_tolerance }
 }
 
-// Returns the error as a multiple of what's allowed for a value of this size.
+// Returns the error as a multiple of what's allowed for a value of this size. Floats lose their
+// precision below the smallest normal one, so no size counts as less than that.
 internal fn Tolerance.weigh(self, error: F64, size: F64) -> F64 {
-  if error == 0.0 { 0.0 } else { error.abs() / (@absolute + @relative * size) }
+  if error == 0.0 { return 0.0 }
+  error.abs() / (@absolute + @relative * max(size, F64.smallest_normal()))
 }
