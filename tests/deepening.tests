@@ -62,6 +62,13 @@ test "a harvest can settle cheaply in a state that doesn't grow, and go on at th
   expect listed(resume(late.with_depth(5), Fraction(10_000), breed).echoes) == "39997/4@1 39999/4@3"
 }
 
+test "a harvest's state doesn't grow at a very great depth" {
+  harvest = [Change.multiply(Fraction(1), 0, 0.9).repeated(Fraction(1))]
+  (until, options) = (Fraction(each(100, 10_000)), Options { depth: 1_000_000 })
+  state = solve_with([Fraction(1)], held(1, [0.5]), harvest, until, breed, options).state
+  expect state.values[0].is_near(0.84180, 0.0001) and json.encode(state).size < 3000
+}
+
 test "changes in runs of no length don't make the state grow" {
   var state = state_at(Fraction(1), 0)
   for _ in 0..1000 {
