@@ -69,6 +69,31 @@ test "a harvest's state doesn't grow at a very great depth" {
   expect state.values[0].is_near(0.84180, 0.0001) and json.encode(state).size < 3000
 }
 
+type Sixths = u8 where 1 <= it <= 6
+type Few = List<Sixths> where 1 <= it.size <= 3
+
+// Every period goes evenly into both times, so the same echoes are still to come at each.
+test "no state grows with its changes, at any depth that it has or had" (
+  delays: Few,
+  periods: Few,
+  doublings: (Sixths, Sixths),
+  is_staged: Bool,
+) {
+  (first_depth, depth) = (Size(1 << (4 * Int(doublings.0))), Size(1 << (4 * Int(doublings.1))))
+  changes = periods.map(period => Change.add(Fraction(0), 0, 1.0).repeated(Fraction(period, 6)))
+  lengths = delays.map(delay => Fraction(delay, 6))
+  start =
+    solve_with(lengths, held(1, [0.0]), changes, Fraction(0), still, Options { depth: first_depth })
+  early = resume(start.state.with_depth(depth), Fraction(20), still).state
+  var late = copy early
+  for stage in (if is_staged { 3 } else { 12 })..=12 {
+    late = resume(reloaded(late), Fraction(10 * stage), still).state
+  }
+
+  expect json.encode(late).size < json.encode(early).size * 11 / 10
+  expect late.with_depth(0).with_depth(5) succeeds
+}
+
 test "changes in runs of no length don't make the state grow" {
   var state = state_at(Fraction(1), 0)
   for _ in 0..1000 {
