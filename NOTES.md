@@ -1,11 +1,7 @@
 # Notes
 
 ## Open questions about the spec
-- **May a greater depth be refused?** The ticket takes any new depth, but echoes to any depth need the
-  time of every joint and change there's ever been. A state that kept those would grow without end,
-  against rules 3 and 9, and one from an earlier version has already lost them. To list fewer echoes
-  would break rules 1 and 2. So a state keeps those times for as long as the default depth would
-  follow them, and a depth that needs an older one is refused. Is five longest delays enough?
+None.
 
 ## Rules that must always hold
 1. No step straddles an echo within the tracked depth.
@@ -26,6 +22,8 @@
     continue.
 11. Resuming with no new options, or with the ones that the state already has, changes no answer.
 12. Drawing a history ends promptly and in bounded memory, whatever its function returns.
+13. A state doesn't grow with the changes made, at any depth, and still gives every echo within its
+    depth.
 
 ## Other rules
 - A smooth cycle in the rate isn't missed because its period goes evenly into a step, a run, a delay
@@ -75,8 +73,9 @@
   falls on it is still listed at its own depth.
 - A step ends where a delay meets a change's jump, at any depth.
 - Each side of a switch is solved with its own rate, whether the rate function tests with < or <=.
-- The state keeps the changes to come, and of the others only what delays and echoes still need, at
-  its own depth or the default one. It also keeps the latest time, and the latest that it forgot.
+- The state keeps the changes and the echoes that are to come, and the times of the joints and changes
+  of the last five longest delays, whatever its depth. It also keeps the latest time, and the latest
+  that it forgot.
 - A change's time is never rounded. One that's too fine to keep is refused as `:out_of_range`.
 - A change is refused before any solving if its first time is before the run's start, its period isn't
   positive, its variable doesn't exist or its number isn't finite. So is a repeat of zero times.
@@ -89,7 +88,8 @@
 - A new tolerance or longest step that would be refused at the start is refused in the same way.
 - After a new depth, a run has the echoes that it would have had with that depth all along.
 - A greater depth is refused as `TooDeep` if a joint or a change that the state has forgotten could
-  still echo within it. The failure gives the greatest depth that would do. It's refused as
-  `:out_of_range` if the times that it needs are too fine to keep together.
+  still echo within it, even if the state had that depth earlier. The failure gives the greatest depth
+  that would do. It's refused as `:out_of_range` if the times that it needs are too fine to keep
+  together.
 - A state from an earlier version counts as having forgotten its joints, and if it has had a
   schedule, a change at its own time. It takes any depth if it's too young to have dropped an echo.

@@ -27,7 +27,8 @@ pub data Roots {
 }
 
 // Adds the changes of a run that has ended at `now`, and forgets each root that's too old to echo
-// within its depth or the default one. The latest always stays, so a lone root serves any depth.
+// within the default depth. The state's own depth doesn't need them, since `Echoes` has its kinks.
+// The latest always stays, so a lone root serves any depth.
 pub fn Roots.record(edit self, trail: Trail, echoes: Echoes, now: Fraction) {
   proved require are_ascending(trail.marks)
 
@@ -36,7 +37,7 @@ pub fn Roots.record(edit self, trail: Trail, echoes: Echoes, now: Fraction) {
   if trail.marks.is_empty() and @times.size <= 1 { return }
 
   longest = trail.grid.length_of(echoes.longest_delay())
-  horizon = now.back_by(longest, max(echoes.max_depth, default_depth))
+  horizon = now.back_by(longest, default_depth)
   @add(trail.marks, trail.grid, horizon)
   while @times.size > 1 and not horizon.is_less_than(@times[0]) { @forget_oldest() }
 }
