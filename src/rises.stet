@@ -17,8 +17,11 @@ const excuses_per_round = 8
 // For this many ticks, a step's stages can put a variable on the wrong side of zero.
 const unsteady_ticks = 64
 
-// It has until the tick that's `due` to outgrow what it owes.
-data Rise { left_zero: Tick, due: i128, excuses: Size = 0, owed: F64 = 0.0 }
+// It has until the tick that's `due` to outgrow its debt.
+data Rise { left_zero: Tick, due: i128, excuses: Size = 0, debt: Debt? = none }
+
+// The sum of the errors that were excused, and where the first of those steps began.
+data Debt { error: F64, since: Tick }
 
 fn Rise.is_unsteady(self, end: Tick) -> Bool { end - @left_zero <= unsteady_ticks }
 
@@ -72,25 +75,26 @@ pub fn Rises.record(edit self, edit step: Piece, errors: [F64], tolerance: Toler
   claim step.start == old step.start and step.end == old step.end
   claim step.curves.size == old step.curves.size
 
-  end = step.end
+  (start, end) = (step.start, step.end)
   for i, edit curve in step.curves {
     edit rise = @by_variable[i] else continue
     if end > rise.due { continue }
     if tolerance.weigh(errors[i], curve.magnitude()) > 1.0 {
       rise.excuses += 1
-      rise.owed += errors[i]
+      debt = rise.debt else Debt { error: 0.0, since: start }
+      rise.debt = Debt { ..debt, error: debt.error + errors[i] }
       if rise.is_unsteady(end) { curve.bends = [0.0; 3] }
-    } else if tolerance.weigh(rise.owed, curve.magnitude()) <= 1.0 {
-      rise.owed = 0.0
+    } else if rise.debt is some(debt) and tolerance.weigh(debt.error, curve.magnitude()) <= 1.0 {
+      rise.debt = none
     }
   }
 }
 
-// Returns where a rise began that still owes an error, and that's due by this tick if there is one.
+// Returns where a debt began that's still owed, and that's due by this tick if there is one.
 pub fn Rises.first_unpaid(self, due_by: Tick?) -> Tick? {
   for found in @by_variable {
-    if found is some(rise) and rise.owed > 0.0 and rise.due <= (due_by else rise.due) {
-      return rise.left_zero
+    if found is some(rise) and rise.debt is some(debt) and rise.due <= (due_by else rise.due) {
+      return debt.since
     }
   }
 

@@ -113,6 +113,17 @@ test "a solution that rises from zero and blows up still fails" {
   }, only_relative()) fails :step_too_small(time) and time.is_near(1.0, 1e-5)
 }
 
+test "so does one that reaches a pole just after it has left zero, and it names the pole's time" {
+  (power, absolute) = (each(1, 2), each(0.0, 1e-9))
+  expect solve(
+    [],
+    starting_at(0.0),
+    Fraction(2),
+    (time, _, _) => { [(1.234e-6 - time).abs().powi(-power)] },
+    Options { tolerance: Tolerance { absolute } },
+  ) fails :step_too_small(time) and time.is_near(1.234e-6, 1e-15)
+}
+
 test "a rise that's too fast for the ticks is right, or fails and says why" {
   (until, lengths) = (tenth_to_the(each(12..=21)), each(1, 1000))
   speed = 1.0 / until.to_float()
