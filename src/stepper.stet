@@ -107,6 +107,8 @@ pub fn Stepper.step<E>(
   var slope = @slope.take() else @equation.slope_at(past.end, @values, past, none, rate)
   first_try = @next_length
   loop {
+    invariant @equation.delays == old @equation.delays and past.serves(@equation.delays)
+
     furthest = Tick(past.end + fit(@allowed_length(past), stop - past.end))
     jump = next_jump(past, @equation.delays, furthest)
     end = jump else furthest
@@ -349,6 +351,7 @@ fn Stepper.try_checked<E>(
   proved require past.serves(@equation.delays)
 
   claim @equation.delays == old @equation.delays
+  claim if succeeds and result is some(trial) { trial.curves.size == @values.size }
 
   var trial = try @try_until(end, slope, past, rate)
   if trial.error > 1.0 {
@@ -390,6 +393,7 @@ fn Stepper.try_until<E>(
   proved require past.serves(@equation.delays)
 
   claim @equation.delays == old @equation.delays
+  claim if succeeds and result is some(trial) { trial.curves.size == @values.size }
 
   if not @equation.looks_inside(end - past.end) { return @try_once(end, slope, past, none, rate) }
 
@@ -427,6 +431,7 @@ fn Stepper.try_once<E>(
   proved require guess is not none or not @equation.looks_inside(end - past.end)
 
   claim @equation.delays == old @equation.delays
+  claim if succeeds and result is some(trial) { trial.curves.size == @values.size }
 
   length = @equation.grid.length_of(end - past.end)
   try_step(@values, slope, length, @tolerance, (node, values) => {
