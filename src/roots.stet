@@ -79,8 +79,6 @@ pub fn Roots.forget(edit self, time: Fraction) {
   claim identical(@times, old @times)
   claim every other: Exact {
     if (old self).has_forgotten(other) or other.is_at_most(time.exact()) { @has_forgotten(other) }
-  } by {
-    if old @forgotten is some(latest) { order_chains(other, time.exact(), latest.exact()) }
   }
 
   if @forgotten is some(later) and time.is_less_than(later) { return }

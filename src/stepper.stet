@@ -107,8 +107,6 @@ pub fn Stepper.step<E>(
   var slope = @slope.take() else @equation.slope_at(past.end, @values, past, none, rate)
   first_try = @next_length
   loop {
-    invariant @equation.delays == old @equation.delays and past.serves(@equation.delays)
-
     furthest = Tick(past.end + fit(@allowed_length(past), stop - past.end))
     jump = next_jump(past, @equation.delays, furthest)
     end = jump else furthest

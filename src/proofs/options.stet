@@ -47,6 +47,7 @@ proof fn keeps_track_at_depth(setup: Setup, depth: Size, state: State, echoes: E
     }
   } by {
     if level < old_depth {
+      // The old depth followed this one too.
       prove is_live(setup, time, level, now)
     } else {
       // Every kink so far is shallow, so this one was followed at a lesser depth.
