@@ -27,7 +27,7 @@ None.
 
 ## Other rules
 - A smooth cycle in the rate isn't missed because its period goes evenly into a step, a run, a delay
-  or a unit of time. A calm run still takes long steps.
+  or a unit of time, apart from the chance that README.md gives. A calm run still takes long steps.
 - A kink in the history echoes only where a delay carries it past the start, since the equation
   doesn't apply before then.
 - A joint counts as a kink even if the history happens to be smooth there.
