@@ -87,9 +87,10 @@ None.
   Changing one isn't a kink or an event, and leaves the schedule and the solved values alone.
 - A new tolerance or longest step that would be refused at the start is refused in the same way.
 - After a new depth, a run has the echoes that it would have had with that depth all along.
-- A greater depth is refused as `TooDeep` if a joint or a change that the state has forgotten could
-  still echo within it, even if the state had that depth earlier. The failure gives the greatest depth
-  that would do. It's refused as `:out_of_range` if the times that it needs are too fine to keep
-  together.
+- A state that's too young to have dropped an echo takes any depth, even if it has forgotten a joint.
+- After that, a greater depth is refused as `TooDeep` if a joint or a change that the state has
+  forgotten could still echo within it, even if the state had that depth earlier. The failure gives the
+  greatest depth that would do. It's refused as `:out_of_range` if the times that it needs are too fine
+  to keep together.
 - A state from an earlier version counts as having forgotten its joints, and if it has had a
-  schedule, a change at its own time. It takes any depth if it's too young to have dropped an echo.
+  schedule, a change at its own time.
