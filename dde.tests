@@ -1,29 +1,20 @@
-fn flat(length: Fraction) -> History {
-  History.constant(Fraction(0).minus(length), Fraction(0), [1.0])
-}
-
-// y' = -y(t - d), summed over the delays.
-fn feedback(_time: F64, _values: [F64], delayed: [List<F64>]) -> List<F64> {
-  [-delayed.sum(values => values[0])]
-}
-
-fn listed(echoes: [Echo]) -> Text { echoes.map(echo => "{echo.time}@{echo.depth}").join(" ") }
+import ./tests/helpers { feedback, held, listed }
 
 test "y' = -y(t - 1) gives the textbook's values" {
-  run = solve([Fraction(1)], flat(Fraction(1)), Fraction(3), feedback)
+  run = solve([Fraction(1)], held(1, [1.0]), Fraction(3), feedback)
   expect run.state.time() == Fraction(3) and run.state.values[0].is_near(-1.0 / 6.0, 1e-14)
   expect listed(run.echoes) == "1@1 2@2 3@3"
 }
 
 test "echoes that coincide are listed once, though floats would tell them apart" {
   delays = [Fraction(1, 10), Fraction(2, 10), Fraction(3, 10), Fraction(1, 10)]
-  run = solve(delays, flat(Fraction(1)), Fraction(9), feedback, Options { depth: 2 })
+  run = solve(delays, held(1, [1.0]), Fraction(9), feedback, Options { depth: 2 })
   expect listed(run.echoes) == "1/10@1 1/5@1 3/10@1 2/5@2 1/2@2 3/5@2"
 }
 
 test "echoes that differ are both listed, though floats couldn't tell them apart" {
   longer = Fraction(1).plus(Fraction(1, Int.max_value()))
-  run = solve([Fraction(1), longer], flat(Fraction(2)), Fraction(3, 2), feedback)
+  run = solve([Fraction(1), longer], held(2, [1.0]), Fraction(3, 2), feedback)
   expect run.echoes.map(echo => echo.time) == [Fraction(1), longer]
   expect run.state.values[0].is_near(-1.5, 1e-14)
 }
@@ -40,18 +31,13 @@ test "a corner and a jump in the history echo too" {
 }
 
 test "a short history is refused, and the missing span is named" {
-  expect solve(
-    [Fraction(1), Fraction(5, 2)],
-    flat(Fraction(2)),
-    Fraction(1),
-    feedback,
-  ) fails problem
+  expect solve([Fraction(1), Fraction(5, 2)], held(2, [1.0]), Fraction(1), feedback) fails problem
     and problem == :short_history(Span { from: Fraction(-5, 2), to: Fraction(-2) })
     and "{problem}" == "the history is too short: it's missing -5/2 to -2"
 }
 
 test "other bad input is refused" {
-  (one, history) = (Fraction(1), flat(Fraction(1)))
+  (one, history) = (Fraction(1), held(1, [1.0]))
   expect solve([Fraction(-1)], history, one, feedback) fails :negative_delay(_)
   expect solve([one], history, Fraction(-1), feedback) fails :not_forward(_)
   expect solve([one], history, Fraction(Int.max_value()), feedback) fails :out_of_range(_)
@@ -74,14 +60,14 @@ test "other bad input is refused" {
 data OutOfStock { time: F64 }
 
 test "the rate function's own failure is passed on" {
-  expect solve([Fraction(1)], flat(Fraction(1)), Fraction(9), (time, values, delayed) => {
+  expect solve([Fraction(1)], held(1, [1.0]), Fraction(9), (time, values, delayed) => {
     if values[0] < -0.1 { fail OutOfStock { time } }
     feedback(time, values, delayed)
   }) fails OutOfStock { .. }
 }
 
 test "the solution can be read anywhere in the run, and nowhere else" {
-  solution = solve([Fraction(1)], flat(Fraction(1)), Fraction(2), feedback).solution
+  solution = solve([Fraction(1)], held(1, [1.0]), Fraction(2), feedback).solution
   expect solution.at(0.0) == [1.0]
   expect solution.at(1.5) is some([value]) and value.is_near(-0.375, 1e-14)
   expect solution.at(2.0) is some([value]) and value.is_near(-0.5, 1e-14)
@@ -89,7 +75,7 @@ test "the solution can be read anywhere in the run, and nowhere else" {
 }
 
 test "a run of no length has the initial values" {
-  run = solve([Fraction(1)], flat(Fraction(1)), Fraction(0), feedback)
+  run = solve([Fraction(1)], held(1, [1.0]), Fraction(0), feedback)
   expect run.solution.at(0.0) == [1.0] and run.solution.step_times() == [Fraction(0)]
   expect run.echoes.is_empty() and run.state.values == [1.0]
 }
@@ -97,7 +83,7 @@ test "a run of no length has the initial values" {
 test "the steps land on an echo and on the end, even when the end is a hair later" {
   hair = Fraction(1, Int.max_value()).times(Fraction(1, Int.max_value()))
   until = Fraction(1).plus(each(Fraction(0), hair, Fraction(1, 3)))
-  times = solve([Fraction(1)], flat(Fraction(1)), until, feedback).solution.step_times()
+  times = solve([Fraction(1)], held(1, [1.0]), until, feedback).solution.step_times()
   expect times.first() == Fraction(0) and times.has(Fraction(1)) and times.last() == until
   expect every i in 1..times.size { times[i - 1].is_less_than(times[i]) }
 }
@@ -105,13 +91,13 @@ test "the steps land on an echo and on the end, even when the end is a hair late
 test "an end between two ticks stands for the earlier one" {
   hair = Fraction(1, Int.max_value()).times(Fraction(1, Int.max_value()))
   until = each(hair, Fraction(1, 3_000_000))
-  run = solve([Fraction(1)], flat(Fraction(1)), until, feedback)
+  run = solve([Fraction(1)], held(1, [1.0]), until, feedback)
   expect run.solution.step_times() == [Fraction(0), until]
 }
 
 test "an echo a hair after the end waits for the next run" {
   hair = Fraction(1, Int.max_value()).times(Fraction(1, Int.max_value()))
-  first = solve([Fraction(1)], flat(Fraction(1)), Fraction(1).minus(hair), feedback)
+  first = solve([Fraction(1)], held(1, [1.0]), Fraction(1).minus(hair), feedback)
   expect first.echoes.is_empty()
   expect listed(resume(first.state, Fraction(3, 2), feedback).echoes) == "1@1"
 }
@@ -140,7 +126,8 @@ test "a later run gives the rate its own times, and joins the one before" {
 test "a tiny delay doesn't force tiny steps, and still has its effect" {
   delay = Fraction(1, each(100, 10_000, 1_000_000_000))
   options = Options { tolerance: Tolerance { relative: 1e-9, absolute: 0.0 } }
-  solution = solve([delay], flat(delay), Fraction(10), feedback, options).solution
+  history = History.constant(Fraction(0).minus(delay), Fraction(0), [1.0])
+  solution = solve([delay], history, Fraction(10), feedback, options).solution
   expect solution.step_times().size < 300
 
   var decay = 1.0

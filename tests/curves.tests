@@ -3,6 +3,7 @@
 import bytes
 import dde { Fraction, History, Options, Tolerance, solve }
 import math { pi }
+import ./helpers { accumulate }
 
 const tight = Options { tolerance: Tolerance { relative: 1e-10, absolute: 1e-10 } }
 
@@ -10,7 +11,7 @@ const tight = Options { tolerance: Tolerance { relative: 1e-10, absolute: 1e-10 
 // area.
 fn area_under(history: History) -> F64 {
   until = history.end.plus(Fraction(1))
-  run = solve([Fraction(1)], history, until, (_, _, delayed) => [delayed[0][0]], tight)
+  run = solve([Fraction(1)], history, until, accumulate, tight)
   run.state.values[0] - history.values[0]
 }
 
@@ -107,7 +108,7 @@ test "the joint between two functions echoes" {
   history.curve_to(Fraction(0), _ => [6.0])
   expect area_under(history).is_near(26.0 / 81.0 + 2.0, 1e-12)
 
-  run = solve([Fraction(1)], history, Fraction(1), (_, _, delayed) => [delayed[0][0]])
+  run = solve([Fraction(1)], history, Fraction(1), accumulate)
   expect run.echoes.map(echo => echo.time) == [Fraction(2, 3), Fraction(1)]
 }
 

@@ -2,7 +2,7 @@
 
 import dde { Fraction, History, Options, Run, Tolerance, resume, solve }
 import math { tau }
-import ./schedule { starting_at, still }
+import ./helpers { starting_at, still }
 
 // It holds 0 until half a delay ago, and then 1.
 fn restocked(delay: Int) -> History {

@@ -1,13 +1,10 @@
 // A greater depth lists every echo that it would have listed all along, or else is refused.
 
 import bytes
-import dde {
-  Change, Fraction, Options, State, Tolerance, TooDeep, resume, resume_with, solve, solve_with,
-}
+import dde { Change, Fraction, Options, State, Tolerance, TooDeep, resume, resume_with, solve_with }
 import json
-import ./new_options { dosed_json, feedback }
-import ./schedule { reloaded, starting_at, still }
-import ./schedule_echoes { breed, held, listed }
+import ./helpers { breed, feedback, held, listed, reloaded, starting_at, still }
+import ./new_options { dosed_json }
 
 fn state_at(time: Fraction, depth: Size, changes: [Change] = []) -> State {
   solve_with([Fraction(1)], held(1, [1.0]), changes, time, feedback, Options { depth }).state

@@ -3,6 +3,7 @@
 import bytes
 import dde { Fraction, History, Options, State, Tolerance, resume, solve }
 import json
+import ./helpers { accumulate, still }
 
 fn one_day_of_orders() -> History {
   var history = History.constant(Fraction(-90), Fraction(-40), [0.0])
@@ -13,16 +14,14 @@ fn one_day_of_orders() -> History {
   history
 }
 
-fn deliver(_time: F64, _values: [F64], delayed: [List<F64>]) -> List<F64> { [delayed[0][0]] }
-
 test "one day's orders arrive at a depth of 0" {
-  run = solve([Fraction(90)], one_day_of_orders(), Fraction(90), deliver, Options { depth: 0 })
+  run = solve([Fraction(90)], one_day_of_orders(), Fraction(90), accumulate, Options { depth: 0 })
   expect run.state.values[0].is_near(100.0, 0.02) and run.echoes.is_empty()
 }
 
 test "they still arrive if the state is saved on the way" {
-  first = solve([Fraction(90)], one_day_of_orders(), Fraction(20), deliver, Options { depth: 0 })
-  run = resume(json.decode<State>(json.encode(first.state)), Fraction(90), deliver)
+  first = solve([Fraction(90)], one_day_of_orders(), Fraction(20), accumulate, Options { depth: 0 })
+  run = resume(json.decode<State>(json.encode(first.state)), Fraction(90), accumulate)
   expect run.state.values[0].is_near(100.0, 0.02)
   expect first.echoes.is_empty() and run.echoes.is_empty()
 }
@@ -34,7 +33,7 @@ const orders_bytes: [u8] = embed "golden/orders.bin"
 test "they arrive from a state that an earlier version saved" {
   saved =
     each(json.try_decode<State>(orders_json.utf8_lossy()), bytes.try_decode<State>(orders_bytes))
-  run = resume(saved else panic("an old state still reads"), Fraction(90), deliver)
+  run = resume(saved else panic("an old state still reads"), Fraction(90), accumulate)
   expect run.state.values[0].is_near(100.0, 0.02)
 }
 
@@ -196,7 +195,7 @@ test "a stroke that's only a tick or a few long arrives at a depth of 0" {
   })
 
   history.hold_until(Fraction(1))
-  run = solve([Fraction(2)], history, Fraction(3), deliver, Options { depth: 0 })
+  run = solve([Fraction(2)], history, Fraction(3), accumulate, Options { depth: 0 })
   expect run.state.values[0].is_near(1.0, 1e-5)
 }
 

@@ -5,10 +5,9 @@ import dde {
   Change, Fraction, History, Options, State, Tolerance, resume, resume_with, solve, solve_with,
 }
 import json
-import ./schedule { reloaded, starting_at, still, tenth_to_the }
-import ./schedule_echoes { breed, deliver, held, listed }
-
-fn feedback(_time: F64, _values: [F64], delayed: [List<F64>]) -> List<F64> { [-delayed[0][0]] }
+import ./helpers {
+  breed, deliver, feedback, held, keeps_limit, listed, reloaded, starting_at, still, tenth_to_the,
+}
 
 fn dose(time: Fraction) -> Change { Change.add(time, 0, 1.0) }
 
@@ -46,11 +45,11 @@ test "the limit on a step still holds, in a state of either version" {
   max_step = Fraction(1, 10)
   fresh = solve([], starting_at(1.0), Fraction(1), still, Options { max_step }).state
   state = each(reloaded(fresh), json.decode<State>(limited_json))
-  times = resume_with(state, [dose(Fraction(12, 7))], Fraction(3), still).solution.step_times()
+  run = resume_with(state, [dose(Fraction(12, 7))], Fraction(3), still)
 
   // The steps are no shorter than they need be, apart from the three that follow the change.
-  expect times.size == 22 + 3
-  expect every i in 1..times.size { not max_step.is_less_than(times[i].minus(times[i - 1])) }
+  expect run.solution.step_times().size == 22 + 3
+  expect keeps_limit(run, max_step)
 }
 
 test "each of many runs can bring a new denominator" {

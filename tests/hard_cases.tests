@@ -1,6 +1,7 @@
 // Equations that a solver could hang on, or answer wrongly without saying so.
 
 import dde { Fraction, History, Options, Run, Tolerance, solve }
+import ./helpers { keeps_limit }
 
 // Solves y' = rate(t, y) from time 0.
 fn solve_plain(
@@ -179,9 +180,7 @@ test "a limit on the step finds a brief pulse after a long calm" {
   })
 
   expect run.state.values[0].is_near(0.177245385, 1e-6)
-
-  times = run.solution.step_times()
-  expect every i in 1..times.size { not max_step.is_less_than(times[i].minus(times[i - 1])) }
+  expect keeps_limit(run, max_step)
 }
 
 test "a limit that no step could meet is refused" {

@@ -2,8 +2,7 @@
 // root. That mustn't fail the run, unless the level really does go past.
 
 import dde { Change, Fraction, History, Options, Tolerance, resume, solve, solve_with }
-import ./schedule { reloaded }
-import ./schedule_echoes { held }
+import ./helpers { chain, held, reloaded }
 
 test "a drug's delayed effect lasts for three days" {
   dose = Change.add(Fraction(0), 0, 100.0)
@@ -30,10 +29,10 @@ test "so does the root of a history that begins tiny" {
   expect run.state.values[0].is_near(2.0, 0.001)
 }
 
-// Each compartment drains into the next, and the last variable adds up the root of the last one.
-fn chain_and_root(_time: F64, y: [F64], _delayed: [List<F64>]) -> List<F64> {
-  last = y.size - 2
-  List.filled_by(last + 1, i => if i == 0 { -y[0] } else { y[i - 1] - y[i] }) + [y[last].sqrt()]
+// The last variable adds up the root of a chain's last compartment.
+fn chain_and_root(time: F64, y: [F64], delayed: [List<F64>]) -> List<F64> {
+  count = y.size - 1
+  chain(time, y[..count], delayed) + [y[count - 1].sqrt()]
 }
 
 test "so does the root of a compartment that begins empty" {

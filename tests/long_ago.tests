@@ -1,8 +1,7 @@
 // It makes no difference how long before the delays' reach a hold or a line begins.
 
 import dde { Fraction, History, solve }
-
-fn feedback(_time: F64, _values: [F64], delayed: [List<F64>]) -> List<F64> { [-delayed[0][0]] }
+import ./helpers { feedback, held }
 
 test "a hold of a billion seconds serves a delay of a nanosecond" {
   history = History.constant(Fraction(-1_000_000_000), Fraction(0), [1.0])

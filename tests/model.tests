@@ -3,7 +3,7 @@
 // So are the times and periods of their changes.
 
 import dde { Change, Echo, Fraction, History, Options, Run, State, Tolerance, TooDeep }
-import ./schedule { reloaded }
+import ./helpers { reloaded }
 
 type Small = i8 where -4 <= it <= 4
 pub type Cells = u8 where it <= 7

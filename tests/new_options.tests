@@ -1,29 +1,15 @@
 // Changing the options between two runs.
 
 import bytes
-import dde {
-  Change, Fraction, History, Options, Run, State, Tolerance, resume, resume_with, solve, solve_with,
-}
+import dde { Change, Fraction, Options, State, Tolerance, resume, resume_with, solve, solve_with }
 import json
-import ./saving { blood }
-import ./schedule { reloaded, starting_at, still, tenth_to_the }
-import ./schedule_echoes { deliver, held, listed }
-
-pub fn feedback(_time: F64, _values: [F64], delayed: [List<F64>]) -> List<F64> { [-delayed[0][0]] }
-
-fn decay(_time: F64, values: [F64], _delayed: [List<F64>]) -> List<F64> { [-values[0]] }
-
-fn unreached(_time: F64, _values: [F64], _delayed: [List<F64>]) -> List<F64> {
-  panic("nothing is solved")
+import ./helpers {
+  blood, decay, deliver, feedback, held, keeps_limit, listed, reloaded, starting_at, still,
+  tenth_to_the, unreached,
 }
 
 fn feedback_state(changes: [Change] = []) -> State {
   solve_with([Fraction(1)], held(1, [1.0]), changes, Fraction(3, 2), feedback).state
-}
-
-pub fn keeps_limit(run: Run, max_step: Fraction) -> Bool {
-  times = run.solution.step_times()
-  every i in 1..times.size { not max_step.is_less_than(times[i].minus(times[i - 1])) }
 }
 
 test "a tighter tolerance applies from the state's time on" {

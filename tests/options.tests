@@ -1,8 +1,7 @@
 // The state remembers the options, however many runs it has been through.
 
 import dde { Fraction, History, Options, Run, Tolerance, resume, solve }
-
-fn decay(_time: F64, values: [F64], _delayed: [List<F64>]) -> List<F64> { [-values[0]] }
+import ./helpers { decay }
 
 // Returns the third run of y' = -y, which goes from time 2 to 9.
 fn third_run(options: Options) -> Run {

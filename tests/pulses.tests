@@ -2,14 +2,12 @@
 
 import dde { Fraction, History, Options, Tolerance, resume, solve }
 import math { pi }
-
-// The second variable adds up what the first one was, a delay ago.
-fn deliver(change: F64, delayed: [F64]) -> List<F64> { [change, delayed[0]] }
+import ./helpers { deliver }
 
 test "a bump in the history arrives" {
   history =
     History.curve(Fraction(-1), Fraction(0), t => [(-10_000.0 * (t + 0.5).powi(2)).exp(), 0.0])
-  run = solve([Fraction(1)], history, Fraction(1), (_, _, delayed) => deliver(0.0, delayed[0]))
+  run = solve([Fraction(1)], history, Fraction(1), deliver)
   expect run.state.values[1].is_near(pi.sqrt() / 100.0, 1e-7)
 }
 
@@ -17,7 +15,7 @@ test "a burst of orders on day 5 is delivered, however long that takes" {
   lead_time = each(30, 90, 180, 365, 730)
   history = History.constant(Fraction(-lead_time), Fraction(0), [0.0, 10.0])
   run = solve([Fraction(lead_time)], history, Fraction(2 * lead_time), (day, _, delayed) => {
-    deliver(-2.0 * (day - 5.0) * (-(day - 5.0).powi(2)).exp(), delayed[0])
+    [-2.0 * (day - 5.0) * (-(day - 5.0).powi(2)).exp(), delayed[0][0]]
   })
 
   expect run.solution.at(5.0) is some([orders, _]) and orders.is_near(1.0, 1e-5)

@@ -2,16 +2,10 @@
 // it's small.
 
 import dde { Change, Fraction, History, Options, Run, Tolerance, solve, solve_with }
-import ./schedule { starting_at, tenth_to_the }
-import ./schedule_echoes { held }
+import ./helpers { chain, held, starting_at, tenth_to_the }
 
 fn only_relative(relative: F64 = 1e-6) -> Options {
   Options { tolerance: Tolerance { relative, absolute: 0.0 } }
-}
-
-// Each compartment drains into the next.
-fn chain(_time: F64, y: [F64], _delayed: [List<F64>]) -> List<F64> {
-  List.filled_by(y.size, i => if i == 0 { -y[0] } else { y[i - 1] - y[i] })
 }
 
 fn dosed_at_2(count: Size, options: Options) -> Run {

@@ -3,6 +3,7 @@
 
 import dde { Fraction, History, Options, solve }
 import math { tau }
+import ./helpers { accumulate }
 
 // Follows a function from -delay to 0, and stops the test if that takes more than so many calls.
 fn follow(delay: Int, max_calls: Int, value_at: fn(F64) -> F64) -> History {
@@ -17,7 +18,7 @@ fn follow(delay: Int, max_calls: Int, value_at: fn(F64) -> F64) -> History {
 // Solves y' = y(t - delay) for one delay.
 fn end_after(history: History) -> F64 {
   delay = history.end.minus(history.start)
-  solve([delay], history, delay, (_, _, delayed) => [delayed[0][0]]).state.values[0]
+  solve([delay], history, delay, accumulate).state.values[0]
 }
 
 fn expect_end(delay: Int, answer: F64, value_at: fn(F64) -> F64) {

@@ -3,12 +3,8 @@
 import bytes
 import dde { Fraction, History, Options, Run, State, Tolerance, resume, solve }
 import json
+import ./helpers { blood }
 import ./model { Case, Cells, Legs }
-
-// Mackey and Glass's model of blood cells. It's chaotic, so any slip in a saved state would grow.
-pub fn blood(_time: F64, cells: [F64], delayed: [List<F64>]) -> List<F64> {
-  [0.2 * delayed[0][0] / (1.0 + delayed[0][0].powi(10)) - 0.1 * cells[0]]
-}
 
 fn blood_until(until: Fraction) -> Run {
   solve([Fraction(17)], History.constant(Fraction(-17), Fraction(0), [1.2]), until, blood)

@@ -1,31 +1,14 @@
 // Making changes at known times, and carrying them from one run to the next.
 
-import bytes
 import dde {
-  BadChange, Change, Flaw, Fraction, History, Problem, Run, State, resume, resume_with, solve,
-  solve_with,
+  BadChange, Change, Flaw, Fraction, History, Run, State, resume, resume_with, solve, solve_with,
 }
 import json
+import ./helpers { reloaded, starting_at, still, tenth_to_the, unreached }
 
-pub fn still(_time: F64, values: [F64], _delayed: [List<F64>]) -> List<F64> { values.map(_ => 0.0) }
+fn clear_drug(_time: F64, values: [F64], _delayed: [List<F64>]) -> List<F64> { [-0.1 * values[0]] }
 
-fn decay(_time: F64, values: [F64], _delayed: [List<F64>]) -> List<F64> { [-0.1 * values[0]] }
-
-pub fn starting_at(value: F64) -> History { History(Fraction(0), [value]) }
-
-pub fn tenth_to_the(digits: Size) -> Fraction {
-  Fraction.parse("1/1" + "0".repeat(digits)) else panic("it's a fraction")
-}
-
-// Saves the state and reads it back, in each format.
-pub fn reloaded(state: State) -> State {
-  from_json = json.decode<State>(json.encode(state))
-  from_bytes = bytes.try_decode<State>(bytes.encode(from_json)) else panic("a state reads back")
-  expect from_bytes == state
-  from_bytes
-}
-
-fn listed(run: Run) -> Text {
+fn events_of(run: Run) -> Text {
   run.solution.events()
     .map(event => "{event.time}: {shown(event.before)} to {shown(event.after)}")
     .join(", ")
@@ -35,18 +18,18 @@ fn shown(values: [F64]) -> Text { "{(values[0] * 1000.0).round() / 1000.0}" }
 
 test "a dose is repeated so many times in all" {
   doses = Change.add(Fraction(0), 0, 100.0).repeated(Fraction(8), times: 3)
-  run = solve_with([], starting_at(0.0), [doses], Fraction(24), decay)
-  expect listed(run) == "0: 0 to 100, 8: 44.933 to 144.933, 16: 65.123 to 165.123"
+  run = solve_with([], starting_at(0.0), [doses], Fraction(24), clear_drug)
+  expect events_of(run) == "0: 0 to 100, 8: 44.933 to 144.933, 16: 65.123 to 165.123"
   expect shown(run.state.values) == "74.194" and run.echoes.is_empty()
 }
 
 test "a dose at the very end is made by that run, and not by the next" {
   doses = Change.add(Fraction(0), 0, 100.0).repeated(Fraction(8))
-  run = solve_with([], starting_at(0.0), [doses], Fraction(24), decay)
-  expect listed(run).ends_with("16: 65.123 to 165.123, 24: 74.194 to 174.194")
+  run = solve_with([], starting_at(0.0), [doses], Fraction(24), clear_drug)
+  expect events_of(run).ends_with("16: 65.123 to 165.123, 24: 74.194 to 174.194")
   expect shown(run.state.values) == "174.194"
-  expect listed(resume(reloaded(run.state), Fraction(each(24, 25)), decay)) == ""
-  expect listed(resume(reloaded(run.state), Fraction(32), decay)) == "32: 78.271 to 178.271"
+  expect events_of(resume(reloaded(run.state), Fraction(each(24, 25)), clear_drug)) == ""
+  expect events_of(resume(reloaded(run.state), Fraction(32), clear_drug)) == "32: 78.271 to 178.271"
 }
 
 test "changes at one time are made in the order given, with an earlier run's first" {
@@ -57,7 +40,7 @@ test "changes at one time are made in the order given, with an earlier run's fir
 
   more = [Change.add(one, 0, 1.0), Change.multiply(two, 0, 3.0)]
   second = resume_with(reloaded(first.state), more, Fraction(3), still)
-  expect listed(second) == "1: 30 to 31, 2: 31 to 21" and second.state.values == [21.0]
+  expect events_of(second) == "1: 30 to 31, 2: 31 to 21" and second.state.values == [21.0]
 }
 
 type Denominator = u16 where it > 0
@@ -80,14 +63,14 @@ test "the solution has the new values from a change's own float, and the old one
 test "a run of no length makes what's due, and a repeat of zero times does nothing" {
   dose = Change.add(Fraction(0), 0, 1.0)
   run = solve_with([], starting_at(0.0), [dose, dose.repeated(Fraction(1), 0)], Fraction(0), still)
-  expect listed(run) == "0: 0 to 1" and run.solution.step_times() == [Fraction(0)]
-  expect listed(resume(run.state, Fraction(9), still)) == ""
+  expect events_of(run) == "0: 0 to 1" and run.solution.step_times() == [Fraction(0)]
+  expect events_of(resume(run.state, Fraction(9), still)) == ""
 }
 
 test "a switch is listed and stepped onto, even when the end is a hair later" {
   until = Fraction(1).plus(tenth_to_the(40))
   run = solve_with([], starting_at(3.0), [Change.switch(Fraction(1))], until, still)
-  expect listed(run) == "1: 3 to 3"
+  expect events_of(run) == "1: 3 to 3"
   expect run.solution.step_times().last_items(2) == [Fraction(1), until]
 }
 
@@ -111,9 +94,8 @@ test "a bad change is refused before any solving, even if the run would end befo
   )
 
   until = Fraction(each(1, 9))
-  expect solve_with([], starting_at(0.0), [good, bad], until, (_, _, _) => {
-    panic("nothing is solved")
-  }) fails BadChange(refused) and refused == BadChange { index: 1, flaw }
+  expect solve_with([], starting_at(0.0), [good, bad], until, unreached) fails BadChange(refused)
+    and refused == BadChange { index: 1, flaw }
 }
 
 test "a new change can't be before the state's time" {

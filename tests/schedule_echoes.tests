@@ -1,15 +1,9 @@
 // A change is a kink, and its jump arrives through each delay.
 
 import bytes
-import dde { Change, Echo, Fraction, History, Options, resume, resume_with, solve, solve_with }
+import dde { Change, Fraction, Options, resume, resume_with, solve, solve_with }
 import json
-import ./schedule { reloaded, still }
-
-pub fn held(length: Int, values: [F64]) -> History {
-  History.constant(Fraction(-length), Fraction(0), values)
-}
-
-pub fn listed(echoes: [Echo]) -> Text { echoes.map(echo => "{echo.time}@{echo.depth}").join(" ") }
+import ./helpers { breed, deliver, held, listed, reloaded, still }
 
 test "an echo that falls on a change keeps its depth, and the count starts afresh" {
   (delays, options) = ([Fraction(1), Fraction(0)], Options { depth: 3 })
@@ -19,10 +13,6 @@ test "an echo that falls on a change keeps its depth, and the count starts afres
 
   first = solve(delays, held(1, [0.0]), Fraction(2), still, options)
   expect first.echoes + resume_with(first.state, changes, Fraction(9), still).echoes == whole.echoes
-}
-
-pub fn deliver(_time: F64, _values: [F64], delayed: [List<F64>]) -> List<F64> {
-  [0.0, delayed[0][0]]
 }
 
 test "a short pulse between two changes arrives sharply at a depth of 0" {
@@ -39,10 +29,6 @@ test "so does a jump whose delay is far shorter than the steps before it" {
   (history, changes) = (held(1, [0.0, 0.0]), [Change.set(Fraction(1000), 0, 1.0)])
   run = solve_with([Fraction(1)], history, changes, Fraction(2000), deliver, Options { depth: 0 })
   expect run.solution.step_times().has(Fraction(1001)) and run.state.values[1].is_near(999.0, 1e-10)
-}
-
-pub fn breed(_time: F64, values: [F64], delayed: [List<F64>]) -> List<F64> {
-  [values[0] * (1.0 - delayed[0][0])]
 }
 
 test "a yearly harvest echoes each year, and the state doesn't grow" {

@@ -2,6 +2,7 @@
 
 import bytes
 import dde { Fraction, History, Run, solve }
+import ./helpers { accumulate }
 
 // Adds up a year of births, which are flat but for one breeding season.
 fn births(peak: Int, width: F64) -> Run {
@@ -10,7 +11,7 @@ fn births(peak: Int, width: F64) -> Run {
   })
 
   history.jump_to([0.0])
-  solve([Fraction(365)], history, Fraction(365), (_, _, delayed) => [delayed[0][0]])
+  solve([Fraction(365)], history, Fraction(365), accumulate)
 }
 
 test "a breeding season of three weeks is counted, and makes no echo" {
@@ -52,7 +53,7 @@ test "a function is looked at in places no more than a thousandth of its stroke 
 fn Stroke.mean_of(self, value_at: fn(F64) -> F64) -> F64 {
   var history = @follow(value_at)
   history.jump_to([0.0])
-  run = solve([@length()], history, history.end.plus(@length()), (_, _, delayed) => [delayed[0][0]])
+  run = solve([@length()], history, history.end.plus(@length()), accumulate)
   run.state.values[0] / @length().to_float()
 }
 

@@ -2,10 +2,7 @@
 
 import dde { Fraction, History, Options, Tolerance, resume, solve }
 import math { pi }
-
-fn tenth_to_the(digits: Size) -> Fraction {
-  Fraction.parse("1/1" + "0".repeat(digits)) else panic("it's a fraction")
-}
+import ./helpers { tenth_to_the }
 
 test "a decay that's too fast for the ticks fails, and says why" {
   until = tenth_to_the(each(15, 18, 21))

@@ -1,8 +1,7 @@
 // Each side of a switch is solved with its own rate.
 
 import dde { Change, Fraction, History, Options, Tolerance, resume, solve_with }
-import ./schedule { reloaded, tenth_to_the }
-import ./schedule_echoes { held, listed }
+import ./helpers { held, listed, reloaded, tenth_to_the }
 
 type Test = less | at_most
 

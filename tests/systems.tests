@@ -1,6 +1,6 @@
 // Systems of several variables. Any one of them may be the one that needs a short step.
 
-import dde { Fraction, History, Options, Run, Tolerance, solve }
+import dde { Fraction, History, Run, solve }
 
 // Where the one lively variable is, among others that never change.
 data Place { index: Size, variables: Size }
