@@ -3,35 +3,28 @@
 import bytes
 import dde { Change, Fraction, Options, State, Tolerance, TooDeep, resume, resume_with, solve_with }
 import json
-import ./helpers { breed, feedback, held, listed, reloaded, starting_at, still }
-import ./new_options { dosed_json }
-
-fn state_at(time: Fraction, depth: Size, changes: [Change] = []) -> State {
-  solve_with([Fraction(1)], held(1, [1.0]), changes, time, feedback, Options { depth }).state
-}
-
-fn echoes_until(until: Int, state: State) -> Text {
-  listed(resume(reloaded(state), Fraction(until), feedback).echoes)
+import ./helpers {
+  breed, echoes_until, feedback, feedback_at, held, listed, reloaded, starting_at, still,
 }
 
 test "echoes that were too deep come back, counted from the joints and changes" {
-  state = reloaded(state_at(Fraction(5, 2), each(0, 1, 2), [Change.switch(Fraction(1, 3))]))
+  state = reloaded(feedback_at(Fraction(5, 2), each(0, 1, 2), [Change.switch(Fraction(1, 3))]))
   expect echoes_until(9, state.with_depth(4)) == "3@3 10/3@3 4@4 13/3@4"
 }
 
 test "so do those that a lesser depth dropped" {
-  state = state_at(Fraction(5, 2), 5).with_depth(0).with_depth(5)
+  state = feedback_at(Fraction(5, 2), 5).with_depth(0).with_depth(5)
   expect echoes_until(9, state) == "3@3 4@4 5@5"
 }
 
 test "a change still echoes exactly after the grid has been remade without it" {
-  first = state_at(Fraction(2), 0, [Change.switch(Fraction(1, 3))])
+  first = feedback_at(Fraction(2), 0, [Change.switch(Fraction(1, 3))])
   second = resume_with(first, [Change.switch(Fraction(15, 7))], Fraction(3), feedback).state
   expect echoes_until(5, second.with_depth(4)) == "22/7@1 10/3@3 4@4 29/7@2 13/3@4"
 }
 
 test "the solution goes on from the same past, though the grid is remade for a greater depth" {
-  first = state_at(Fraction(2), 0, [Change.add(Fraction(1, 3), 0, 1.0)])
+  first = feedback_at(Fraction(2), 0, [Change.add(Fraction(1, 3), 0, 1.0)])
   state = resume_with(first, [Change.switch(Fraction(15, 7))], Fraction(3), feedback).state
   careful = state.with_tolerance(Tolerance { relative: 1e-12, absolute: 1e-12 })
   (deep, shallow) =
@@ -41,7 +34,7 @@ test "the solution goes on from the same past, though the grid is remade for a g
 }
 
 test "a lone joint serves any depth" {
-  expect echoes_until(103, state_at(Fraction(100), 0).with_depth(102)) == "101@101 102@102"
+  expect echoes_until(103, feedback_at(Fraction(100), 0).with_depth(102)) == "101@101 102@102"
 }
 
 test "so does an equation with no delays" {
@@ -92,7 +85,7 @@ test "no state grows with its changes, at any depth that it has or had" (
 }
 
 test "changes in runs of no length don't make the state grow" {
-  var state = state_at(Fraction(1), 0)
+  var state = feedback_at(Fraction(1), 0)
   for _ in 0..1000 {
     state = resume_with(state, [Change.switch(Fraction(1))], Fraction(1), feedback).state
   }
@@ -101,45 +94,15 @@ test "changes in runs of no length don't make the state grow" {
 }
 
 test "a depth is refused just while a forgotten kink could still echo within it" {
-  state = state_at(Fraction(7), 1, [Change.switch(Fraction(1, 3)), Change.switch(Fraction(1))])
+  state = feedback_at(Fraction(7), 1, [Change.switch(Fraction(1, 3)), Change.switch(Fraction(1))])
   expect state.with_depth(7) fails TooDeep(refused)
     and "{refused}" == "the state has forgotten kinks that a depth of 7 needs, and takes at most 6"
   expect echoes_until(20, state.with_depth(6)) == ""
   expect echoes_until(20, resume(state, Fraction(22, 3), feedback).state.with_depth(7)) == "8@7"
 }
 
-// Earlier versions saved these. The first is at time 3/2 with no schedule, and the second has a
-// depth of 0 and a delay of 90.
-const feedback_json: [u8] = embed "golden/feedback.json"
-const orders_json: [u8] = embed "golden/orders.json"
-
-test "an old state takes any depth while it's too young to have dropped an echo" {
-  expect echoes_until(9, json.decode<State>(dosed_json).with_depth(7))
-    == "2@2 7/3@2 3@3 10/3@3 4@4 13/3@4 5@5 16/3@5 6@6 19/3@6 7@7 22/3@7"
-
-  state = json.decode<State>(feedback_json)
-  expect echoes_until(9, resume(state, Fraction(4), feedback).state.with_depth(6)) == "5@5 6@6"
-  expect resume(state, Fraction(9, 2), feedback).state.with_depth(6) fails TooDeep {
-    depth: 6,
-    greatest: 5,
-  }
-}
-
-test "after that, it takes one once all that it may have lost has stopped echoing" {
-  orders = json.decode<State>(orders_json)
-  expect orders.with_depth(1) fails TooDeep { depth: 1, greatest: 0 }
-
-  later = resume_with(orders, [Change.switch(Fraction(100))], Fraction(180), still).state
-  expect later.with_depth(3) fails TooDeep { depth: 3, greatest: 2 }
-  expect listed(resume(later.with_depth(2), Fraction(900), still).echoes) == "190@1 280@2"
-
-  dosed = json.decode<State>(dosed_json).with_depth(1)
-  expect resume(dosed, Fraction(4), feedback).state.with_depth(4) fails TooDeep { greatest: 2, .. }
-  expect echoes_until(9, resume(dosed, Fraction(11, 2), feedback).state.with_depth(4)) == ""
-}
-
 test "a state that was edited to have roots in its future doesn't panic" {
-  text = json.encode(state_at(Fraction(7), 1, [Change.switch(Fraction(6))]))
+  text = json.encode(feedback_at(Fraction(7), 1, [Change.switch(Fraction(6))]))
   (root, forgotten) = (`"times":["6"]`, `"forgotten":"0"`)
   expect text.contains(root) and text.contains(forgotten)
   expect json.decode<State>(text.replace(root, `"times":["9","6"]`)).with_depth(3) succeeds

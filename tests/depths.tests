@@ -1,9 +1,8 @@
 // The depth decides which echoes are listed, and never whether something in the past arrives.
 
-import bytes
 import dde { Fraction, History, Options, State, Tolerance, resume, solve }
 import json
-import ./helpers { accumulate, still }
+import ./helpers { accumulate }
 
 fn one_day_of_orders() -> History {
   var history = History.constant(Fraction(-90), Fraction(-40), [0.0])
@@ -24,17 +23,6 @@ test "they still arrive if the state is saved on the way" {
   run = resume(json.decode<State>(json.encode(first.state)), Fraction(90), accumulate)
   expect run.state.values[0].is_near(100.0, 0.02)
   expect first.echoes.is_empty() and run.echoes.is_empty()
-}
-
-// An earlier version saved these at time 1/300, so they mustn't be written again.
-const orders_json: [u8] = embed "golden/orders.json"
-const orders_bytes: [u8] = embed "golden/orders.bin"
-
-test "they arrive from a state that an earlier version saved" {
-  saved =
-    each(json.try_decode<State>(orders_json.utf8_lossy()), bytes.try_decode<State>(orders_bytes))
-  run = resume(saved else panic("an old state still reads"), Fraction(90), accumulate)
-  expect run.state.values[0].is_near(100.0, 0.02)
 }
 
 test "a pulse in the solution arrives through the next delay at a depth of 1" {

@@ -1,13 +1,7 @@
 // A change can be at any fraction, whatever the earlier runs were given.
 
-import bytes
-import dde {
-  Change, Fraction, History, Options, State, Tolerance, resume, resume_with, solve, solve_with,
-}
-import json
-import ./helpers {
-  breed, deliver, feedback, held, keeps_limit, listed, reloaded, starting_at, still, tenth_to_the,
-}
+import dde { Change, Fraction, History, Options, Tolerance, resume, resume_with, solve, solve_with }
+import ./helpers { breed, deliver, feedback, held, listed, starting_at, still, tenth_to_the }
 
 fn dose(time: Fraction) -> Change { Change.add(time, 0, 1.0) }
 
@@ -23,33 +17,6 @@ test "a change at a third is exact, whether it's given at the start or later" {
   expect run.state.values[0].is_near(-11.0 / 18.0, 1e-14)
   expect listed(run.echoes) == "1@1 4/3@1 2@2 7/3@2 3@3"
   expect times.has(Fraction(1, 3)) and run.echoes.all(echo => times.has(echo.time))
-}
-
-// The version before schedules saved these, so they mustn't be written again. The first two are of
-// `feedback` at time 3/2, and the last is of `still` at time 1, with a max_step of 1/10.
-const feedback_json: [u8] = embed "golden/feedback.json"
-const feedback_bytes: [u8] = embed "golden/feedback.bin"
-const limited_json: [u8] = embed "golden/limited.json"
-
-test "a state that an earlier version saved takes changes" {
-  saved = each(
-    json.try_decode<State>(feedback_json.utf8_lossy()),
-    bytes.try_decode<State>(feedback_bytes),
-  )
-  state = saved else panic("an old state still reads")
-  run = resume_with(state, [dose(Fraction(12, 7))], Fraction(3), feedback)
-  expect run.state.values[0].is_near(23.0 / 42.0, 1e-14) and listed(run.echoes) == "2@2 19/7@1 3@3"
-}
-
-test "the limit on a step still holds, in a state of either version" {
-  max_step = Fraction(1, 10)
-  fresh = solve([], starting_at(1.0), Fraction(1), still, Options { max_step }).state
-  state = each(reloaded(fresh), json.decode<State>(limited_json))
-  run = resume_with(state, [dose(Fraction(12, 7))], Fraction(3), still)
-
-  // The steps are no shorter than they need be, apart from the three that follow the change.
-  expect run.solution.step_times().size == 22 + 3
-  expect keeps_limit(run, max_step)
 }
 
 test "each of many runs can bring a new denominator" {

@@ -1,7 +1,7 @@
 // The rates, histories and checks that more than one file of tests uses.
 
 import bytes
-import dde { Echo, Fraction, History, Run, State }
+import dde { Change, Echo, Fraction, History, Options, Run, State, resume, solve_with }
 import json
 
 pub fn still(_time: F64, values: [F64], _delayed: [List<F64>]) -> List<F64> { values.map(_ => 0.0) }
@@ -45,6 +45,11 @@ pub fn held(length: Int, values: [F64]) -> History {
   History.constant(Fraction(-length), Fraction(0), values)
 }
 
+// Solves y' = -y(t - 1) until this time, from a history that holds 1.
+pub fn feedback_at(time: Fraction, depth: Size = 5, changes: [Change] = []) -> State {
+  solve_with([Fraction(1)], held(1, [1.0]), changes, time, feedback, Options { depth }).state
+}
+
 pub fn tenth_to_the(digits: Size) -> Fraction {
   Fraction.parse("1/1" + "0".repeat(digits)) else panic("it's a fraction")
 }
@@ -62,4 +67,9 @@ pub fn reloaded(state: State) -> State {
   from_bytes = bytes.try_decode<State>(bytes.encode(from_json)) else panic("a state reads back")
   expect from_bytes == state
   from_bytes
+}
+
+// Lists the echoes that a state of `feedback` goes on to, once it has been saved.
+pub fn echoes_until(until: Int, state: State) -> Text {
+  listed(resume(reloaded(state), Fraction(until), feedback).echoes)
 }

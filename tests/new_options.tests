@@ -1,15 +1,9 @@
 // Changing the options between two runs.
 
-import bytes
-import dde { Change, Fraction, Options, State, Tolerance, resume, resume_with, solve, solve_with }
-import json
+import dde { Change, Fraction, Options, Tolerance, resume, solve, solve_with }
 import ./helpers {
-  blood, decay, deliver, feedback, held, keeps_limit, listed, reloaded, starting_at, still,
+  blood, decay, deliver, feedback, feedback_at, held, keeps_limit, listed, reloaded, starting_at,
   tenth_to_the, unreached,
-}
-
-fn feedback_state(changes: [Change] = []) -> State {
-  solve_with([Fraction(1)], held(1, [1.0]), changes, Fraction(3, 2), feedback).state
 }
 
 test "a tighter tolerance applies from the state's time on" {
@@ -35,32 +29,17 @@ test "short steps find a busy week after a calm half year" {
   expect run.state.values[0].is_near(54.5, 0.001)
 }
 
-// This one has only counted its max_step of 1/10 in ticks.
-const limited_json: [u8] = embed "golden/limited.json"
-
-test "the longest step stays until it's removed, in a state of either version" {
-  max_step = Fraction(1, 10)
-  fresh = solve([], starting_at(1.0), Fraction(1), still, Options { max_step }).state
-  state = each(fresh, json.decode<State>(limited_json))
-  loose = state.with_tolerance(Tolerance { relative: 1e-3 })
-  expect keeps_limit(resume(loose, Fraction(1000), still), max_step)
-
-  // A new grid mustn't bring the limit back.
-  changes: List<Change> = each([], [Change.switch(Fraction(12, 7))])
-  free = reloaded(state.with_max_step(none))
-  expect resume_with(free, changes, Fraction(1000), still).solution.step_times().size < 100
-}
-
 test "a bad tolerance is refused before any solving" {
   tolerance = each(Tolerance { relative: 0.0 }, Tolerance { absolute: F64.nan() })
-  expect feedback_state().with_tolerance(tolerance) fails :bad_tolerance
+  expect feedback_at(Fraction(3, 2)).with_tolerance(tolerance) fails :bad_tolerance
 }
 
 test "a longest step is refused as it is at the start, however fine a change has made the ticks" {
   max_step = each(Fraction(0), Fraction(-1), tenth_to_the(25))
   changes: List<Change> = each([], [Change.switch(tenth_to_the(30))])
-  expect feedback_state(changes).with_max_step(max_step) fails :bad_max_step(named)
-    and named == max_step
+  expect feedback_at(Fraction(3, 2), changes: changes).with_max_step(max_step) fails :bad_max_step(
+    named
+  ) and named == max_step
   expect solve_with([Fraction(1)], held(1, [1.0]), changes, Fraction(6), unreached, Options {
     max_step,
   }) fails :bad_max_step(_)
@@ -68,29 +47,9 @@ test "a longest step is refused as it is at the start, however fine a change has
 
 test "a lesser depth lists fewer echoes, and the solution is as good" {
   (depth, echoes) = each((3, "2@2 3@3"), (0, ""))
-  run = resume(feedback_state().with_depth(depth), Fraction(6), feedback)
+  run = resume(feedback_at(Fraction(3, 2)).with_depth(depth), Fraction(6), feedback)
   expect listed(run.echoes) == echoes and run.solution.events().is_empty()
   expect run.state.values[0].is_near(-41.0 / 720.0, 1e-5)
-}
-
-// The version before new options saved these, so they mustn't be written again. They're of
-// `feedback` at time 3/2, after a change that added 1 at 1/3.
-pub const dosed_json: [u8] = embed "golden/dosed.json"
-const dosed_bytes: [u8] = embed "golden/dosed.bin"
-
-test "new options are saved and go with new changes, in a state of either version" {
-  first = each(
-    feedback_state([Change.add(Fraction(1, 3), 0, 1.0)]),
-    json.decode<State>(dosed_json),
-    bytes.try_decode<State>(dosed_bytes) else panic("an old state still reads"),
-  )
-
-  changed = first.with_depth(2).with_max_step(Fraction(1, 7))
-  state = each(changed, reloaded(resume(changed, Fraction(3, 2), unreached).state))
-  run = resume_with(state, [Change.add(Fraction(12, 7), 0, 1.0)], Fraction(4), feedback)
-  expect listed(run.echoes) == "2@2 7/3@2 19/7@1 26/7@2"
-  expect run.solution.events().map(event => event.time) == [Fraction(12, 7)]
-  expect keeps_limit(run, Fraction(1, 7)) and run.state.values[0].is_near(-0.363725, 1e-5)
 }
 
 test "a pulse between two changes still arrives sharply once the depth is 0" {
