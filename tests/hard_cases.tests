@@ -1,18 +1,7 @@
 // Equations that a solver could hang on, or answer wrongly without saying so.
 
-import dde { Fraction, History, Options, Run, Tolerance, solve }
-import ./helpers { keeps_limit }
-
-// Solves y' = rate(t, y) from time 0.
-fn solve_plain(
-  initial: F64,
-  until: Int,
-  rate: fn(F64, F64) -> F64,
-  options: Options = Options {},
-) -> Run {
-  history = History(Fraction(0), [initial])
-  solve([], history, Fraction(until), (time, y, _) => [rate(time, y[0])], options)
-}
+import dde { Fraction, History, Options, Tolerance, solve }
+import ./helpers { solve_plain }
 
 test "a solution that blows up is reported near the time when it does" {
   expect solve_plain(1.0, 2, (_, y) => y * y) fails :step_too_small(time)
@@ -171,20 +160,4 @@ test "a start that's beyond every float is refused" {
   start = Fraction.parse("9".repeat(400)) else panic("it's a whole number")
   expect solve([], History(start, [1.0]), start, (_, _, _) => [0.0]) fails :out_of_range(time)
     and time == start
-}
-
-test "a limit on the step finds a brief pulse after a long calm" {
-  max_step = Fraction(1, 10)
-  run = solve_plain(0.0, 99, (time, _) => (-100.0 * (time - 70.0).powi(2)).exp(), Options {
-    max_step,
-  })
-
-  expect run.state.values[0].is_near(0.177245385, 1e-6)
-  expect keeps_limit(run, max_step)
-}
-
-test "a limit that no step could meet is refused" {
-  tiny = Fraction(1, Int.max_value())
-  max_step = each(Fraction(0), Fraction(-1), tiny.times(tiny))
-  expect solve_plain(0.0, 1, (_, _) => 1.0, Options { max_step }) fails :bad_max_step(_)
 }

@@ -1,7 +1,7 @@
 // The rates, histories and checks that more than one file of tests uses.
 
 import bytes
-import dde { Change, Echo, Fraction, History, Options, Run, State, resume, solve_with }
+import dde { Change, Echo, Fraction, History, Options, Run, State, resume, solve, solve_with }
 import json
 
 pub fn still(_time: F64, values: [F64], _delayed: [List<F64>]) -> List<F64> { values.map(_ => 0.0) }
@@ -43,6 +43,17 @@ pub fn starting_at(value: F64) -> History { History(Fraction(0), [value]) }
 
 pub fn held(length: Int, values: [F64]) -> History {
   History.constant(Fraction(-length), Fraction(0), values)
+}
+
+// Solves y' = rate(t, y) from time 0.
+pub fn solve_plain(
+  initial: F64,
+  until: Int,
+  rate: fn(F64, F64) -> F64,
+  options: Options = Options {},
+) -> Run {
+  history = History(Fraction(0), [initial])
+  solve([], history, Fraction(until), (time, y, _) => [rate(time, y[0])], options)
 }
 
 // Solves y' = -y(t - 1) until this time, from a history that holds 1.
