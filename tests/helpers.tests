@@ -1,7 +1,9 @@
 // The rates, histories and checks that more than one file of tests uses.
 
 import bytes
-import dde { Change, Echo, Fraction, History, Options, Run, State, resume, solve, solve_with }
+import dde {
+  Change, Echo, Fraction, History, Options, Run, State, Tolerance, resume, solve, solve_with,
+}
 import json
 
 pub fn still(_time: F64, values: [F64], _delayed: [List<F64>]) -> List<F64> { values.map(_ => 0.0) }
@@ -59,6 +61,15 @@ pub fn solve_plain(
 // Solves y' = -y(t - 1) until this time, from a history that holds 1.
 pub fn feedback_at(time: Fraction, depth: Size = 5, changes: [Change] = []) -> State {
   solve_with([Fraction(1)], held(1, [1.0]), changes, time, feedback, Options { depth }).state
+}
+
+// Solves y' = y(t - 1) for one unit of time, and returns what that added, which is the history's
+// area.
+pub fn area_under(history: History) -> F64 {
+  until = history.end.plus(Fraction(1))
+  tight = Options { tolerance: Tolerance { relative: 1e-10, absolute: 1e-10 } }
+  run = solve([Fraction(1)], history, until, accumulate, tight)
+  run.state.values[0] - history.values[0]
 }
 
 pub fn tenth_to_the(digits: Size) -> Fraction {

@@ -1,19 +1,10 @@
-// Histories that are given as functions.
+// A history follows its function, and keeps a brief bump in it, or else refuses it. A function's
+// own rounding is in history_rounding.tests.
 
 import bytes
-import dde { Fraction, History, Options, Tolerance, solve }
+import dde { Fraction, History, Options, Run, Tolerance, solve }
 import math { pi }
-import ./helpers { accumulate }
-
-const tight = Options { tolerance: Tolerance { relative: 1e-10, absolute: 1e-10 } }
-
-// Solves y' = y(t - 1) for one unit of time, and returns what that added, which is the history's
-// area.
-fn area_under(history: History) -> F64 {
-  until = history.end.plus(Fraction(1))
-  run = solve([Fraction(1)], history, until, accumulate, tight)
-  run.state.values[0] - history.values[0]
-}
+import ./helpers { accumulate, area_under }
 
 test "a wave that solves the equation carries on unchanged" {
   history =
@@ -23,7 +14,7 @@ test "a wave that solves the equation carries on unchanged" {
     history,
     Fraction(20),
     (_, _, delayed) => delayed[0].map(y => -pi / 2.0 * y),
-    tight,
+    Options { tolerance: Tolerance { relative: 1e-10, absolute: 1e-10 } },
   )
   expect run.echoes.map(echo => echo.time) == List.filled_by(5, i => Fraction(i + 1))
   for i in 0..=200 {
@@ -125,69 +116,89 @@ test "a function that can't be fitted is refused, and changes nothing" {
   expect history.end == Fraction(-1) and history.values == [0.0]
 }
 
-test "a daily cycle in Unix time can be fitted" {
-  (noon, day) = (1_800_014_400, 86_400.0)
-  history =
-    History.curve(Fraction(noon - 86_400), Fraction(noon), t => [(2.0 * pi * t / day).sin()])
-  expect area_under(history).is_near(pi / day, 1e-10)
+// Adds up a year of births, which are flat but for one breeding season.
+fn births(peak: Int, width: F64) -> Run {
+  var history = History.curve(Fraction(-365), Fraction(0), day => {
+    [100.0 + 1000.0 * (-((day - F64(peak)) / width).powi(2)).exp()]
+  })
+
+  history.jump_to([0.0])
+  solve([Fraction(365)], history, Fraction(365), accumulate)
 }
 
-test "so can a population that rises smoothly from nothing to a million" {
-  history = History.curve(Fraction(-30), Fraction(0), t => [5e5 * (1.0 + (t + 0.5).tanh())])
-  expect area_under(history).is_near(5e5, 1e-4)
+test "a breeding season of three weeks is counted, and makes no echo" {
+  run = births(-150, 5.0)
+  expect run.state.values[0].is_near(45_362.27, 0.5)
+  expect run.echoes.map(echo => echo.time) == [Fraction(365)]
 }
 
-type Digits = u8 where it <= 12
-type Shape = wave | rise | fall
-
-// A smooth function over the unit of time before `end`, written with no care about rounding.
-data Smooth { shape: Shape, end: i32, digits: Digits }
-
-fn Smooth.height(self) -> F64 { F64(10).powi(@digits) }
-
-fn Smooth.at(self, time: F64) -> F64 {
-  middle = F64(@end) - 0.5
-  @height() * match @shape {
-    :wave => (7.0 * time).sin()
-    :rise => 1.0 + (40.0 * time - 40.0 * middle).tanh()
-    :fall => 1.0 - (40.0 * time - 40.0 * middle).tanh()
-  }
+test "a breeding season of two days is counted, whatever its date" {
+  expect births(each(-340..=-21), 0.5).state.values[0].is_near(37_386.23, 0.5)
 }
 
-test "a smooth function of any size, at any time, is fitted as closely as its rounding allows" (
-  smooth: Smooth,
+data Stroke { start: i16, extra_sevenths: u16 }
+
+fn Stroke.from(self) -> Fraction { Fraction(@start) }
+
+fn Stroke.length(self) -> Fraction { Fraction(1 + Int(@extra_sevenths), 7) }
+
+// The function is given the share of the stroke that has gone by.
+fn Stroke.follow(self, value_at: fn(F64) -> F64) -> History {
+  length = @length().to_float()
+  History.curve(@from(), @from().plus(@length()), time => [value_at((time - F64(@start)) / length)])
+}
+
+test "a function is looked at in places no more than a thousandth of its stroke apart" (
+  stroke: Stroke,
+  speed: u8,
 ) {
-  (from, to) = (Fraction(Int(smooth.end) - 1), Fraction(smooth.end))
-  history = History.curve(from, to, t => [smooth.at(t)])
-  allowed = smooth.height() * (4e-10 + 400.0 * F64.epsilon() * F64(smooth.end).abs())
-  _ = solve([Fraction(1)], history, to.plus(Fraction(1)), (time, _, delayed) => {
-    expect delayed[0][0].is_near(smooth.at(time - 1.0), allowed)
-    [0.0]
+  var shares: List<F64> = [0.0, 1.0]
+  _ = stroke.follow(share => {
+    shares.push(share)
+    (-F64(speed) * share).exp()
   })
+
+  shares.sort()
+  expect every i in 1..shares.size { shares[i] - shares[i - 1] <= 0.001 }
 }
 
-// At these times and sizes, the rounding is about as large as the tolerance.
-test "its rounding doesn't make the state large" {
-  end = i32(each(0, 7, 3000, 10_000, 65_535))
-  smooth = Smooth { shape: each(Shape.all), end, digits: u8(each(0, 6)) }
-  history = History.curve(Fraction(Int(end) - 1), Fraction(end), t => [smooth.at(t)])
-  state = solve([Fraction(1)], history, history.end, (_, _, _) => [0.0]).state
-  expect bytes.encode(state).size < 50_000
+fn Stroke.mean_of(self, value_at: fn(F64) -> F64) -> F64 {
+  var history = @follow(value_at)
+  history.jump_to([0.0])
+  run = solve([@length()], history, history.end.plus(@length()), accumulate)
+  run.state.values[0] / @length().to_float()
 }
 
-test "a jump in such a function isn't taken for rounding" (smooth: Smooth, place: u16) {
-  (from, to) = (Fraction(Int(smooth.end) - 1), Fraction(smooth.end))
-  jump = F64(smooth.end) - F64(place) / 65_537.0
-  expect History.curve(from, to, t => [
-    smooth.at(t) + smooth.height() * F64(Int(t >= jump)),
-  ]) fails :rough_history(time) and time.is_near(jump, 1e-4)
+// It has an area of 1, and no tails that would give it away from outside.
+fn bump(share: F64, middle: F64, width: F64) -> F64 {
+  max(1.0 - (2.0 * (share - middle) / width).powi(2), 0.0).powi(4) * 315.0 / 128.0 / width
 }
 
-test "a function with little rounding keeps its tolerance, even beside one with a lot" {
-  (noisy, growth) = (Smooth { shape: :rise, end: 0, digits: 9 }, each(30.0, 60.0, 200.0))
-  history = History.curve(Fraction(-1), Fraction(0), t => [noisy.at(t), (growth * (t + 1.0)).exp()])
-  _ = solve([Fraction(1)], history, Fraction(1), (time, _, delayed) => {
-    expect delayed[0][1].ln().is_near(growth * time, 1e-9)
-    [0.0, 0.0]
+test "any bump that's a thousandth of its stroke wide is kept" (stroke: Stroke, place: u16) {
+  middle = 0.001 + 0.998 * F64(place) / 65_535.0
+  expect stroke.mean_of(share => 1.0 + bump(share, middle, 0.001)).is_near(2.0, 1e-4)
+}
+
+test "a narrower bump is kept if it's at any place that was looked at" (look: i16) {
+  stroke = Stroke { start: 0, extra_sevenths: 6 }
+  var shares = List<F64>()
+  _ = stroke.follow(share => {
+    if 0.0 < share < 1.0 { shares.push(share) }
+    1.0
   })
+
+  middle = shares[Int(look).floor_mod(shares.size)]
+  expect stroke.mean_of(share => 1.0 + bump(share, middle, 1e-6)).is_near(2.0, 1e-4)
+}
+
+test "a function with no bump leaves a small state" {
+  stroke = Stroke { start: -20, extra_sevenths: 139 }
+  (height, limit) = each((0.0, 250), (1.0, 30_000))
+  history = stroke.follow(share => height * (20.0 * share - 20.0).sin())
+  state = solve([stroke.length()], history, history.end, (_, _, _) => [0.0]).state
+  expect bytes.encode(state).size < limit
+}
+
+test "a function isn't refused for being 0/0 at a round time" {
+  expect History.curve(Fraction(-3), Fraction(7), time => [time.sin() / time]) succeeds
 }

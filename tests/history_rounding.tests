@@ -1,9 +1,77 @@
-// A history's function is followed in spite of its rounding, and any function is taken or refused
-// within a limit on work.
+// A history's function is followed promptly in spite of its rounding, and a jump or a bump isn't
+// taken for rounding.
 
+import bytes
 import dde { Fraction, History, Options, solve }
-import math { tau }
-import ./helpers { accumulate }
+import math { pi, tau }
+import ./helpers { accumulate, area_under }
+
+test "a daily cycle in Unix time can be fitted" {
+  (noon, day) = (1_800_014_400, 86_400.0)
+  history =
+    History.curve(Fraction(noon - 86_400), Fraction(noon), t => [(2.0 * pi * t / day).sin()])
+  expect area_under(history).is_near(pi / day, 1e-10)
+}
+
+test "so can a population that rises smoothly from nothing to a million" {
+  history = History.curve(Fraction(-30), Fraction(0), t => [5e5 * (1.0 + (t + 0.5).tanh())])
+  expect area_under(history).is_near(5e5, 1e-4)
+}
+
+type Magnitude = u8 where it <= 12
+type Course = wave | rise | fall
+
+// A smooth function over the unit of time before `end`, written with no care about rounding.
+data Smooth { shape: Course, end: i32, digits: Magnitude }
+
+fn Smooth.height(self) -> F64 { F64(10).powi(@digits) }
+
+fn Smooth.at(self, time: F64) -> F64 {
+  middle = F64(@end) - 0.5
+  @height() * match @shape {
+    :wave => (7.0 * time).sin()
+    :rise => 1.0 + (40.0 * time - 40.0 * middle).tanh()
+    :fall => 1.0 - (40.0 * time - 40.0 * middle).tanh()
+  }
+}
+
+test "a smooth function of any size, at any time, is fitted as closely as its rounding allows" (
+  smooth: Smooth,
+) {
+  (from, to) = (Fraction(Int(smooth.end) - 1), Fraction(smooth.end))
+  history = History.curve(from, to, t => [smooth.at(t)])
+  allowed = smooth.height() * (4e-10 + 400.0 * F64.epsilon() * F64(smooth.end).abs())
+  _ = solve([Fraction(1)], history, to.plus(Fraction(1)), (time, _, delayed) => {
+    expect delayed[0][0].is_near(smooth.at(time - 1.0), allowed)
+    [0.0]
+  })
+}
+
+// At these times and sizes, the rounding is about as large as the tolerance.
+test "its rounding doesn't make the state large" {
+  end = i32(each(0, 7, 3000, 10_000, 65_535))
+  smooth = Smooth { shape: each(Course.all), end, digits: u8(each(0, 6)) }
+  history = History.curve(Fraction(Int(end) - 1), Fraction(end), t => [smooth.at(t)])
+  state = solve([Fraction(1)], history, history.end, (_, _, _) => [0.0]).state
+  expect bytes.encode(state).size < 50_000
+}
+
+test "a jump in such a function isn't taken for rounding" (smooth: Smooth, place: u16) {
+  (from, to) = (Fraction(Int(smooth.end) - 1), Fraction(smooth.end))
+  jump = F64(smooth.end) - F64(place) / 65_537.0
+  expect History.curve(from, to, t => [
+    smooth.at(t) + smooth.height() * F64(Int(t >= jump)),
+  ]) fails :rough_history(time) and time.is_near(jump, 1e-4)
+}
+
+test "a function with little rounding keeps its tolerance, even beside one with a lot" {
+  (noisy, growth) = (Smooth { shape: :rise, end: 0, digits: 9 }, each(30.0, 60.0, 200.0))
+  history = History.curve(Fraction(-1), Fraction(0), t => [noisy.at(t), (growth * (t + 1.0)).exp()])
+  _ = solve([Fraction(1)], history, Fraction(1), (time, _, delayed) => {
+    expect delayed[0][1].ln().is_near(growth * time, 1e-9)
+    [0.0, 0.0]
+  })
+}
 
 // Follows a function from -delay to 0, and stops the test if that takes more than so many calls.
 fn follow(delay: Int, max_calls: Int, value_at: fn(F64) -> F64) -> History {
