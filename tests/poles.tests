@@ -1,7 +1,13 @@
-// A solution ends at a pole in its rate, even if rounding keeps the rate finite there.
+// A solution ends where it blows up, or at a pole in its rate, even if rounding keeps that finite.
 
 import dde { Fraction, History, Options, Tolerance, solve }
 import math { pi }
+import ./helpers { solve_plain }
+
+test "a solution that blows up is reported near the time when it does" {
+  expect solve_plain(1.0, 2, (_, y) => y * y) fails :step_too_small(time)
+    and time.is_near(1.0, 1e-5)
+}
 
 test "tan t isn't followed past its pole" {
   history = History.constant(Fraction(-1), Fraction(0), [0.0])

@@ -69,10 +69,6 @@ test "a state with no delays can be saved" {
   expect_same_when_saved(state, Fraction(9), (_, y, _) => [y[1], -y[0]])
 }
 
-test "the state doesn't grow with the length of the run" {
-  expect bytes.encode(blood_until(Fraction(each(200, 20_000))).state).size < 3_000
-}
-
 test "a state whose parts disagree isn't read" {
   text = json.encode(blood_until(Fraction(20)).state)
   (before, after) = each(

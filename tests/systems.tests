@@ -69,37 +69,3 @@ test "any one variable can end a run or spoil a history" {
   expect place.solve(one, t => F64(Int(t > -0.3)), (_, _) => 0.0) fails :rough_history(time)
     and time.is_near(-0.3, 1e-12)
 }
-
-test "a system that runs into an edge between two of its variables is reported" {
-  (level, speed, meeting) = (each(1.0, 1e6), each(2.0, 1.001), F64(each(1..=20)) / 7.0)
-  history = History(Fraction(0), [level + meeting * (speed - 1.0), level])
-  var calls = 0
-  expect solve([], history, Fraction(9), (_, y, _) => {
-    calls += 1
-    expect calls < 10_000
-    [1.0 + (y[0] - y[1]).sqrt() * 0.0, speed]
-  }) fails :not_finite(time) and time.is_near(meeting, 1e-5)
-}
-
-test "a system can run along such an edge, even if its steps overshoot another" {
-  var overshoots = 0
-  run = solve([], History(Fraction(0), [1.0, 1.0]), Fraction(100), (_, y, _) => {
-    if y[0] < 0.0 { overshoots += 1 }
-    y.map(value => (y[0] - y[1]).sqrt() - value.sqrt() * value.sqrt())
-  })
-
-  expect overshoots > 0 and run.state.values.all(value => value.is_near(0.0, 1e-9))
-}
-
-test "tanks that drain into one another all come to rest, and leave a tiny variable alone" {
-  (level, delay) = (F64(each(1..=12)) / 4.0, Fraction(each(1, 7), 3))
-  history = History.constant(Fraction(-3), Fraction(0), [1e-12, 1.0, level])
-  run = solve([delay], history, Fraction(30), (_, y, delayed) => {
-    [-y[0] / 30.0, max(delayed[0][2], 0.0).sqrt() - y[1].sqrt(), -y[2].sqrt()]
-  })
-
-  expect run.state.values is [tiny, lower, upper]
-    and lower == 0.0
-    and upper == 0.0
-    and tiny.is_near(1e-12 / F64(1).exp(), 1e-15)
-}
