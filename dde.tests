@@ -149,3 +149,23 @@ test "each problem says what went wrong" {
 
   expect "{problem}" == message
 }
+
+test "a refusal says what was wrong with the end or the options" {
+  (until, options, message) = each(
+    (-1, Options {}, "time has to move forward, and not from 0 to -1"),
+    (
+      Int(10).pow(18),
+      Options {},
+      "1000000000000000000 is too far to reach exactly with these delays and kinks",
+    ),
+    (1, Options { max_step: Fraction(0) }, "steps can't be as short as the max_step of 0"),
+    (
+      1,
+      Options { tolerance: Tolerance { relative: 0.0 } },
+      "a tolerance has to be finite, with relative >= 2^-52 and absolute >= 0",
+    ),
+  )
+
+  expect solve([Fraction(1)], held(1, [1.0]), Fraction(until), feedback, options) fails problem
+    and "{problem}" == message
+}

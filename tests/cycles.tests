@@ -1,7 +1,7 @@
 // A steady cycle in the rate isn't missed, however evenly its period goes into a step.
 
 import dde { Fraction, History, Options, Run, Tolerance, resume, solve }
-import math { tau }
+import math { pi, tau }
 import ./helpers { starting_at, still }
 
 // It holds 0 until half a delay ago, and then 1.
@@ -26,6 +26,14 @@ test "it does at a tight tolerance too" {
   options = Options { tolerance: Tolerance { relative: 1e-12, absolute: 1e-12 } }
   run = solve([Fraction(180)], restocked(180), Fraction(180), daily_use, options)
   expect run.state.values[0].is_near(91.0, 0.001)
+}
+
+test "so does a cycle of narrow crests" {
+  run = solve([Fraction(180)], restocked(180), Fraction(180), (day, _, delayed) => {
+    [delayed[0][0] * (15.0 * pi * day).sin().powi(20)]
+  })
+
+  expect run.state.values[0].is_near(16.858, 0.01)
 }
 
 test "a fast signal's energy adds up" {

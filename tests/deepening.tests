@@ -1,6 +1,9 @@
 // A greater depth lists every echo that it would have listed all along, or else is refused.
 
-import dde { Change, Fraction, Options, State, Tolerance, TooDeep, resume, resume_with, solve_with }
+import dde {
+  Change, Fraction, History, Options, State, Tolerance, TooDeep, resume, resume_with, solve,
+  solve_with,
+}
 import json
 import ./helpers { echoes_until, feedback, feedback_at, reloaded, starting_at, still }
 
@@ -46,6 +49,23 @@ test "a depth is refused just while a forgotten kink could still echo within it"
     and "{refused}" == "the state has forgotten kinks that a depth of 7 needs, and takes at most 6"
   expect echoes_until(20, state.with_depth(6)) == ""
   expect echoes_until(20, resume(state, Fraction(22, 3), feedback).state.with_depth(7)) == "8@7"
+}
+
+test "a state that's too young to have dropped an echo takes any depth, though it forgot a joint" {
+  var history = History.constant(Fraction(-1), Fraction(-1, 2), [1.0])
+  history.hold_until(Fraction(0))
+  young = solve([Fraction(1)], history, Fraction(7), feedback, Options { depth: 8 }).state
+  expect echoes_until(20, young.with_depth(9)) == "15/2@8 8@8 17/2@9 9@9"
+
+  older = resume(young, Fraction(29, 4), feedback).state
+  expect older.with_depth(9) fails TooDeep { depth: 9, greatest: 8 }
+}
+
+test "a repeating schedule can keep a depth beyond the default, but can't get it back" {
+  state =
+    feedback_at(Fraction(100), 8, [Change.multiply(Fraction(1), 0, 0.9).repeated(Fraction(1))])
+  expect state.with_depth(8) succeeds
+  expect state.with_depth(2).with_depth(8) fails TooDeep { depth: 8, greatest: 5 }
 }
 
 test "a state that was edited to have roots in its future doesn't panic" {

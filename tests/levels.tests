@@ -42,6 +42,34 @@ test "so does the root of a compartment that begins empty" {
   expect run.state.values[count].is_near(total, 0.001)
 }
 
+test "a tank drains to exactly zero beside such a chain" {
+  history = History(Fraction(0), List.filled(6, 0.0) + [1.0])
+  dose = Change.add(Fraction(0), 0, 100.0)
+  run = solve_with([], history, [dose], Fraction(10), (time, y, delayed) => {
+    chain_and_root(time, y[..6], delayed) + [-y[6].sqrt()]
+  })
+
+  expect run.state.values[5].is_near(28.5887, 0.001) and run.state.values[6] == 0.0
+}
+
+// The first variable stays as it is. The others add up its root, and a large multiple of it.
+fn root_and_multiple(_time: F64, _values: [F64], delayed: [List<F64>]) -> List<F64> {
+  [0.0, 1.0 + delayed[0][0].sqrt(), 1e10 * delayed[0][0]]
+}
+
+test "a level counts as zero only in the rate that needs it, and within the tolerance in force" {
+  history = held(1, [-1e-10, 0.0, 0.0])
+  state = solve([Fraction(1)], history, Fraction(2), root_and_multiple).state
+  expect state.values is [a, b, c]
+    and a == -1e-10
+    and b.is_near(2.0, 1e-9)
+    and c.is_near(-2.0, 1e-9)
+  expect resume(state, Fraction(3), root_and_multiple).state.values[1].is_near(3.0, 1e-9)
+
+  tighter = state.with_tolerance(Tolerance { absolute: 1e-11 })
+  expect resume(tighter, Fraction(3), root_and_multiple) fails :not_finite(time) and time == 2.0
+}
+
 test "a level that really goes negative still fails there" {
   expect solve([Fraction(1)], held(1, [1.0, 0.0]), Fraction(3), (_, _, delayed) => {
     [-1.0, delayed[0][0].sqrt()]

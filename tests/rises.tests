@@ -1,7 +1,7 @@
 // With no absolute tolerance, a variable can rise from exactly zero, and is still accurate while
 // it's small.
 
-import dde { Change, Fraction, History, Options, Run, Tolerance, solve, solve_with }
+import dde { Change, Fraction, History, Options, Run, Tolerance, resume, solve, solve_with }
 import ./helpers { chain, held, starting_at, tenth_to_the }
 
 fn only_relative(relative: F64 = 1e-6) -> Options {
@@ -20,6 +20,21 @@ test "a dose goes through a long chain of empty compartments" {
 
 test "it does at a tight tolerance too" {
   expect dosed_at_2(6, only_relative(1e-12)).state.values[5].is_near(3.78332748021, 1e-8)
+}
+
+test "a chain that's emptied rises again in the same run" {
+  dose = Change.add(Fraction(2), 0, 100.0)
+  emptying = List.filled_by(6, i => Change.set(Fraction(12), i, 0.0))
+  changes = [dose] + emptying + [Change { ..dose, time: Fraction(12) }]
+  history = History(Fraction(0), List.filled(6, 0.0))
+  run = solve_with([], history, changes, Fraction(22), chain, only_relative())
+  expect run.state.values[5].is_near(3.783327, 0.0001)
+}
+
+test "a run fails if it ends before a rise has outgrown its first errors" {
+  (history, dose) = (History(Fraction(0), List.filled(6, 0.0)), Change.add(Fraction(0), 0, 100.0))
+  state = solve_with([], history, [dose], Fraction(0), chain, only_relative()).state
+  expect resume(state, Fraction(1, 1 << 62), chain) fails :step_too_small(time) and time == 0.0
 }
 
 // Returns what a dose of 1 leaves in this compartment, counting from 0.
