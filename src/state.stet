@@ -14,6 +14,7 @@ import ./grid {
   resolution, starts_at_origin, ticks_are_in_order,
 }
 import ./history { History }
+import ./lengths { Length, first_length, length_near, time_scale }
 import ./past { Past }
 import ./piece { Piece, Quartic }
 import ./problem { Problem, Span }
@@ -24,7 +25,7 @@ import ./setup {
   Setup, adding_keeps_kinks, adding_leaves_past, delays_compare_alike, has_kink_alike,
   options_leave_kinks, young_kink_is_shallow,
 }
-import ./stepper { Length, Stepper, first_length, length_near, time_scale }
+import ./stepper { Stepper }
 import ./tolerance { Tolerance }
 import ./trail { Mark, Trail, is_marked }
 

@@ -4,6 +4,7 @@ import ./details { blind_spots, next_jump, spot_offset }
 import ./dormand_prince { Node, Trial, error_per_mismatch, extra_checkpoints, try_step }
 import ./equation { Equation, are_finite }
 import ./grid { Delay, FloatGrid, Tick, max_tick }
+import ./lengths { Length, allowed_length, first_length, length_after, length_toward_stop }
 import ./past { Past }
 import ./piece { Piece, Quartic }
 import ./problem { Problem }
@@ -11,40 +12,6 @@ import ./rises { Rises }
 import ./tolerance { Tolerance }
 
 part stepper/edges, stepper/poles, stepper/remainder, stepper/trials
-
-pub type Length = i128 where 1 <= it <= max_tick
-
-// The first step is a thousandth of a unit of time or of the shortest delay, since a long one could
-// pass its error test by luck. Starting too short only costs a few steps.
-pub fn first_length(delays: [Delay], grid: FloatGrid) -> Length {
-  length_near(time_scale(delays, grid) / 1000.0)
-}
-
-// Returns the ticks in a unit of time or in the shortest delay, whichever is less.
-pub fn time_scale(delays: [Delay], grid: FloatGrid) -> F64 {
-  var scale = grid.ticks_per_unit
-  for delay in delays {
-    if delay > 0 { scale = min(scale, F64(delay)) }
-  }
-
-  scale
-}
-
-// The limits on how fast a step's length changes, and the margin that it leaves. The two
-// mustn't cancel, or a solution that's a float short of an edge could go back and forth forever
-// between a step that's too short to move it and one that overshoots.
-const max_growth = 5.0
-const min_growth = 0.25
-const safety = 0.9
-
-// Settling takes about this many rounds, so a step has to span more delays than that to pay.
-const usual_rounds = 4
-
-// A step only samples the past, and a long one could miss a pulse there. But a smooth pulse took
-// many pieces to follow, so a step that reads only this many through each delay ends inside it, and
-// a sharp one is among its `blind_spots`. With fewer, an equation with many delays would take
-// several times as many steps.
-const max_pieces_read = 6
 
 // Shorter steps can keep a small value on its own side of zero, and they get this many tries.
 // That's enough to follow a decay until it underflows, but a level that's held near zero would need
@@ -83,13 +50,14 @@ pub fn Stepper.step<E>(
   var slope = @slope.take() else @equation.slope_at(past.end, @values, past, none, rate)
   first_try = @next_length
   loop {
-    furthest = Tick(past.end + fit(@allowed_length(past), stop - past.end))
+    allowed = allowed_length(min(@next_length, @max_length), past, @equation.delays)
+    furthest = Tick(past.end + length_toward_stop(allowed, stop - past.end))
     jump = next_jump(past, @equation.delays, furthest)
     end = jump else furthest
     length = Length(end - past.end)
     if @equation.is_lenient { @equation.unsteady = @rises.unsteady_by(end) }
     trial = @try_checked(end, slope, past, rate)
-    @adapt(length, trial?.error else F64.infinity())
+    @next_length = length_after(length, trial?.error else F64.infinity(), @next_length)
     if trial is some(good) and good.error <= 1.0 {
       var step = Piece { start: past.end, end, curves: good.curves }
       @rises.record(edit step, good.errors, @tolerance)
@@ -146,41 +114,3 @@ pub fn Stepper.restart(edit self) {
   @slope = none
   @next_length = min(@next_length, first_length(@equation.delays, @equation.grid))
 }
-
-fn Stepper.allowed_length(self, past: Past) -> Length {
-  claim result <= @max_length
-
-  var wanted = min(@next_length, @max_length)
-  for delay in @equation.delays {
-    then = past.end - delay
-    if past.end_of_next(max_pieces_read, then) is some(end) and end - then < wanted {
-      wanted = end - then
-    }
-  }
-
-  // A step no longer than every delay reads only what's already known, and so is cheaper.
-  var length = wanted
-  for delay in @equation.delays {
-    if 0 < delay < length and wanted <= usual_rounds * delay { length = delay }
-  }
-
-  length
-}
-
-// Shortens a step to land on the stop, or to split what's left evenly and not leave a sliver.
-fn fit(wanted: Length, left: Length) -> Length {
-  claim result <= min(wanted, left)
-
-  if left <= wanted { left } else if left < 2 * wanted { left / 2 } else { wanted }
-}
-
-// Chooses the next length from the error of a step that was just tried.
-fn Stepper.adapt(edit self, tried: Length, error: F64) {
-  growth = (safety * error.pow(-0.2)).clamp(min_growth, max_growth)
-  proposed = length_near(F64(tried) * growth)
-
-  // A step that a stop cut very short is no reason to shorten the next.
-  @next_length = if growth == max_growth { max(proposed, @next_length) } else { proposed }
-}
-
-pub fn length_near(ticks: F64) -> Length { Length(i128(ticks.clamp(1.0, F64(max_tick)))) }

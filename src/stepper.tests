@@ -67,9 +67,3 @@ test "it gives up when even one tick is too long" {
   expect stepper.step(past, unit, (_, y, _) => [-1e6 * y[0]]) fails Problem.step_too_small(_)
   expect stepper.step(past, unit, (_, _, _) => [F64.nan()]) fails Problem.not_finite(_)
 }
-
-test fit {
-  10, 7  => 7
-  10, 11 => 5
-  10, 20 => 10
-}
