@@ -4,30 +4,19 @@ import ./grid { Delay, FloatGrid, Tick }
 import ./past { Past }
 import ./piece { Piece }
 import ./problem { Problem, Sizes }
+import ./zeros { Zeros }
 
 pub type Equation {
   pub readonly delays: List<Delay>,
   pub grid: FloatGrid,
   // Room for the values at each delay, which every call reuses.
   delayed: List<List<F64>>,
-  // A value from the past that's this close to zero counts as zero, if a rate isn't finite
-  // otherwise.
-  margin: F64,
-  // So do a step's own values, if this is set. A shorter step is more accurate, where one will do.
-  pub is_lenient: Bool = false,
-  // These variables have only just left zero, and then any value of theirs is close enough.
-  pub unsteady: List<Size> = [],
 }
 
-pub fn Equation.new(
-  take delays: List<Delay>,
-  grid: FloatGrid,
-  variables: Size,
-  margin: F64 = 0.0,
-) -> Equation {
+pub fn Equation.new(take delays: List<Delay>, grid: FloatGrid, variables: Size) -> Equation {
   claim result.delays == old delays
 
-  Equation { delayed: List.filled(delays.size, List.filled(variables, 0.0)), delays, grid, margin }
+  Equation { delayed: List.filled(delays.size, List.filled(variables, 0.0)), delays, grid }
 }
 
 // Returns the slope at a tick of the step that starts where the past ends. A delay that lands
@@ -39,6 +28,7 @@ pub fn Equation.slope_at<E>(
   values: [F64],
   past: Past,
   guess: Piece?,
+  zeros: Zeros,
   rate: fn(F64, [F64], [List<F64>]) -> List<F64> fails E,
   offset: F64 = 0.0,
 ) -> List<F64> fails Problem | E {
@@ -62,7 +52,7 @@ pub fn Equation.slope_at<E>(
     }
   }
 
-  @call(@grid.time_of(tick, offset), tick - past.end, values, rate)
+  @call(@grid.time_of(tick, offset), tick - past.end, values, zeros, rate)
 }
 
 // Returns the slope where the past ends, with each of the rate's arguments moved on by so many of
@@ -73,6 +63,7 @@ pub fn Equation.slope_beside<E>(
   values: [F64],
   slope: [F64],
   past: Past,
+  zeros: Zeros,
   rate: fn(F64, [F64], [List<F64>]) -> List<F64> fails E,
 ) -> List<F64>? fails Problem | E {
   proved require past.serves(@delays)
@@ -94,7 +85,7 @@ pub fn Equation.slope_beside<E>(
     }
   }
 
-  @call(time, 0, moved, rate)
+  @call(time, 0, moved, zeros, rate)
 }
 
 // Returns the slope so many ticks into a step. Each rate that isn't finite is tried again with
@@ -104,16 +95,16 @@ fn Equation.call<E>(
   time: F64,
   elapsed: i128,
   values: [F64],
+  zeros: Zeros,
   rate: fn(F64, [F64], [List<F64>]) -> List<F64> fails E,
 ) -> List<F64> fails Problem | E {
   var slope = checked_slope(time, values, @delayed, rate)
   if are_finite(slope) { return slope }
 
-  for guess in @guesses(values) {
-    current = if @is_lenient { @zeroed(values, guess) } else { copy values }
+  for zeroing in zeros.zeroings(values, @delayed) {
+    current = zeros.apply(zeroing, values, is_from_past: false)
     delayed = List.filled_by(@delays.size, i => {
-      is_past = @delays[i] >= max(elapsed, 1)
-      if is_past or @is_lenient { @zeroed(@delayed[i], guess) } else { @delayed[i] }
+      zeros.apply(zeroing, @delayed[i], is_from_past: @delays[i] >= max(elapsed, 1))
     })
 
     if current == values and delayed == @delayed { continue }
@@ -125,39 +116,6 @@ fn Equation.call<E>(
   }
 
   slope
-}
-
-// Only the rate function knows which values are past zero, or on which side. This is a guess at
-// that, for one variable or for all of them.
-data Guess { side: Side, variable: Size? = none }
-
-type Side = below | above | either
-
-// A rate may need one small value to be zero and another not to be. Trying each by itself is slow
-// in a large system, so that waits until the steps are in trouble.
-fn Equation.guesses(self, values: [F64]) -> List<Guess> {
-  var guesses = Side.all.map(side => Guess { side })
-  if not @is_lenient { return guesses }
-  for variable, value in values {
-    if @is_small(variable, value) or @delayed.any(then => @is_small(variable, then[variable])) {
-      guesses.append(Side.all.map(side => Guess { side, variable }))
-    }
-  }
-
-  guesses
-}
-
-pub fn Equation.is_small(self, variable: Size, value: F64) -> Bool {
-  is_close = value.abs() <= max(@margin, F64.smallest_normal())
-  value != 0.0 and (is_close or (@is_lenient and @unsteady.has(variable)))
-}
-
-fn Equation.zeroed(self, values: [F64], guess: Guess) -> List<F64> {
-  List.filled_by(values.size, i => {
-    is_on_side = guess.side == :either or (guess.side == :below) == (values[i] < 0.0)
-    is_meant = is_on_side and (guess.variable else i) == i
-    if is_meant and @is_small(i, values[i]) { 0.0 } else { values[i] }
-  })
 }
 
 pub fn are_finite(numbers: [F64]) -> Bool { numbers.all(number => number.is_finite()) }

@@ -28,6 +28,7 @@ import ./setup {
 import ./stepper { Stepper }
 import ./tolerance { Tolerance }
 import ./trail { Mark, Trail, is_marked }
+import ./zeros { Zeros }
 
 part options, regrid, proofs/options, proofs/state
 
@@ -243,8 +244,9 @@ pub fn run_until<E>(
   proof sound_changes_are_ahead(changes, time, values.size)
   proof starts_split(all, grid, past.end, time.exact(), end, until.exact())
 
-  equation = Equation(echoes.delays, floats, values.size, tolerance.absolute)
-  stepper = Stepper { equation, tolerance, max_length, values, next_length }
+  equation = Equation(echoes.delays, floats, values.size)
+  zeros = Zeros(tolerance.absolute)
+  stepper = Stepper { equation, tolerance, max_length, values, next_length, zeros }
   var run = Progress { stepper, past, echoes, trail: Trail { grid } }
   spec first = run
   loop {

@@ -10,13 +10,9 @@ import ./piece { Piece, Quartic }
 import ./problem { Problem }
 import ./rises { Rises }
 import ./tolerance { Tolerance }
+import ./zeros { Zeros }
 
 part stepper/edges, stepper/poles, stepper/remainder, stepper/trials
-
-// Shorter steps can keep a small value on its own side of zero, and they get this many tries.
-// That's enough to follow a decay until it underflows, but a level that's held near zero would need
-// more without end.
-const max_overshoots = 10_000
 
 pub data Stepper {
   equation: Equation,
@@ -26,8 +22,7 @@ pub data Stepper {
   next_length: Length,
   // The slope at the end of the last step, if the next one can start with it.
   slope: List<F64>? = none,
-  // How many tries have met a rate that isn't finite, since no value was small.
-  overshoots: Int = 0,
+  zeros: Zeros,
   rises: Rises = Rises(),
 }
 
@@ -47,7 +42,7 @@ pub fn Stepper.step<E>(
   claim @max_length == old @max_length and identical(@tolerance, old @tolerance)
 
   @rises.watch(@values, past.end, past.end + first_length(@equation.delays, @equation.grid))
-  var slope = @slope.take() else @equation.slope_at(past.end, @values, past, none, rate)
+  var slope = @slope.take() else @equation.slope_at(past.end, @values, past, none, @zeros, rate)
   first_try = @next_length
   loop {
     allowed = allowed_length(min(@next_length, @max_length), past, @equation.delays)
@@ -55,7 +50,7 @@ pub fn Stepper.step<E>(
     jump = next_jump(past, @equation.delays, furthest)
     end = jump else furthest
     length = Length(end - past.end)
-    if @equation.is_lenient { @equation.unsteady = @rises.unsteady_by(end) }
+    @zeros.note_try(end, @rises)
     trial = @try_checked(end, slope, past, rate)
     @next_length = length_after(length, trial?.error else F64.infinity(), @next_length)
     if trial is some(good) and good.error <= 1.0 {
@@ -63,10 +58,7 @@ pub fn Stepper.step<E>(
       @rises.record(edit step, good.errors, @tolerance)
       @check_rises(end)
       for i, curve in step.curves { @values[i] = curve.last() }
-      if @overshoots > 0 and not any i, value in @values { @equation.is_small(i, value) } {
-        @overshoots = 0
-        @equation.is_lenient = false
-      }
+      @zeros.note_step(@values)
 
       // The slope can jump at a stop too.
       if jump is none and end < stop { @slope = good.end_slope }
@@ -74,19 +66,17 @@ pub fn Stepper.step<E>(
     }
 
     if trial is none and length == 1 and @land_on_zero(slope) {
-      slope = @equation.slope_at(past.end, @values, past, none, rate)
+      slope = @equation.slope_at(past.end, @values, past, none, @zeros, rate)
       continue
     }
 
     time = @equation.grid.time_of(past.end)
     is_crawling = length < (stop - past.end) / crawling_steps
     if trial is none {
-      @overshoots += 1
       is_stuck = length == 1 or @is_at_edge(slope, is_crawling, past, rate)
-      if not @equation.is_lenient and (is_stuck or @overshoots > max_overshoots) {
-        @equation.is_lenient = true
+      if @zeros.note_overshoot(is_stuck) {
         @next_length = first_try
-        slope = @equation.slope_at(past.end, @values, past, none, rate)
+        slope = @equation.slope_at(past.end, @values, past, none, @zeros, rate)
         continue
       }
 

@@ -17,6 +17,7 @@ fn stepper_for(take delays: List<Delay>) -> Stepper {
     tolerance: Tolerance {},
     values: [1.0],
     next_length: unit,
+    zeros: Zeros(0.0),
   }
 }
 
@@ -44,7 +45,8 @@ test "a step meets the tolerance all along its curve, whatever length is tried f
   tolerance = Tolerance { relative: F64.epsilon(), absolute: 1e-6 }
   grid = FloatGrid { origin: 0.0, ticks_per_unit: F64(resolution), from: 0.0, to: 9.0 }
   next_length = resolution / 100 * each(1..=100)
-  var stepper = Stepper { equation: Equation([], grid, 1), tolerance, values: [1.0], next_length }
+  equation = Equation([], grid, 1)
+  var stepper = Stepper { equation, tolerance, values: [1.0], next_length, zeros: Zeros(0.0) }
   piece = stepper.step(Past(0), 9 * resolution, (time, _, _) => [5.0 * time.powi(4)])
   for i in 0..=20 {
     share = F64(i) / 20.0

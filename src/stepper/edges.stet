@@ -45,7 +45,7 @@ fn Stepper.is_at_edge<E>(
 
   nudged = List.filled_by(slope.size, i => nudge(@values[i], slope[i]))
   if not are_finite(nudged) { return true }
-  if not are_finite(@equation.slope_at(past.end, nudged, past, none, rate)) { return true }
+  if not are_finite(@equation.slope_at(past.end, nudged, past, none, @zeros, rate)) { return true }
 
   // Rounding can also hold a solution a few floats short of an edge, and an edge can lie between
   // two variables, where nudging both keeps the gap. So each variable is walked on by itself. A
@@ -58,7 +58,7 @@ fn Stepper.is_at_edge<E>(
       moved[i] = nudge(moved[i], heading)
       if not moved[i].is_finite() { return true }
 
-      slope_there = @equation.slope_at(past.end, moved, past, none, rate)
+      slope_there = @equation.slope_at(past.end, moved, past, none, @zeros, rate)
       if not are_finite(slope_there) { return true }
       heading = slope_there[i]
     }

@@ -25,8 +25,10 @@ fn Stepper.is_at_pole<E>(
   // At either end of a run, there's only one side to look at.
   var sides = List<(List<F64>, List<F64>)>()
   for side in [-1.0, 1.0] {
-    far = @equation.slope_beside(side * far_roundings, @values, slope, past, rate) else continue
-    near = @equation.slope_beside(side * near_roundings, @values, slope, past, rate) else continue
+    far = @equation.slope_beside(side * far_roundings, @values, slope, past, @zeros, rate)
+      else continue
+    near = @equation.slope_beside(side * near_roundings, @values, slope, past, @zeros, rate)
+      else continue
     sides.push((near, far))
   }
 

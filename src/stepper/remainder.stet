@@ -25,14 +25,21 @@ pub fn Stepper.check_remainder<E>(
 
   if offset == 0.0 { return }
 
-  // There's no shorter step to try.
-  @equation.is_lenient = true
+  @zeros.note_last_tick()
   grid = @equation.grid
   time = grid.time_of(past.end)
   weights = if grid.time_of(past.end, offset) == time { midpoint_weight } else { mean_weights }
   var moves = List.filled(@values.size, 0.0)
   for (share, weight) in weights {
-    for i, slope in @equation.slope_at(past.end, @values, past, none, rate, share * offset) {
+    for i, slope in @equation.slope_at(
+      past.end,
+      @values,
+      past,
+      none,
+      @zeros,
+      rate,
+      share * offset,
+    ) {
       moves[i] += weight * slope.abs() * offset / grid.ticks_per_unit
     }
   }

@@ -44,7 +44,7 @@ fn Stepper.try_checked<E>(
     step = Piece { start: past.end, end, curves: trial.curves }
     share = step.share_at(tick, spot_offset)
     values = step.curves.map(curve => curve.at(share))
-    for i, true_slope in @equation.slope_at(tick, values, past, step, rate, spot_offset) {
+    for i, true_slope in @equation.slope_at(tick, values, past, step, @zeros, rate, spot_offset) {
       mismatch = trial.curves[i].slope_at(share) - length * true_slope
       if not mismatch.is_finite() { return none }
       error = @tolerance.weigh(error_per_mismatch * mismatch, trial.curves[i].magnitude())
@@ -110,7 +110,7 @@ fn Stepper.try_once<E>(
   length = @equation.grid.length_of(end - past.end)
   try_step(@values, slope, length, @tolerance, (node, values) => {
     (tick, offset) = place_of(node, past.end, end)
-    @equation.slope_at(tick, values, past, guess, rate, offset)
+    @equation.slope_at(tick, values, past, guess, @zeros, rate, offset)
   })
 }
 
