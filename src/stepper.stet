@@ -26,7 +26,8 @@ pub data Stepper {
   rises: Rises = Rises(),
 }
 
-// Takes one step from the end of the past, to `stop` at the furthest.
+// Takes one step from the end of the past, to `stop` at the furthest. It tries shorter and shorter
+// ones until one meets the tolerance.
 pub fn Stepper.step<E>(
   edit self,
   past: Past,
@@ -42,53 +43,72 @@ pub fn Stepper.step<E>(
   claim @max_length == old @max_length and identical(@tolerance, old @tolerance)
 
   @rises.watch(@values, past.end, past.end + first_length(@equation.delays, @equation.grid))
-  var slope = @slope.take() else @equation.slope_at(past.end, @values, past, none, @zeros, rate)
+  var slope = @slope.take() else @starting_slope(past, rate)
   first_try = @next_length
   loop {
-    allowed = allowed_length(min(@next_length, @max_length), past, @equation.delays)
-    furthest = Tick(past.end + length_toward_stop(allowed, stop - past.end))
-    jump = next_jump(past, @equation.delays, furthest)
-    end = jump else furthest
+    (end, can_slope_jump) = @next_end(past, stop)
     length = Length(end - past.end)
     @zeros.note_try(end, @rises)
     trial = @try_checked(end, slope, past, rate)
     @next_length = length_after(length, trial?.error else F64.infinity(), @next_length)
-    if trial is some(good) and good.error <= 1.0 {
-      var step = Piece { start: past.end, end, curves: good.curves }
-      @rises.record(edit step, good.errors, @tolerance)
-      @check_rises(end)
-      for i, curve in step.curves { @values[i] = curve.last() }
-      @zeros.note_step(@values)
-
-      // The slope can jump at a stop too.
-      if jump is none and end < stop { @slope = good.end_slope }
-      return step
-    }
-
-    if trial is none and length == 1 and @land_on_zero(slope) {
-      slope = @equation.slope_at(past.end, @values, past, none, @zeros, rate)
+    if take trial is some(finite) {
+      if finite.error <= 1.0 { return @accept(finite, past.end, end, can_slope_jump) }
+    } else if @recover_from_overshoot(slope, length, first_try, stop, past, rate) {
+      slope = @starting_slope(past, rate)
       continue
     }
 
-    time = @equation.grid.time_of(past.end)
-    is_crawling = length < (stop - past.end) / crawling_steps
-    if trial is none {
-      is_stuck = length == 1 or @is_at_edge(slope, is_crawling, past, rate)
-      if @zeros.note_overshoot(is_stuck) {
-        @next_length = first_try
-        slope = @equation.slope_at(past.end, @values, past, none, @zeros, rate)
-        continue
-      }
-
-      if is_stuck {
-        // An error that was excused may be what has grown too large.
-        @check_rises()
-        fail Problem.not_finite(time)
-      }
+    if length == 1 or @is_at_pole(slope, length, past, rate) {
+      fail Problem.step_too_small(@equation.grid.time_of(past.end))
     }
-
-    if length == 1 or @is_at_pole(slope, length, past, rate) { fail Problem.step_too_small(time) }
   }
+}
+
+fn Stepper.starting_slope<E>(
+  edit self,
+  past: Past,
+  rate: fn(F64, [F64], [List<F64>]) -> List<F64> fails E,
+) -> List<F64> fails Problem | E {
+  proved require past.serves(@equation.delays)
+
+  claim @equation.delays == old @equation.delays
+
+  @equation.slope_at(past.end, @values, past, none, @zeros, rate)
+}
+
+// Returns where the next try ends, and whether the slope can jump there. It can at the stop, and
+// where a delay meets a jump.
+fn Stepper.next_end(self, past: Past, stop: Tick) -> (Tick, Bool) {
+  proved require 0 <= past.end < stop
+
+  claim past.end < result.0 <= stop and result.0 - past.end <= @max_length
+
+  allowed = allowed_length(min(@next_length, @max_length), past, @equation.delays)
+  furthest = Tick(past.end + length_toward_stop(allowed, stop - past.end))
+  jump = next_jump(past, @equation.delays, furthest)
+  (jump else furthest, jump is not none or furthest == stop)
+}
+
+// Moves on to the end of a trial that has met the tolerance, and returns it as a step.
+fn Stepper.accept(
+  edit self,
+  take trial: Trial,
+  start: Tick,
+  end: Tick,
+  can_slope_jump: Bool,
+) -> Piece fails Problem {
+  require start < end
+
+  claim if succeeds { result.start == start and result.end == end }
+  claim if succeeds { result.curves.size == old trial.curves.size }
+
+  var step = Piece { start, end, curves: take trial.curves }
+  @rises.record(edit step, trial.errors, @tolerance)
+  @check_rises(end)
+  for i, curve in step.curves { @values[i] = curve.last() }
+  @zeros.note_step(@values)
+  if not can_slope_jump { @slope = trial.end_slope }
+  step
 }
 
 // Fails if a variable has yet to outgrow an error that was excused. With no tick, all of them are
@@ -100,7 +120,7 @@ pub fn Stepper.check_rises(self, due_by: Tick? = none) fails Problem {
 }
 
 // Earlier steps say nothing about new values or a new rate, so a change starts with a short one.
+// There's no slope to drop, since a change is made at a stop.
 pub fn Stepper.restart(edit self) {
-  @slope = none
   @next_length = min(@next_length, first_length(@equation.delays, @equation.grid))
 }

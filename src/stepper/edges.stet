@@ -12,6 +12,38 @@ const max_nudges = 32
 // A step's stages can go several times as far as the step itself.
 const landing_ticks = 32
 
+// Deals with a try that met a rate that isn't finite. Returns true if the step should start again
+// with a new slope, or false if it should only be shorter. Fails if neither would help.
+fn Stepper.recover_from_overshoot<E>(
+  edit self,
+  slope: [F64],
+  tried: Length,
+  first_try: Length,
+  stop: Tick,
+  past: Past,
+  rate: fn(F64, [F64], [List<F64>]) -> List<F64> fails E,
+) -> Bool fails Problem | E {
+  proved require past.serves(@equation.delays)
+
+  claim @equation.delays == old @equation.delays and @values.size == old @values.size
+
+  if tried == 1 and @land_on_zero(slope) { return true }
+
+  is_crawling = tried < (stop - past.end) / crawling_steps
+  is_stuck = tried == 1 or @is_at_edge(slope, is_crawling, past, rate)
+  has_turned_lenient = @zeros.note_overshoot(is_stuck)
+  if has_turned_lenient {
+    @next_length = first_try
+    return true
+  }
+
+  if not is_stuck { return false }
+
+  // An error that was excused may be what has grown too large.
+  @check_rises()
+  fail Problem.not_finite(@equation.grid.time_of(past.end))
+}
+
 // Rounding lands a solution on most edges, but floats are too dense for that near zero, where even
 // a step of one tick overshoots. So this sets each variable that's about to get there to zero, and
 // says whether there were any.
