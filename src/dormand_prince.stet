@@ -64,7 +64,7 @@ fn uneven(numerator: Int) -> Node { Node { numerator, denominator: prime } }
 // true one at two points. To leading order its error is s²(1 - s)²(a + bs), and whatever a and b
 // are, that's under a third of the worse mismatch at these two.
 const checkpoints = [uneven(205_929_067), uneven(792_677_482)]
-pub const error_per_mismatch = 1.0 / 3.0
+const error_per_mismatch = 1.0 / 3.0
 
 // Both checkpoints can fall where a cycle is flat. With these too, a step sees a cycle that its
 // stages are in time with at as many phases as it sees any other.
@@ -114,18 +114,30 @@ pub fn try_step<E>(
     }
 
     for i, true_slope in slope_at(node, reached) {
-      mismatch = curves[i].slope_at(node.share()) - length * true_slope
-      if not mismatch.is_finite() or not errors[i].is_finite() { return none }
-      errors[i] = max(errors[i], error_per_mismatch * mismatch.abs())
+      if not errors[i].is_finite() { return none }
+      errors[i] = max(errors[i], try error_from_slope(curves[i], node.share(), length, true_slope))
     }
   }
 
-  var error = 0.0
+  error = worst_error(curves, tolerance, i => errors[i])
+  Trial { curves, end_slope: slopes.remove(stages.size), errors, error }
+}
+
+// Estimates a curve's error from the true slope at this share of a step of this length. Returns
+// none if that isn't finite.
+pub fn error_from_slope(curve: Quartic, share: F64, length: F64, true_slope: F64) -> F64? {
+  mismatch = curve.slope_at(share) - length * true_slope
+  if mismatch.is_finite() { error_per_mismatch * mismatch.abs() } else { none }
+}
+
+// Returns the worst of the variables' errors, as a multiple of what the tolerance allows its curve.
+pub fn worst_error(curves: [Quartic], tolerance: Tolerance, error_of: fn(Size) -> F64) -> F64 {
+  var worst = 0.0
   for i, curve in curves {
-    error = max(error, tolerance.weigh(errors[i], curve.magnitude()))
+    worst = max(worst, tolerance.weigh(error_of(i), curve.magnitude()))
   }
 
-  Trial { curves, end_slope: slopes.remove(stages.size), errors, error }
+  worst
 }
 
 // Returns a curve that has the step's value and slope at each end.

@@ -4,7 +4,7 @@
 // wrong by the same share of it however short they are. But it soon dwarfs those errors. So in the
 // shortest steps it may go over the tolerance, and owes that error until it has outgrown it.
 
-import ./dormand_prince { Trial }
+import ./dormand_prince { Trial, worst_error }
 import ./grid { Tick }
 import ./piece { Piece }
 import ./tolerance { Tolerance }
@@ -47,17 +47,12 @@ pub fn Rises.excuses(self, variable: Size, start: Tick, end: Tick) -> Bool {
 
 // Returns a trial's error, leaving out the variables that are excused.
 pub fn Rises.error_of(self, trial: Trial, start: Tick, end: Tick, tolerance: Tolerance) -> F64 {
-  var error = 0.0, is_any_excused = false
-  for i, curve in trial.curves {
-    if @excuses(i, start, end) {
-      is_any_excused = true
-    } else {
-      error = max(error, tolerance.weigh(trial.errors[i], curve.magnitude()))
-    }
-  }
-
   // A step that's far longer than any that's excused can also fail for not settling.
-  if is_any_excused { error } else { trial.error }
+  if not any i in 0..trial.curves.size { @excuses(i, start, end) } { return trial.error }
+
+  worst_error(trial.curves, tolerance, i => {
+    if @excuses(i, start, end) { 0.0 } else { trial.errors[i] }
+  })
 }
 
 pub fn Rises.unsteady_by(self, end: Tick) -> List<Size> {

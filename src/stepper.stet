@@ -1,7 +1,7 @@
 // Takes steps that are as long as the tolerance allows.
 
 import ./details { blind_spots, next_jump, spot_offset }
-import ./dormand_prince { Node, Trial, error_per_mismatch, extra_checkpoints, try_step }
+import ./dormand_prince { Node, Trial, error_from_slope, extra_checkpoints, try_step, worst_error }
 import ./equation { Equation, are_finite }
 import ./grid { Delay, FloatGrid, Tick, max_tick }
 import ./lengths { Length, allowed_length, first_length, length_after, length_toward_stop }

@@ -31,15 +31,8 @@ pub fn Stepper.check_remainder<E>(
   weights = if grid.time_of(past.end, offset) == time { midpoint_weight } else { mean_weights }
   var moves = List.filled(@values.size, 0.0)
   for (share, weight) in weights {
-    for i, slope in @equation.slope_at(
-      past.end,
-      @values,
-      past,
-      none,
-      @zeros,
-      rate,
-      share * offset,
-    ) {
+    slopes = @equation.slope_at(past.end, @values, past, none, @zeros, rate, share * offset)
+    for i, slope in slopes {
       moves[i] += weight * slope.abs() * offset / grid.ticks_per_unit
     }
   }

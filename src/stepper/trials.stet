@@ -27,7 +27,7 @@ fn Stepper.try_checked<E>(
   claim @equation.delays == old @equation.delays
   claim if succeeds and result is some(trial) { trial.curves.size == @values.size }
 
-  var trial = try @try_until(end, slope, past, rate)
+  var trial = try @try_settled(end, slope, past, rate)
   if trial.error > 1.0 {
     trial.error = @rises.error_of(trial, past.end, end, @tolerance)
   }
@@ -45,9 +45,9 @@ fn Stepper.try_checked<E>(
     share = step.share_at(tick, spot_offset)
     values = step.curves.map(curve => curve.at(share))
     for i, true_slope in @equation.slope_at(tick, values, past, step, @zeros, rate, spot_offset) {
-      mismatch = trial.curves[i].slope_at(share) - length * true_slope
-      if not mismatch.is_finite() { return none }
-      error = @tolerance.weigh(error_per_mismatch * mismatch, trial.curves[i].magnitude())
+      curve = trial.curves[i]
+      estimate = try error_from_slope(curve, share, length, true_slope)
+      error = @tolerance.weigh(estimate, curve.magnitude())
       if error > max(1.0, usual_excess * trial.error) and not @rises.excuses(i, past.end, end) {
         return Trial { ..trial, error }
       }
@@ -57,7 +57,8 @@ fn Stepper.try_checked<E>(
   trial
 }
 
-fn Stepper.try_until<E>(
+// Tries a step. One that reads from inside itself reads a guess at its curves, until they settle.
+fn Stepper.try_settled<E>(
   edit self,
   end: Tick,
   slope: [F64],
@@ -78,11 +79,8 @@ fn Stepper.try_until<E>(
   loop {
     guess = Piece { start: past.end, end, curves }
     trial = try @try_once(end, slope, past, guess, rate)
-    var change = 0.0
-    for i, curve in trial.curves {
-      change = max(change, @tolerance.weigh(curve.distance_to(guess.curves[i]), curve.magnitude()))
-    }
-
+    change =
+      worst_error(trial.curves, @tolerance, i => trial.curves[i].distance_to(guess.curves[i]))
     rounds += 1
     if change <= settled_change { return trial }
     if rounds == max_rounds {
