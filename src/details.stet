@@ -1,14 +1,13 @@
-// Finds what a step could miss in the part of the past that it reads. This goes by the pieces
-// alone, so it's the same at every depth, and after any stop.
+// Finds what a step could miss in the part of the past that it reads. This goes by the past's
+// pieces and jumps, and not by the echoes, so it's the same at every depth, and after any stop.
 
 import ./grid { Delay, Tick }
 import ./past { Past }
 import ./piece { Piece }
 import ./tolerance { Tolerance }
 
-// Returns the first tick after the past's end, up to `end`, at which a delay meets a jump in the
-// history or one that a change made. No step across one is accurate, so steps stop there even if it
-// isn't a tracked echo.
+// Returns the first tick after the past's end, up to `end`, at which a delay meets a jump. No step
+// across one is accurate, so steps stop there even if it isn't a tracked echo.
 pub fn next_jump(past: Past, delays: [Delay], end: Tick) -> Tick? {
   claim if result is some(tick) { past.end < tick <= end }
 
@@ -16,34 +15,12 @@ pub fn next_jump(past: Past, delays: [Delay], end: Tick) -> Tick? {
   for delay in delays {
     invariant if found is some(tick) { past.end < tick <= end }
 
-    if past.jump_after(past.end - delay) is some(jump) and jump + delay <= (found else end) {
+    if past.first_jump(past.end - delay, (found else end) - delay) is some(jump) {
       found = Tick(jump + delay)
-    }
-
-    if delay <= past.end { continue }
-    for i in past.count_until(past.end - delay)..past.pieces.size - 1 {
-      piece = past.pieces[i]
-      if piece.end > 0 or piece.end + delay > (found else end) { break }
-      if jumps(piece, past.pieces[i + 1]) { found = Tick(piece.end + delay) }
     }
   }
 
   found
-}
-
-// Returns the start, and each other tick at which the past jumps.
-pub fn jump_ticks(past: Past) -> List<Tick> {
-  var ticks: List<Tick> = [0]
-  for i in 1..past.count_until(0) {
-    if jumps(past.pieces[i - 1], past.pieces[i]) { ticks.push(past.pieces[i].start) }
-  }
-
-  ticks + past.jumps.into_list()
-}
-
-// In the history, a curve's rise is the difference of its ends, so with no jump this rounds alike.
-fn jumps(piece: Piece, next: Piece) -> Bool {
-  any i, curve in piece.curves { curve.rise != next.curves[i].first - curve.first }
 }
 
 // An arc is one piece, or several in a row that follow the same curves. If it has at least this

@@ -11,7 +11,7 @@ pub type Past {
   pub readonly start: Tick,
   pub readonly end: Tick,
   pub readonly pieces: Deque<Piece>,
-  // The ticks at which a scheduled change moved the values.
+  // The ticks at which a scheduled change moved the values. `first_jump` has the history's too.
   pub readonly jumps: Deque<Tick> = Deque(),
 }
   claim if @pieces.is_empty() {
@@ -62,7 +62,7 @@ pub fn Past.moved(self, from: Grid, to: Grid, new_end: Tick?) -> Past fails Prob
     }
 
     past.add(Piece { start: past.end, end, curves: piece.curves })
-    if @jump_after(piece.start) == piece.end { past.add_jump() }
+    if @change_jump_after(piece.start) == piece.end { past.add_jump() }
   }
 
   past
@@ -73,7 +73,43 @@ pub fn Past.add_jump(edit self) {
   if @start < @end and @jumps.last() != @end { @jumps.push_back(@end) }
 }
 
-pub fn Past.jump_after(self, tick: i128) -> Tick? {
+// Returns the first tick after `from`, and up to `to`, at which the values jump.
+//
+// Only this has to know that a saved state has its jumps in two forms. The history's show in its
+// pieces. The changes' are listed, and none is before the start.
+pub fn Past.first_jump(self, from: i128, to: i128) -> Tick? {
+  claim if result is some(jump) { from < jump <= to }
+
+  jump = try (@history_jump(from, to) else @change_jump_after(from))
+  if jump <= to { jump } else { none }
+}
+
+// Returns each tick at which the values jump, in order.
+pub fn Past.jump_ticks(self) -> List<Tick> {
+  var ticks = List<Tick>()
+  while @first_jump(ticks.last() else @start, @end) is some(jump) { ticks.push(jump) }
+  ticks
+}
+
+fn Past.history_jump(self, from: i128, to: i128) -> Tick? {
+  claim if result is some(jump) { from < jump }
+
+  if from >= 0 { return none }
+  for i in @count_until(from)..@pieces.size - 1 {
+    piece = @pieces[i]
+    if piece.end > min(to, 0) { break }
+    if is_jump_between(piece, @pieces[i + 1]) { return piece.end }
+  }
+
+  none
+}
+
+// In the history, a curve's rise is the difference of its ends, so with no jump this rounds alike.
+fn is_jump_between(piece: Piece, next: Piece) -> Bool {
+  any i, curve in piece.curves { curve.rise != next.curves[i].first - curve.first }
+}
+
+fn Past.change_jump_after(self, tick: i128) -> Tick? {
   claim if result is some(jump) { tick < jump }
 
   @jumps.get(@jumps.size.partition_point(i => @jumps[i] <= tick))
@@ -129,7 +165,7 @@ pub fn Past.has_variables(self, count: Size) -> Bool {
   @pieces.all(piece => piece.curves.size == count)
 }
 
-// The test above only looks at the oldest piece, and this says that it speaks for all of them.
+// `is_needed_by` only looks at the oldest piece, and this says that it speaks for all of them.
 pub proof fn keeps_nothing_out_of_reach(past: Past, delays: [Delay]) {
   claim past.is_needed_by(delays) == every piece in past.pieces {
     any delay in delays { past.end - delay < piece.end }

@@ -24,6 +24,19 @@ test "a jump can be read from either side" {
   expect value_of(past.piece_after(0), 0) == 50.0
 }
 
+test "the history's jumps and the changes' are found alike" {
+  var past = Past(-9)
+  for (end, first) in [(-6, 1.0), (-3, 1.0), (0, 2.0), (4, 2.0), (8, 3.0)] {
+    if past.end == 4 { past.add_jump() }
+    past.add(Piece { start: past.end, end, curves: [Quartic { first }] })
+  }
+
+  expect past.jump_ticks() == [-3, 4]
+  expect past.first_jump(-9, -4) is none and past.first_jump(-9, -3) == -3
+  expect past.first_jump(-3, 3) is none and past.first_jump(-3, 4) == 4
+  expect past.first_jump(4, 8) is none
+}
+
 test "a piece is kept until all of it is out of reach" {
   var past = ramp_and_jump()
   past.forget_unreachable([1, 5])

@@ -49,11 +49,11 @@ fn latest_of(changes: [Change], time: Fraction) -> Fraction {
   latest
 }
 
-// Returns the ticks that mustn't be rounded. They're the kinks, the jumps, and the ends of any
-// piece that's so short that one tick would change its length by more than the tolerance.
+// Returns the ticks that mustn't be rounded. They're the start, the jumps, the kinks, and the ends
+// of any piece that's so short that one tick would change its length by more than the tolerance.
 fn State.fixed_ticks(self) -> List<Tick> fails Problem {
   grid = @position.grid
-  var ticks = jump_ticks(@past) + @echoes.sources.map(source => source.tick)
+  var ticks = [Tick(0)] + @past.jump_ticks() + @echoes.sources.map(source => source.tick)
   if grid.exact_tick(@time()) is some(now) { ticks.push(now) }
 
   coarsest_tick = time_scale(@echoes.delays, grid.in_floats(@time(), @time())) / F64(resolution)

@@ -4,7 +4,6 @@ import bytes { Bytes }
 import json { Json }
 import ./chains { Leg, has_source, is_live, stays_tracked, tracks }
 import ./change { Change, are_ahead, are_sound, falls_no_earlier, is_scheduled }
-import ./details { jump_ticks }
 import ./echoes { Echoes, Kink, default_depth }
 import ./equation { Equation }
 import ./exact { Exact, minus_keeps_order, order_chains, same_compares_alike }
