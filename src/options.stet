@@ -49,7 +49,7 @@ pub fn State.with_max_step(take self, max_step: Fraction?) -> State fails Proble
   }
 
   // A change can make the ticks finer for a while, and a limit mustn't rely on that.
-  if max_step != @max_step and @position.schedule.was_used() {
+  if max_step != @max_step and @may_have_finer_ticks() {
     _ = max_length_of(max_step, Grid(@position.grid.start(), @delays(), []))
   }
 
@@ -157,15 +157,4 @@ fn State.longest_delay(self) -> Fraction {
   }
 
   @position.grid.length_of(@echoes.longest_delay())
-}
-
-// A state from an earlier version has no roots, and may have made a change at any time so far.
-fn State.allow_for_lost_roots(edit self) {
-  claim identical(self, State { ..old self, roots: @roots })
-  claim every setup: Setup {
-    if continues(old self, setup) { continues(self, setup) }
-  }
-
-  if not @roots.times.is_empty() or @roots.forgotten is not none { return }
-  @roots.forget(if @position.schedule.was_used() { @time() } else { @position.grid.start() })
 }

@@ -85,7 +85,7 @@ pub fn Queue.next_by(self, until: Fraction) -> Fraction? {
   if until.is_less_than(next) { none } else { next }
 }
 
-pub fn Queue.was_used(self) -> Bool { @next_rank > 0 }
+pub fn Queue.has_had_changes(self) -> Bool { @next_rank > 0 }
 
 // These are in no particular order.
 pub fn Queue.changes(self) -> List<Change> { @entries.map(entry => entry.change) }

@@ -29,7 +29,7 @@ fn State.make_room(edit self, changes: [Change], until: Fraction) fails Problem 
 
   // A change that's long past may have left ticks that are too fine to count this far.
   old_grid = @position.grid
-  is_too_fine = @position.schedule.was_used() and not old_grid.reaches(until)
+  is_too_fine = @may_have_finer_ticks() and not old_grid.reaches(until)
   added = changes.flat_map(change => change.first_times())
   if not is_too_fine and added.all(time => old_grid.exact_tick(time) is not none) { return }
 
@@ -39,6 +39,9 @@ fn State.make_room(edit self, changes: [Change], until: Fraction) fails Problem 
   reach = Span { from: @kept_from(), to: latest_of(changes, latest_of(pending, until)) }
   @move_to(old_grid.remade(@delays(), kept, added, reach), fixed.has(@past.end))
 }
+
+// Says whether a change may have made the ticks finer than a new grid's would be.
+fn State.may_have_finer_ticks(self) -> Bool { @position.schedule.has_had_changes() }
 
 fn latest_of(changes: [Change], time: Fraction) -> Fraction {
   var latest = time
@@ -94,9 +97,7 @@ fn State.move_to(edit self, grid: Grid, is_end_fixed: Bool) fails Problem {
     panic("the grid keeps the start and every delay exact")
   }
 
-  // A state from an earlier version has only counted its limit in ticks.
-  max_step = @max_step
-    else if @max_length < max_tick { old_grid.length_of(@max_length) } else { none }
+  max_step = @max_step_in_force()
   max_length = max_length_of(max_step, grid)
   next_length =
     old_grid.length_of(@next_length).to_float() * grid.in_floats(time, time).ticks_per_unit

@@ -110,7 +110,10 @@ pub fn Schedule.forget_old_switch(edit self, now: F64) {
 
 fn float_after(time: F64) -> F64 { time.nextafter(F64.infinity()) }
 
-pub fn Schedule.was_used(self) -> Bool { @edits.was_used() or @switches.was_used() }
+// This stays true once they have all been made.
+pub fn Schedule.has_had_changes(self) -> Bool {
+  @edits.has_had_changes() or @switches.has_had_changes()
+}
 
 // These are in no particular order.
 pub fn Schedule.changes(self) -> List<Change> { @edits.changes() + @switches.changes() }

@@ -29,7 +29,7 @@ import ./tolerance { Tolerance }
 import ./trail { Mark, Trail, is_marked }
 import ./zeros { Zeros }
 
-part options, regrid, proofs/options, proofs/state
+part old_states, options, regrid, proofs/options, proofs/state
 
 pub data Options {
   // The error that's allowed in each step.
