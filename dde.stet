@@ -9,10 +9,10 @@ import ./src/change { are_sound, verify_changes }
 import ./src/fraction { is_less }
 import ./src/history
 import ./src/problem
-import ./src/run as runs { keeps_rules, run_of, starts_with }
+import ./src/run as runs { keeps_rules, run_from, starts_with }
 import ./src/setup as setups { Setup }
 import ./src/solution as solutions
-import ./src/state as states { continues, initial_state, prepare, run_until }
+import ./src/state as states { continues, initial_state, run_until }
 import ./src/tolerance
 
 pub type Action = change.Action
@@ -95,11 +95,7 @@ pub fn resume<E>(
 
   claim if is_less(until, old state.time()) { fails Problem.not_forward(_) }
 
-  prepare(edit state, [], until)
-  spec first = state
-  span = Span { from: state.time(), to: until }
-  (trail, next) = run_until(state, [], until, rate, step_limit)
-  run_of(span, trail, next, [], proof_only(first))
+  run_from(state, [], until, rate, step_limit)
 }
 
 // Solves as `solve` does, and makes these changes on the way. They needn't be in order of time, and
@@ -166,9 +162,5 @@ pub fn resume_with<E>(
   }
 
   verify_changes(changes, state.time(), state.values.size)
-  prepare(edit state, changes, until)
-  spec first = state
-  span = Span { from: state.time(), to: until }
-  (trail, next) = run_until(state, changes, until, rate, step_limit)
-  run_of(span, trail, next, changes, proof_only(first))
+  run_from(state, changes, until, rate, step_limit)
 }

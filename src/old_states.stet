@@ -7,7 +7,7 @@ part of state
 
 // A state from before roots were kept has forgotten its joints. If it has had a schedule, it may
 // also have made a change at any time so far. Call this before the roots are read or added to.
-fn State.allow_for_lost_roots(edit self) {
+internal fn State.allow_for_lost_roots(edit self) {
   claim identical(self, State { ..old self, roots: @roots })
   claim every setup: Setup {
     if continues(old self, setup) { continues(self, setup) }

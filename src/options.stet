@@ -134,7 +134,7 @@ fn State.deepen(edit self, depth: Size) fails Problem | TooDeep {
 
   // The grid may have been remade without them.
   recent = @roots.between(horizon, now)
-  @make_room(recent.map(Change.switch), now)
+  if not @has_ticks_for(recent) { @regrid(recent, now) }
   ticks = @position.grid.ordered_ticks(recent)
 
   spec before = self

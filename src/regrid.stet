@@ -1,4 +1,4 @@
-// Moves a state to a new grid, when its own has no tick for a change.
+// Moves a state to a new grid, when its own has no tick for a time that has to be exact.
 //
 // The new grid is made for the times that still have to be exact, and not by dividing the old
 // ticks. Those would get finer with each new denominator, and soon be too many to count. So the
@@ -6,42 +6,43 @@
 
 part of state
 
-// Readies the state for a run until this time, with these changes added.
-pub fn prepare(edit state: State, changes: [Change], until: Fraction) fails Problem {
-  claim if is_less(until, old state.time()) { fails Problem.not_forward(_) }
-  claim state.time() == old state.time() and identical(state.values, old state.values)
-  claim every setup: Setup {
-    if continues(old state, setup) { continues(state, setup) }
-  }
-
-  if until.is_less_than(state.time()) { fail :not_forward(Span { from: state.time(), to: until }) }
-
-  state.allow_for_lost_roots()
-  state.make_room(changes, until)
-}
-
 // Sees that the grid reaches `until`, and has a tick for each time of these changes.
-fn State.make_room(edit self, changes: [Change], until: Fraction) fails Problem {
+internal fn State.make_room(edit self, changes: [Change], until: Fraction) fails Problem {
   claim @time() == old @time() and identical(@values, old @values) and identical(@roots, old @roots)
   claim every setup: Setup {
     if continues(old self, setup) { continues(self, setup) }
   }
 
   // A change that's long past may have left ticks that are too fine to count this far.
-  old_grid = @position.grid
-  is_too_fine = @may_have_finer_ticks() and not old_grid.reaches(until)
-  added = changes.flat_map(change => change.first_times())
-  if not is_too_fine and added.all(time => old_grid.exact_tick(time) is not none) { return }
+  is_too_fine = @may_have_finer_ticks() and not @position.grid.reaches(until)
+  times = first_times_of(changes)
+  if is_too_fine or not @has_ticks_for(times) { @regrid(times, latest_of(changes, until)) }
+}
 
-  (fixed, pending) = (@fixed_ticks(), @position.schedule.changes())
-  kept =
-    fixed.map(tick => old_grid.time_of(tick)) + pending.flat_map(change => change.first_times())
-  reach = Span { from: @kept_from(), to: latest_of(changes, latest_of(pending, until)) }
-  @move_to(old_grid.remade(@delays(), kept, added, reach), fixed.has(@past.end))
+fn State.has_ticks_for(self, times: [Fraction]) -> Bool {
+  times.all(time => @position.grid.exact_tick(time) is not none)
 }
 
 // Says whether a change may have made the ticks finer than a new grid's would be.
 fn State.may_have_finer_ticks(self) -> Bool { @position.schedule.has_had_changes() }
+
+// Moves to a grid that reaches `until`, and also has a tick for each of these times.
+fn State.regrid(edit self, added: [Fraction], until: Fraction) fails Problem {
+  claim @time() == old @time() and identical(@values, old @values) and identical(@roots, old @roots)
+  claim every setup: Setup {
+    if continues(old self, setup) { continues(self, setup) }
+  }
+
+  old_grid = @position.grid
+  (fixed, pending) = (@fixed_ticks(), @position.schedule.changes())
+  kept = fixed.map(tick => old_grid.time_of(tick)) + first_times_of(pending)
+  reach = Span { from: @kept_from(), to: latest_of(pending, until) }
+  @move_to(old_grid.remade(@delays(), kept, added, reach), fixed.has(@past.end))
+}
+
+fn first_times_of(changes: [Change]) -> List<Fraction> {
+  changes.flat_map(change => change.first_times())
+}
 
 fn latest_of(changes: [Change], time: Fraction) -> Fraction {
   var latest = time

@@ -1,14 +1,14 @@
 // What the caller gets from a run, and the rules that it's proved to keep.
 
 import ./chains { echo_is_listed, known_is_kink }
-import ./change { Change, are_ahead, is_scheduled }
+import ./change { Change, are_ahead, are_sound, is_scheduled }
 import ./exact { Exact, same_compares_alike }
 import ./fraction { Fraction, is_less }
 import ./grid { compare_alike, compares_with_end }
 import ./problem { Problem, Span }
 import ./setup as setups { Setup }
 import ./solution as solutions { Solution, lands_on_kink, solution_of }
-import ./state as states { State, continues }
+import ./state as states { State, continues, run_until }
 import ./trail as trails { Trail }
 
 part proofs/run
@@ -69,8 +69,42 @@ spec fn Run.meets(self, time: Exact, depth: Size) -> Bool {
     and any echo in @echoes { echo.time.exact().is_same(time) and echo.depth <= depth }
 }
 
+// Carries on from this state, with these changes added to its schedule. Every run is made here.
+pub fn run_from<E>(
+  take state: State,
+  changes: [Change],
+  until: Fraction,
+  rate: fn(F64, [F64], [List<F64>]) -> List<F64> fails E,
+  step_limit: Size,
+) -> Run fails Problem | E {
+  proved require are_sound(changes, state.time(), state.values.size)
+
+  claim every setup: Setup {
+    if succeeds and continues(old state, setup) {
+      keeps_rules(result, setup.adding(changes)) and starts_with(result, changes)
+    }
+  }
+
+  claim if succeeds { result.solution.step_count() <= step_limit }
+  claim if succeeds { result.solution.start == old state.time() }
+  claim if succeeds {
+    result.solution.end == until and result.state.time() == until
+  }
+
+  claim if is_less(until, old state.time()) { fails Problem.not_forward(_) }
+
+  span = Span { from: state.time(), to: until }
+  if until.is_less_than(span.from) { fail Problem.not_forward(span) }
+
+  state.allow_for_lost_roots()
+  state.make_room(changes, until)
+  spec first = state
+  (trail, next) = run_until(state, changes, until, rate, step_limit)
+  run_of(span, trail, next, changes, proof_only(first))
+}
+
 // `first` and `next` are the states at the two ends of the trail.
-pub fn run_of(
+fn run_of(
   span: Span,
   take trail: Trail,
   take next: State,
