@@ -1,6 +1,15 @@
-// Gives a state new options, for the runs that follow it.
+// The options, and how a state is given new ones for the runs that follow it.
 
 part of state
+
+pub data Options {
+  // The error that's allowed in each step.
+  tolerance: Tolerance = Tolerance {},
+  // How many times a kink is followed through a delay.
+  depth: Size = default_depth,
+  // Steps grow while nothing happens, and could then miss a brief pulse in the rate function.
+  max_step: Fraction? = none,
+}
 
 // The state has forgotten a kink that could still echo within `depth`. It would take any depth up
 // to `greatest`. This isn't a case of Problem, since a program may match all of those.
@@ -58,6 +67,17 @@ pub fn State.with_max_step(take self, max_step: Fraction?) -> State fails Proble
   @max_length = max_length
   @max_step = max_step
   self
+}
+
+fn max_length_of(limit: Fraction?, grid: Grid) -> Length fails Problem {
+  claim if succeeds { is_limit(result, limit, grid) }
+
+  max_step = limit else return max_tick
+  if max_step.sign() <= 0 { fail :bad_max_step(max_step) }
+
+  // No run is long enough to meet a limit that's too large to count.
+  ticks = grid.ticks_of(max_step) catch :out_of_range(_) { max_tick }
+  Length.of(ticks) else fail :bad_max_step(max_step)
 }
 
 // Later runs have the echoes that they'd have had with this depth all along.

@@ -31,15 +31,6 @@ import ./zeros { Zeros }
 
 part old_states, options, regrid, proofs/options, proofs/state
 
-pub data Options {
-  // The error that's allowed in each step.
-  tolerance: Tolerance = Tolerance {},
-  // How many times a kink is followed through a delay.
-  depth: Size = default_depth,
-  // Steps grow while nothing happens, and could then miss a brief pulse in the rate function.
-  max_step: Fraction? = none,
-}
-
 // The time that the caller asked for, the tick that stands for it, and the changes that come after
 // it.
 data Position { grid: Grid, time: Fraction, tick: Tick, schedule: Schedule = Schedule() }
@@ -191,17 +182,6 @@ pub fn initial_state(delays: [Fraction], history: History, options: Options) -> 
     max_length: max_length_of(options.max_step, grid),
     next_length: first_length(delay_ticks, grid.in_floats(history.end, history.end)),
   }
-}
-
-fn max_length_of(limit: Fraction?, grid: Grid) -> Length fails Problem {
-  claim if succeeds { is_limit(result, limit, grid) }
-
-  max_step = limit else return max_tick
-  if max_step.sign() <= 0 { fail :bad_max_step(max_step) }
-
-  // No run is long enough to meet a limit that's too large to count.
-  ticks = grid.ticks_of(max_step) catch :out_of_range(_) { max_tick }
-  Length.of(ticks) else fail :bad_max_step(max_step)
 }
 
 // Adds these changes to the schedule, and returns the steps that were taken and the state after
