@@ -1,6 +1,9 @@
 // Fits polynomials to a function, so that a history holds plain data that can be kept and saved.
 
+import ./fraction { Fraction }
 import ./piece { Quartic }
+import ./problem { Problem, Span }
+import ./stretch { Stretch }
 import ./tolerance { Tolerance }
 
 // The curves pass through the function at both ends and at these shares of the way, which are
@@ -16,7 +19,7 @@ const checked_shares = [0.0613, 0.3183, 0.6931, 0.9428]
 const surveyed_places = 1024
 const surveyed_share = 0.4342945
 
-pub data Sample { time: F64, values: List<F64> }
+data Sample { time: F64, values: List<F64> }
 
 // The share is worked out from the rounded time, or a late start would look like noise.
 fn Sample.share(self, from: F64, to: F64) -> F64 { (@time - from) / (to - from) }
@@ -41,12 +44,48 @@ const stairs = 3.0
 // one.
 const max_halvings = 64
 
+// Returns stretches that follow a function all along a stroke. It halves each span that's too long
+// to fit, and gives up if one gets too short, or the function has been called too often.
+pub fn fit_stroke<E>(
+  stroke: Span,
+  variables: Size,
+  tolerance: Tolerance,
+  values_at: fn(F64) -> List<F64> fails E,
+) -> List<Stretch> fails Problem | E {
+  var fitter = Fitter(tolerance, variables)
+  surveyed = survey(stroke.from.to_float(), stroke.to.to_float(), values_at)
+  var calls = surveyed.size + 2  // The history also makes one at each end of the stroke.
+  var stretches = List<Stretch>(), to_fit: List<(Span, List<Sample>)> = [(stroke, surveyed)]
+  while to_fit.pop() is some((span, known)) {
+    (from, to) = (span.from.to_float(), span.to.to_float())
+    if not has_room_to_fit(from, to) { fail Problem.rough_history(from) }
+
+    var seen = known
+    fitted = fitter.fit(from, to, edit seen, time => {
+      if calls >= max_calls(variables) { fail Problem.rough_history(from) }
+      calls += 1
+      values_at(time)
+    })
+
+    if fitted is some(curves) {
+      stretches.push(Stretch { span, curves })
+    } else {
+      middle = span.from.plus(span.to).times(Fraction(1, 2))
+      cut = middle.to_float()
+      to_fit.push((Span { from: middle, to: span.to }, seen.filter(sample => sample.time > cut)))
+      to_fit.push((Span { from: span.from, to: middle }, seen.filter(sample => sample.time < cut)))
+    }
+  }
+
+  stretches
+}
+
+fn has_room_to_fit(from: F64, to: F64) -> Bool { floats_in(from, to) >= fewest_floats }
+
 // Returns how often a function may be called for one stroke. A piece takes 18 calls or more, and
 // its times take as much memory as nine variables do, so this keeps to about half a gigabyte. A
 // huge system still gets a thousand pieces.
-pub fn max_calls(variables: Size) -> Size { max(200_000_000 / (9 + variables), 20_000) }
-
-pub fn has_room_to_fit(from: F64, to: F64) -> Bool { floats_in(from, to) >= fewest_floats }
+fn max_calls(variables: Size) -> Size { max(200_000_000 / (9 + variables), 20_000) }
 
 // It's about to be too short to fit, so nothing smooth would make a curve miss.
 fn is_tiny(from: F64, to: F64) -> Bool { floats_in(from, to) < 4.0 * fewest_floats }
@@ -57,7 +96,7 @@ fn floats_in(from: F64, to: F64) -> F64 {
 }
 
 // Fits the spans of one function.
-pub type Fitter { tolerance: Tolerance, variables: List<Variable> }
+type Fitter { tolerance: Tolerance, variables: List<Variable> }
 
 // What the spans so far have shown. A variable is noisy once it has missed the tolerance in one
 // that's too short for any other cause. Only then is its rounding allowed for, since many have far
@@ -82,13 +121,12 @@ fn Stair.height_at(self, size: F64) -> F64 {
   if size < @size { @height * (size / @size) } else { @height }
 }
 
-pub fn Fitter.new(tolerance: Tolerance, variables: Size) -> Fitter {
+fn Fitter.new(tolerance: Tolerance, variables: Size) -> Fitter {
   Fitter { tolerance, variables: List.filled(variables, Variable {}) }
 }
 
 // Looks at a function all along its stroke, to find the bumps that a span's own checks would miss.
-pub fn survey<E>(from: F64, to: F64, values_at: fn(F64) -> List<F64> fails E) -> List<Sample>
-    fails E {
+fn survey<E>(from: F64, to: F64, values_at: fn(F64) -> List<F64> fails E) -> List<Sample> fails E {
   List.filled_by(surveyed_places, i => {
     sample(from, to, (F64(i) + surveyed_share) / F64(surveyed_places), values_at)
   })
@@ -96,7 +134,7 @@ pub fn survey<E>(from: F64, to: F64, values_at: fn(F64) -> List<F64> fails E) ->
 
 // Returns a curve for each variable, or none if this span is too long to meet the tolerance. The
 // curves have to agree with all that's been `seen` inside the span, and this adds what it sees.
-pub fn Fitter.fit<E>(
+fn Fitter.fit<E>(
   edit self,
   from: F64,
   to: F64,

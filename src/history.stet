@@ -1,12 +1,13 @@
 // The history before the start, as the caller describes it.
 
 import ./exact { minus_keeps_order, order_chains }
-import ./fit { Fitter, Sample, has_room_to_fit, max_calls, survey }
+import ./fit { fit_stroke }
 import ./fraction { Fraction, is_less }
 import ./grid { Grid }
 import ./past { Past }
 import ./piece { Piece, Quartic }
 import ./problem { Problem, Sizes, Span }
+import ./stretch { Stretch }
 import ./tolerance { Tolerance }
 
 // A history is drawn forward in time, like a path. Solving starts where it ends.
@@ -24,28 +25,6 @@ pub type History {
 
 // The times at which a stroke begins or ends.
 internal spec fn History.joints(self) -> [Fraction] { @kinks }
-
-data Stretch {
-  span: Span,
-  curves: List<Quartic>,
-  // Where a hold or a line ends up. Its rise can be too large to give these back.
-  line_ends: List<F64>? = none,
-}
-
-// Drops the part of a hold or a line that's before this time, and may be too long to count in
-// ticks. A fitted curve is left whole, since it's only accurate for the size of its whole stretch.
-fn Stretch.trim_to(edit self, time: Fraction) {
-  ends = @line_ends else return
-  if not @span.from.is_less_than(time) { return }
-
-  kept = @span.to.minus(time).share_of(@span.to.minus(@span.from))
-  for i, edit curve in @curves {
-    first = ends[i] - kept * curve.rise
-    curve = Quartic { first, rise: ends[i] - first }
-  }
-
-  @span.from = time
-}
 
 // This is well inside the solver's default, so that the fit adds nothing that a caller would see.
 const fit_tolerance = Tolerance { relative: 1e-10, absolute: 1e-12 }
@@ -114,33 +93,8 @@ pub fn History.curve_to<E>(
 
   tolerance.verify()
   variables = @values.size
-  var fitter = Fitter(tolerance, variables)
-  stroke = @span_to(time)
-  surveyed =
-    survey(@end.to_float(), time.to_float(), at => checked_values(at, variables, values_at))
-  var stretches = List<Stretch>(), to_fit: List<(Span, List<Sample>)> = [(stroke, surveyed)]
-  var calls = surveyed.size + 2  // There's also one for each end of the stroke.
-  while to_fit.pop() is some((span, known)) {
-    (from, to) = (span.from.to_float(), span.to.to_float())
-    if not has_room_to_fit(from, to) { fail Problem.rough_history(from) }
-
-    var seen = known
-    fitted = fitter.fit(from, to, edit seen, at => {
-      if calls >= max_calls(variables) { fail Problem.rough_history(from) }
-      calls += 1
-      checked_values(at, variables, values_at)
-    })
-
-    if fitted is some(curves) {
-      stretches.push(Stretch { span, curves })
-    } else {
-      middle = span.from.plus(span.to).times(Fraction(1, 2))
-      cut = middle.to_float()
-      to_fit.push((Span { from: middle, to: span.to }, seen.filter(sample => sample.time > cut)))
-      to_fit.push((Span { from: span.from, to: middle }, seen.filter(sample => sample.time < cut)))
-    }
-  }
-
+  stretches =
+    fit_stroke(@span_to(time), variables, tolerance, at => checked_values(at, variables, values_at))
   values = checked_values(time.to_float(), variables, values_at)
   @stretches.append(stretches)
   @pause_at(time, values)
