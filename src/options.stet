@@ -154,7 +154,7 @@ fn State.deepen(edit self, depth: Size) fails Problem | TooDeep {
 
   // The grid may have been remade without them.
   recent = @roots.between(horizon, now)
-  if not @has_ticks_for(recent) { @regrid(recent, now) }
+  @make_ticks_for(recent)
   ticks = @position.grid.ordered_ticks(recent)
 
   spec before = self

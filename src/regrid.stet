@@ -19,6 +19,16 @@ internal fn State.make_room(edit self, changes: [Change], until: Fraction) fails
   if is_too_fine or not @has_ticks_for(times) { @regrid(times, latest_of(changes, until)) }
 }
 
+// Sees that the grid has a tick for each of these past times.
+fn State.make_ticks_for(edit self, times: [Fraction]) fails Problem {
+  claim @time() == old @time() and identical(@values, old @values) and identical(@roots, old @roots)
+  claim every setup: Setup {
+    if continues(old self, setup) { continues(self, setup) }
+  }
+
+  if not @has_ticks_for(times) { @regrid(times, @time()) }
+}
+
 fn State.has_ticks_for(self, times: [Fraction]) -> Bool {
   times.all(time => @position.grid.exact_tick(time) is not none)
 }
