@@ -132,7 +132,9 @@ pub fn solve_with<E>(
     history.missing_span(delays) is not none
   }
 
-  resume_with(initial_state(delays, history, options), changes, until, rate, step_limit)
+  run = resume_with(initial_state(delays, history, options), changes, until, rate, step_limit)
+  prove keeps_rules(run, Setup { delays, history, options }.adding(changes))
+  run
 }
 
 // Carries on as `resume` does, with more changes at the state's time or later. At a tie, they come
