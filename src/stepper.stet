@@ -3,7 +3,7 @@
 import ./details { blind_spots, next_jump, spot_offset }
 import ./dormand_prince { Node, Trial, error_from_slope, extra_checkpoints, try_step, worst_error }
 import ./equation { Equation, are_finite }
-import ./grid { Delay, FloatGrid, Tick, max_tick }
+import ./grid { Tick, max_tick }
 import ./lengths { Length, allowed_length, first_length, length_after, length_toward_stop }
 import ./past { Past }
 import ./piece { Piece, Quartic }

@@ -1,4 +1,4 @@
-import ./grid { resolution }
+import ./grid { Delay, FloatGrid, resolution }
 
 const unit: i128 = 1000
 
