@@ -10,7 +10,7 @@ import ./src/fraction { is_less }
 import ./src/history
 import ./src/problem
 import ./src/run as runs { keeps_rules, run_from, starts_with }
-import ./src/setup as setups { Setup }
+import ./src/setup as setups { Setup, first_changes_are_all }
 import ./src/solution as solutions
 import ./src/state as states { continues, initial_state, run_until }
 import ./src/tolerance
@@ -132,9 +132,8 @@ pub fn solve_with<E>(
     history.missing_span(delays) is not none
   }
 
-  run = resume_with(initial_state(delays, history, options), changes, until, rate, step_limit)
-  prove keeps_rules(run, Setup { delays, history, options }.adding(changes))
-  run
+  proof first_changes_are_all(Setup { delays, history, options }, changes)
+  resume_with(initial_state(delays, history, options), changes, until, rate, step_limit)
 }
 
 // Carries on as `resume` does, with more changes at the state's time or later. At a tie, they come

@@ -112,6 +112,10 @@ pub proof fn has_kink_alike(setup: Setup, time: Exact, same: Exact, depth: Int) 
   }
 }
 
+pub proof fn first_changes_are_all(setup: Setup, changes: [Change]) {
+  claim if setup.changes.is_empty() { identical(setup.adding(changes), Setup { ..setup, changes }) }
+}
+
 pub proof fn adding_keeps_kinks(setup: Setup, changes: [Change], time: Exact, depth: Int) {
   require setup.has_kink(time, depth)
   decreases depth
