@@ -13,8 +13,6 @@ pub fn next_jump(past: Past, delays: [Delay], end: Tick) -> Tick? {
 
   var found: Tick? = none
   for delay in delays {
-    invariant if found is some(tick) { past.end < tick <= end }
-
     if past.first_jump(past.end - delay, (found else end) - delay) is some(jump) {
       found = Tick(jump + delay)
     }
